@@ -1,0 +1,22 @@
+// Icons on the grid: what both writers take, and what the decoder gives back.
+
+pub type Coordinate = Int where -32768 <= it <= 32767
+
+// The number of cells across an icon. It's even, so that the icon's center is on a grid line.
+pub type Grid = Int where 2 <= it <= 32766 and it % 2 == 0, "must be even, from 2 to 32766"
+
+pub data Point { x: Coordinate, y: Coordinate }
+
+// `point_count` leaves out the point where the segment starts.
+pub table Kind | point_count: Size {
+  line         | 1
+  quadratic    | 2
+  cubic        | 3
+}
+
+// `points` has the start, and then each segment's control points and end.
+pub data Outline { kinds: List<Kind>, points: List<Point> }
+  where points.size == 1 + kinds.sum(kind => kind.point_count)
+
+pub data Icon { name: Text, outlines: List<Outline> }
+pub data Pack { grid: Grid, icons: List<Icon> }

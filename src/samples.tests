@@ -1,0 +1,25 @@
+// Short ways for tests to write icons and bytes.
+import codec
+import ./pack { Icon, Kind, Outline, Pack, Point }
+
+pub fn outline(kinds: [Kind], points: [(Int, Int)]) -> Outline {
+  Outline { kinds: copy kinds, points: points.map(((x, y)) => Point { x, y }) }
+}
+
+pub fn polygon(points: [(Int, Int)]) -> Outline {
+  outline(List.filled(points.size - 1, Kind.line), points)
+}
+
+// A pack with one icon, named "a".
+pub fn pack_of(outlines: [Outline]) -> Pack {
+  Pack { grid: 24, icons: [Icon { name: "a", outlines: copy outlines }] }
+}
+
+pub fn from_hex(digits: Str) -> List<u8> {
+  codec.from_hex(digits.replace(" ", "")) else panic("a test's hex is misspelled")
+}
+
+// The bytes of a `pack_of`, given the icon's instructions in hex.
+pub fn bytes_of(instructions: Str) -> List<u8> {
+  concat(["ICP1", from_hex("18 01 01 61 {instructions} 00")])
+}
