@@ -11,6 +11,7 @@ the icon. Every outline is closed by a straight line back to its start, and is f
 - A **number** n is written as the count 2n, or -2n - 1 if n is negative. So -64 to 63 take one
   byte, -8192 to 8191 take two, and the rest take three.
 - A **name** has one or more ASCII letters, digits, `-`, `_` or `.`.
+- The **cells across** are even, from 2 to 32766.
 
 ## Steps
 An icon is a series of *steps*. A step is a move, which starts an outline, or a line, a quadratic

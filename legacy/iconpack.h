@@ -30,4 +30,21 @@ void icp_begin_icon(const IcpWriter *writer, const char *name, uint32_t name_siz
 void icp_write_step(const IcpWriter *writer, IcpVerb verb, const IcpPoint *points);
 void icp_end_icon(const IcpWriter *writer);
 
+// The decoder tells a sink what it reads, in order. The application's sink draws it.
+typedef struct {
+  void (*begin_pack)(void *context, uint32_t grid);
+  void (*begin_icon)(void *context, const char *name, uint32_t name_size);
+  void (*step)(void *context, IcpVerb verb, const IcpPoint *points);
+  void (*end_icon)(void *context, size_t byte_count);  // The count includes the icon's name.
+  void *context;
+} IcpSink;
+
+typedef struct {
+  const char *problem;  // This is NULL if the pack is whole and valid.
+  size_t offset;        // The number of bytes that were read.
+} IcpResult;
+
+// Reads any bytes safely. The sink may hear of the start of a pack that turns out to be damaged.
+IcpResult icp_decode(const uint8_t *bytes, size_t size, const IcpSink *sink);
+
 #endif

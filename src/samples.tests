@@ -23,3 +23,29 @@ pub fn from_hex(digits: Str) -> List<u8> {
 pub fn bytes_of(instructions: Str) -> List<u8> {
   concat(["ICP1", from_hex("18 01 01 61 {instructions} 00")])
 }
+
+// An outline in a form that tests can generate, with points of any type P.
+pub data Sketch<P> { start: P, segments: List<SketchSegment<P>> }
+pub type SketchSegment<P> = line(P) | quadratic(P, P) | cubic(P, P, P)
+
+pub fn Sketch.outline<P>(self, place: fn(P) -> Point) -> Outline {
+  var kinds = List<Kind>(), points: List<Point> = [place(@start)]
+  for segment in @segments {
+    match segment {
+      :line(end) => {
+        kinds.push(:line)
+        points.push(place(end))
+      }
+      :quadratic(a, end) => {
+        kinds.push(:quadratic)
+        points.extend([place(a), place(end)])
+      }
+      :cubic(a, b, end) => {
+        kinds.push(:cubic)
+        points.extend([place(a), place(b), place(end)])
+      }
+    }
+  }
+
+  Outline { kinds, points }
+}
