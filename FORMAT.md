@@ -28,5 +28,26 @@ The opcode is followed by the numbers of c + 1 steps (1 to 8), all in the form f
 | 2 | 0x10 | absolute line | x y |
 | 3 | 0x18 | absolute quadratic | two points |
 | 4 | 0x20 | absolute cubic | three points |
+| 5 | 0x28 | relative move | its leg |
+| 6 | 0x30 | relative line | its leg |
+| 7 | 0x38 | relative quadratic | two legs |
+| 8 | 0x40 | relative cubic | three legs |
+| 9 | 0x48 | line across | its leg's x |
+| 10 | 0x50 | line down | its leg's y |
+| 11 | 0x58 | smooth quadratic | its last leg |
+| 12 | 0x60 | smooth cubic | its last two legs |
+
+A smooth curve's first leg is the same as the last leg of the step before it, whatever that was.
 
 The old writer uses only the absolute forms, with one step to an opcode.
+
+## Repeated and mirrored instructions: `1byxcccc dddddddd`
+A *replay* draws c + 1 (1 to 16) of the icon's earlier steps again, from where the pen is now. It
+starts with the step that's d + 1 (1 to 256) steps back.
+
+- If b is 0, it goes on to later steps, which may be ones that it has just drawn.
+- If b is 1, it goes on to earlier steps, and draws each from its end to its start: the legs are
+  negated, and in the opposite order.
+- If x is 1, each leg's x is then negated, which mirrors left and right. y does so for up and down.
+
+So 0x80 repeats, 0xc0 retraces a shared edge, and 0xd0 draws the left half of a shape after its right.

@@ -10,12 +10,28 @@ typedef struct {
   const IcpSink *sink;
 } Reader;
 
+typedef struct { int64_t x, y; } Vector;
+typedef struct { IcpVerb verb; Vector legs[3]; } Step;
+
+// A backward replay reaches the furthest: 256 steps, and two more for each of its next 15.
+#define HISTORY_SIZE (256 + 2 * 15)
+
 // The state that starts afresh with each icon.
 typedef struct {
+  Vector pen;
   size_t step_count;
+  Step history[HISTORY_SIZE];  // Step n is at n % HISTORY_SIZE.
 } Path;
 
-typedef struct { int64_t x, y; } Vector;
+typedef enum { UNKNOWN, ABSOLUTE, RELATIVE, ACROSS, DOWN, SMOOTH } Style;
+
+static const struct { Style style; IcpVerb verb; } forms[16] = {
+  [1] = {ABSOLUTE, ICP_MOVE}, {ABSOLUTE, ICP_LINE}, {ABSOLUTE, ICP_QUADRATIC}, {ABSOLUTE, ICP_CUBIC},
+  [5] = {RELATIVE, ICP_MOVE}, {RELATIVE, ICP_LINE}, {RELATIVE, ICP_QUADRATIC}, {RELATIVE, ICP_CUBIC},
+  [9] = {ACROSS, ICP_LINE}, {DOWN, ICP_LINE}, {SMOOTH, ICP_QUADRATIC}, {SMOOTH, ICP_CUBIC},
+};
+
+enum { REPLAY = 0x80, BACKWARD = 0x40, FLIP_Y = 0x20, FLIP_X = 0x10 };
 
 // Every function that returns a bool returns false once it has recorded a problem.
 static bool refuse(Reader *reader, const char *problem) {
@@ -53,28 +69,74 @@ static bool read_vector(Reader *reader, Vector *vector) {
 
 static bool is_coordinate(int64_t number) { return INT16_MIN <= number && number <= INT16_MAX; }
 
-static bool draw_absolute(Reader *reader, Path *path, IcpVerb verb) {
-  if (path->step_count == 0 && verb != ICP_MOVE) return refuse(reader, "an icon starts with no move");
-
+static bool draw(Reader *reader, Path *path, Step step) {
   IcpPoint points[3];
-  for (int i = 0; i < icp_point_count(verb); i++) {
-    Vector point;
-    if (!read_vector(reader, &point)) return false;
-    if (!is_coordinate(point.x) || !is_coordinate(point.y)) return refuse(reader, "a point is out of range");
-    points[i] = (IcpPoint){(int16_t)point.x, (int16_t)point.y};
+  for (int i = 0; i < icp_point_count(step.verb); i++) {
+    Vector pen = {path->pen.x + step.legs[i].x, path->pen.y + step.legs[i].y};
+    if (!is_coordinate(pen.x) || !is_coordinate(pen.y)) return refuse(reader, "a point is out of range");
+    points[i] = (IcpPoint){(int16_t)pen.x, (int16_t)pen.y};
+    path->pen = pen;
   }
 
-  path->step_count++;
-  reader->sink->step(reader->sink->context, verb, points);
+  path->history[path->step_count++ % HISTORY_SIZE] = step;
+  reader->sink->step(reader->sink->context, step.verb, points);
+  return true;
+}
+
+static Vector last_leg(const Path *path) {
+  const Step *step = &path->history[(path->step_count - 1) % HISTORY_SIZE];
+  return step->legs[icp_point_count(step->verb) - 1];
+}
+
+// Fills in the legs of a step that has only its verb.
+static bool read_legs(Reader *reader, const Path *path, Style style, Step *step) {
+  if (style == ACROSS) return read_number(reader, &step->legs[0].x);
+  if (style == DOWN) return read_number(reader, &step->legs[0].y);
+  if (style == SMOOTH) step->legs[0] = last_leg(path);
+
+  Vector from = path->pen;
+  for (int i = style == SMOOTH ? 1 : 0; i < icp_point_count(step->verb); i++) {
+    Vector read;
+    if (!read_vector(reader, &read)) return false;
+    step->legs[i] = style == ABSOLUTE ? (Vector){read.x - from.x, read.y - from.y} : read;
+    from = read;
+  }
   return true;
 }
 
 static bool run_drawing(Reader *reader, Path *path, uint8_t opcode) {
-  int form = opcode >> 3;
-  if (form < ICP_MOVE || form > ICP_CUBIC) return refuse(reader, "an opcode is unknown");
+  Style style = forms[opcode >> 3].style;
+  IcpVerb verb = forms[opcode >> 3].verb;
+  if (style == UNKNOWN) return refuse(reader, "an opcode is unknown");
+  if (path->step_count == 0 && verb != ICP_MOVE) return refuse(reader, "an icon starts with no move");
 
   for (int left = (opcode & 7) + 1; left > 0; left--) {
-    if (!draw_absolute(reader, path, (IcpVerb)form)) return false;
+    Step step = {.verb = verb};
+    if (!read_legs(reader, path, style, &step) || !draw(reader, path, step)) return false;
+  }
+  return true;
+}
+
+static Step replayed(const Step *source, uint8_t opcode) {
+  Step step = {.verb = source->verb};
+  int count = icp_point_count(step.verb);
+  for (int i = 0; i < count; i++) {
+    Vector leg = source->legs[opcode & BACKWARD ? count - 1 - i : i];
+    if (opcode & BACKWARD) leg = (Vector){-leg.x, -leg.y};
+    step.legs[i] = (Vector){opcode & FLIP_X ? -leg.x : leg.x, opcode & FLIP_Y ? -leg.y : leg.y};
+  }
+  return step;
+}
+
+static bool run_replay(Reader *reader, Path *path, uint8_t opcode) {
+  uint8_t skipped;
+  if (!read_byte(reader, &skipped)) return false;
+
+  int64_t source = (int64_t)path->step_count - 1 - skipped;
+  for (int left = (opcode & 15) + 1; left > 0; left--) {
+    if (source < 0) return refuse(reader, "a replay reaches before its icon");
+    if (!draw(reader, path, replayed(&path->history[source % HISTORY_SIZE], opcode))) return false;
+    source += opcode & BACKWARD ? -1 : 1;
   }
   return true;
 }
@@ -109,7 +171,8 @@ static bool read_icon(Reader *reader) {
     uint8_t opcode;
     if (!read_byte(reader, &opcode)) return false;
     if (opcode == ICP_END) break;
-    if (!run_drawing(reader, &path, opcode)) return false;
+    bool is_valid = opcode & REPLAY ? run_replay(reader, &path, opcode) : run_drawing(reader, &path, opcode);
+    if (!is_valid) return false;
   }
 
   reader->sink->end_icon(reader->sink->context, reader->at - start);

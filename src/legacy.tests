@@ -60,3 +60,55 @@ test "a pack that's cut anywhere is refused" {
     expect Legacy.decode(bytes[..size]) fails Damaged { problem: "it's cut short", .. }
   }
 }
+
+test "relative instructions go from each point to the next" {
+  expect drawn_by("28 1414  30 0203  48 06  50 01  38 0200 0002  40 0002 0100 0001  28 0202") == [
+    outline(
+      [:line, :line, :line, :quadratic, :cubic],
+      [(10, 10), (11, 8), (14, 8), (14, 7), (15, 7), (15, 8), (15, 9), (14, 9), (14, 8)],
+    ),
+    polygon([(15, 9)]),
+  ]
+}
+
+test "a smooth curve goes on as the last step ended" {
+  expect drawn_by("08 0000  48 04  58 0006  60 0100 0101") == [
+    outline([:line, :quadratic, :cubic], [(0, 0), (2, 0), (4, 0), (4, 3), (4, 6), (3, 6), (2, 5)]),
+  ]
+}
+
+test "a repeat may reuse the steps that it draws" {
+  expect drawn_by("08 0000  48 04  50 02  82 01")
+    == [polygon([(0, 0), (2, 0), (2, 1), (4, 1), (4, 2), (6, 2)])]
+  expect drawn_by("08 0400  50 02  81 01") == [polygon([(2, 0), (2, 1)]), polygon([(4, 1), (4, 2)])]
+}
+
+test "each kind of replay turns a curve in its own way" {
+  (opcode, control, end) = each(
+    ("80", (5, 9), (8, 14)),
+    ("90", (3, 9), (0, 14)),
+    ("a0", (5, 5), (8, 0)),
+    ("b0", (3, 5), (0, 0)),
+    ("c0", (1, 2), (0, 0)),
+    ("d0", (7, 2), (8, 0)),
+    ("e0", (1, 12), (0, 14)),
+    ("f0", (7, 12), (8, 14)),
+  )
+
+  expect drawn_by("08 0000  18 0204 080e  {opcode} 00")
+    == [outline([:quadratic, :quadratic], [(0, 0), (1, 2), (4, 7), control, end])]
+}
+
+test "the longest backward replay still finds its steps" {
+  var instructions = "08 0000"
+  for length in 1..=16 { instructions.add(" 48 {(2 * length).hex(2)}") }
+  points = drawn_by("{instructions} {"50 02".repeat(255)} cf ff")[0].points
+  expect points.last_items(3).map(point => (point.x, point.y)) == [(3, 255), (1, 255), (0, 255)]
+}
+
+test "a replay stays inside its icon and the range of coordinates" {
+  expect problem_in(bytes_of(each("80 00", "08 0000 80 01", "08 0000 c1 00")))
+    == "a replay reaches before its icon"
+  expect problem_in(bytes_of("08 feff03 00  80 00")) == "a point is out of range"
+  expect problem_in(bytes_of("58 0000")) == "an icon starts with no move"
+}
