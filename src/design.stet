@@ -1,0 +1,20 @@
+// Icons as their designers drew them, before any rounding.
+
+import ./pack { Kind }
+
+// Lengths are whole billionths of the designer's unit, so that sums and comparisons are exact.
+pub const places = 9
+pub const unit = 1_000_000_000
+pub const max_length = 100_000 * unit
+
+pub type Length = Int where -max_length <= it <= max_length
+pub type Width = Int where 0 < it <= max_length
+
+pub data Point { x: Length, y: Length }
+
+// `points` has the start, and then each segment's control points and end.
+pub data Outline { kinds: List<Kind>, points: List<Point> }
+  where points.size == 1 + kinds.sum(kind => kind.point_count)
+
+// An icon is a square, from 0 to `width` on both axes.
+pub data Icon { name: Text, width: Width, outlines: List<Outline> }
