@@ -19,3 +19,8 @@
 4. Mirrored points stay mirrored.
 5. No point moves by more than half a cell, across or down.
 6. An outline that collapses to nothing is always reported.
+
+## Other rules
+- An icon's name is unique in its file, and capitals count. An icon may have no outlines.
+- A path may have one comma after any number, and a comment between any two of its parts.
+- A subpath that's only a move is an outline too, so it's written, and reported as collapsed.

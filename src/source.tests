@@ -1,0 +1,33 @@
+import ./design { unit }
+
+fn problem_in(text: Str) -> Text {
+  _ = read_icons(text) catch e { return "{e.line}:{e.column}: {e.message}" }
+  "none"
+}
+
+test "a file has icons, comments and paths over several lines" {
+  icons = read_icons(
+    "\u{feff}# A set\r\nicon blank 16\r\nicon two-dots 2.5 # small\nM1 1 # left\nh1z\nM2 2"
+  )
+
+  expect icons.map(icon => (icon.name, icon.width, icon.outlines.size))
+    == [("blank", 16 * unit, 0), ("two-dots", 5 * unit / 2, 2)]
+  expect read_icons(" # nothing\n").is_empty()
+}
+
+test "a mistake is named, with its line and column" {
+  expect problem_in("M1 1") == "1:1: expected `icon`"
+  expect problem_in("icon a 24\nM1 1 X") == "2:6: expected a path command or `icon`"
+  expect problem_in("icon a 24\nM1 1 z 2 2") == "2:8: expected a path command or `icon`"
+  expect problem_in("icon a/b 24") == "1:7: expected a name of letters, digits, -, _ and ."
+  expect problem_in("icon a 24\nicon a 24") == "2:6: there's already an icon named a"
+  expect problem_in("icon a\nM1 1") == "2:1: expected a number"
+  expect problem_in(each("icon a 0", "icon a -1")) == "1:8: an icon's width must be above 0"
+}
+
+test "a damaged file is read or refused" (position: u8, new_byte: u8?) {
+  var bytes = copy "icon a 24 M1,2l.5-1e1H3v4Q1 2 3 4t5 6C1 2 3 4 5 6s1 2 3 4z # c\nicon b 1".bytes
+  index = Int(position) % bytes.size
+  if new_byte is some(byte) { bytes[index] = byte } else { bytes.truncate(index) }
+  _ = problem_in(bytes.utf8_lossy())
+}
