@@ -1,0 +1,53 @@
+import ./legacy { Legacy }
+import ./pack { Icon, Point }
+import ./samples { Sketch, from_hex, outline, pack_of, polygon }
+
+// Few values, so that legs often match, and on both sides of the change from one byte to two.
+table Place | coordinate: pack.Coordinate {
+  origin    | 0
+  near      | 1
+  edge      | 63
+  past      | 64
+}
+
+type Spot = (Place, Place)
+
+fn outlines_of(sketches: [Sketch<Spot>]) -> List<Outline> {
+  sketches.map(sketch => sketch.outline(((x, y)) => Point { x: x.coordinate, y: y.coordinate }))
+}
+
+fn expect_same_and_no_larger(original: Pack) {
+  bytes = encode(original)
+  expect Legacy.decode(bytes).pack == original
+  expect bytes.size <= Legacy.encode(original).size
+}
+
+test "the old decoder reads back any points" (sketches: List<Sketch<Point>>, grid: pack.Grid) {
+  outlines = sketches.map(sketch => sketch.outline(point => point))
+  icons: List<Icon> = [Icon { name: "a", outlines }, Icon { name: "b".repeat(200), outlines }]
+  expect_same_and_no_larger(Pack { grid, icons })
+}
+
+test "the old decoder reads back crowded points" (sketches: List<Sketch<Spot>>) {
+  expect_same_and_no_larger(pack_of(outlines_of(sketches)))
+}
+
+test "the longest legs fit" {
+  expect_same_and_no_larger(pack_of([polygon([(-32768, 32767), (32767, -32768), (32767, 32767)])]))
+}
+
+test "short steps far from the origin are relative, and long steps back to it are absolute" {
+  expect encode_outlines([polygon([(100, 100), (101, 102), (104, 101), (1, 2)])])
+    == from_hex("08 c801 c801  31 0204 0601  10 0204")
+}
+
+test "a level line joins a run when that's cheaper than its own opcode" {
+  expect encode_outlines([polygon([(100, 100), (101, 102), (104, 102), (105, 105)])])
+    == from_hex("08 c801 c801  32 0204 0600 0206")
+  expect encode_outlines([polygon([(1, 1), (4, 1), (4, 6)])]) == from_hex("08 0202  48 06  50 0a")
+}
+
+test "a smooth curve leaves out its first leg" {
+  curves = outline([:quadratic, :cubic], [(0, 0), (1, 3), (3, 4), (5, 5), (9, 5), (9, 1)])
+  expect encode_outlines([curves]) == from_hex("08 0000  18 0206 0608  60 0800 0007")
+}

@@ -1,0 +1,54 @@
+// An icon as the series of steps that FORMAT.md describes.
+
+import ./pack { Outline, Point }
+
+pub type Offset = Int where -65535 <= it <= 65535
+pub data Leg { x: Offset, y: Offset }
+
+// What a step draws, wherever it starts.
+pub type Shape = move(Leg) | line(Leg) | quadratic(Leg, Leg) | cubic(Leg, Leg, Leg)
+
+// `lead` is the last leg of the step before, which a smooth curve continues.
+pub data Step { shape: Shape, points: List<Point>, lead: Leg }
+
+fn leg(from: Point, to: Point) -> Leg { Leg { x: to.x - from.x, y: to.y - from.y } }
+
+fn Shape.last_leg(self) -> Leg {
+  match self {
+    :move(last) | :line(last) | :quadratic(_, last) | :cubic(_, _, last) => last
+  }
+}
+
+fn add_step(edit steps: List<Step>, shape: Shape, points: [Point]) {
+  lead = steps.last()?.shape.last_leg() else Leg { x: 0, y: 0 }
+  steps.push(Step { shape, points: copy points, lead })
+}
+
+fn add_outline(edit steps: List<Step>, pen: Point, outline: Outline) {
+  points = outline.points
+  add_step(edit steps, :move(leg(pen, points[0])), points[..1])
+
+  var at = 0
+  for kind in outline.kinds {
+    first = leg(points[at], points[at + 1])
+    shape: Shape = match kind {
+      :line => :line(first)
+      :quadratic => :quadratic(first, leg(points[at + 1], points[at + 2]))
+      :cubic =>
+        :cubic(first, leg(points[at + 1], points[at + 2]), leg(points[at + 2], points[at + 3]))
+    }
+
+    add_step(edit steps, shape, points[at + 1..at + 1 + kind.point_count])
+    at += kind.point_count
+  }
+}
+
+pub fn steps_of(outlines: [Outline]) -> List<Step> {
+  var steps = List<Step>(), pen = Point { x: 0, y: 0 }
+  for outline in outlines {
+    add_outline(edit steps, pen, outline)
+    pen = outline.points[outline.points.size - 1]
+  }
+
+  steps
+}
