@@ -51,3 +51,30 @@ test "a smooth curve leaves out its first leg" {
   curves = outline([:quadratic, :cubic], [(0, 0), (1, 3), (3, 4), (5, 5), (9, 5), (9, 1)])
   expect encode_outlines([curves]) == from_hex("08 0000  18 0206 0608  60 0800 0007")
 }
+
+test "a staircase repeats its first stair" {
+  stairs = polygon([(0, 0), (3, 0), (3, 2), (6, 2), (6, 4), (9, 4), (9, 6), (12, 6)])
+  expect encode_outlines([stairs]) == from_hex("08 0000  48 06  50 04  84 01")
+}
+
+test "a heart's second half mirrors its first" {
+  heart = outline(
+    [:cubic, :line, :line, :cubic],
+    [(12, 6), (15, 1), (24, 4), (21, 12), (12, 21), (3, 12), (0, 4), (9, 1), (12, 6)],
+  )
+
+  expect encode_outlines([heart]) == from_hex("08 180c  20 1e02 3008 2a18  10 182a  d1 00")
+}
+
+test "a replay reaches 256 steps back, and no further" {
+  gap = each(255, 256)
+  var points: List<(Int, Int)> = [(0, 0), (1000, 2000)], x = 1000
+  for length in 1..=gap {
+    x += if length % 2 == 0 { length } else { -length }
+    points.push((x, 2000))
+  }
+
+  far_apart = polygon(points + [(x + 1000, 4000)])
+  expect encode_outlines([far_apart]).ends_with(from_hex("80 ff")) == (gap == 255)
+  expect_same_and_no_larger(pack_of([far_apart]))
+}

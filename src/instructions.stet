@@ -1,6 +1,7 @@
 // Lists the instructions that can draw an icon's next steps, and spells them as FORMAT.md says.
 
 import ./pack { Point }
+import ./replays { Replay }
 import ./steps { Step }
 
 const max_run = 8
@@ -78,11 +79,20 @@ fn add_runs(edit found: List<Instruction>, form: Form, next: [Step]) {
   }
 }
 
+// Adds the replay, and each shorter one that it starts with.
+fn add_replays(edit found: List<Instruction>, replay: Replay) {
+  for index in 0..replay.step_count {
+    bytes: List<u8> = [replay.turn.opcode + u8(index), u8(replay.distance - 1)]
+    found.push(Instruction { step_count: index + 1, bytes })
+  }
+}
+
 // Returns the instructions that can start at step `at`.
 pub fn candidates(all: [Step], at: Size) -> List<Instruction> {
   require at < all.size
 
   var found = List<Instruction>()
   for form in Form.all { add_runs(edit found, form, all[at..]) }
+  if replays.longest(all, at) is some(replay) { add_replays(edit found, replay) }
   found
 }
