@@ -1,3 +1,4 @@
+import ./format_model
 import ./legacy { Legacy }
 import ./pack { Icon, Point }
 import ./samples { Sketch, from_hex, outline, pack_of, polygon }
@@ -77,4 +78,13 @@ test "a replay reaches 256 steps back, and no further" {
   far_apart = polygon(points + [(x + 1000, 4000)])
   expect encode_outlines([far_apart]).ends_with(from_hex("80 ff")) == (gap == 255)
   expect_same_and_no_larger(pack_of([far_apart]))
+}
+
+// Eight edits make at most 161 steps of three legs, which can't leave the range of coordinates.
+type Edits = List<format_model.Edit> where it.size <= 8
+
+test "an icon of replays reads back, and no spelling of it is shorter" (edits: Edits) {
+  outlines = format_model.outlines_after(edits)
+  expect_same_and_no_larger(pack_of(outlines))
+  expect encode_outlines(outlines).size == format_model.fewest_bytes_after(edits)
 }
