@@ -20,3 +20,16 @@ pub data Outline { kinds: List<Kind>, points: List<Point> }
 
 pub data Icon { name: Text, outlines: List<Outline> }
 pub data Pack { grid: Grid, icons: List<Icon> }
+
+// Where a segment's start and end are among its outline's points.
+pub data Span { first: Size, last: Size }
+
+pub fn spans(kinds: [Kind]) -> List<Span> {
+  var found = List<Span>(), first = 0
+  for kind in kinds {
+    found.push(Span { first, last: first + kind.point_count })
+    first += kind.point_count
+  }
+
+  found
+}
