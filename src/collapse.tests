@@ -1,0 +1,68 @@
+import ./samples { outline, polygon }
+
+fn box(left: Int, right: Int) -> Outline { polygon([(left, 0), (right, 0), (right, 4), (left, 4)]) }
+
+fn hole(left: Int, right: Int) -> Outline {
+  polygon([(left, 0), (left, 4), (right, 4), (right, 0)])
+}
+
+test "each way for one outline to collapse" {
+  expect of_outlines([polygon([(3, 3)]), polygon([(3, 3), (3, 3)])]) == [:point, :point]
+  expect of_outlines([box(2, 2), outline([:quadratic], [(0, 0), (4, 2), (2, 1)])]) == [:line, :line]
+  expect of_outlines([polygon([(0, 0), (0, 5), (5, 5), (2, 5), (0, 5)])]) == [:no_area]
+  expect of_outlines([box(0, 1), polygon([(0, 0), (4, 0), (0, 4), (4, 4)])]) == [none, none]
+}
+
+test "a hole that fills its outline cancels it, even with others between them" {
+  expect of_outlines([box(0, 4), box(6, 9), hole(0, 4)]) == [none, none, :cancels(0)]
+  expect of_outlines([box(0, 4), hole(0, 4), hole(0, 4)]) == [none, :cancels(0), none]
+}
+
+test "so do several holes together" {
+  expect of_outlines([box(7, 9), box(0, 4), hole(0, 1), hole(1, 4)])
+    == [none, none, none, :cancels_from(1)]
+}
+
+test "a smaller hole, a hole elsewhere or a second copy cancels nothing" {
+  expect of_outlines([box(0, 4), each(hole(1, 3), hole(5, 9), box(0, 4))]) == [none, none]
+}
+
+// The model paints a polygon by the nonzero rule. Its samples are finer than any gap between lines
+// through so few points, and are offset so that none is on such a line.
+fn paints_something(corners: [(Int, Int)]) -> Bool {
+  for row in 0..60 {
+    for column in 0..60 {
+      if winding(corners, 100 * column + 37, 100 * row + 11) != 0 { return true }
+    }
+  }
+
+  false
+}
+
+fn winding(corners: [(Int, Int)], x: Int, y: Int) -> Int {
+  var total = 0
+  for i, (ax, ay) in corners {
+    (bx, by) = corners[(i + 1) % corners.size]
+    side = (bx - ax) * (y - 3000 * ay) - (by - ay) * (x - 3000 * ax)
+    if 3000 * ay < y < 3000 * by and side > 0 { total += 1 }
+    if 3000 * by < y < 3000 * ay and side < 0 { total -= 1 }
+  }
+
+  total
+}
+
+test "a small polygon is reported just when it paints nothing" {
+  for code in 0..9.pow(5) by 7 {
+    corners = List.filled_by(5, i => (code / 9.pow(i) % 3, code / 9.pow(i) / 3 % 3))
+    expect (of_outlines([polygon(corners)])[0] is none) == paints_something(corners)
+  }
+}
+
+type Third = Int where 0 <= it <= 2
+
+test "any polygon that paints nothing is reported" (path: List<(Third, Third)>, turn: u8) {
+  // Going back part of the way makes an empty polygon likely.
+  corners: List<(Int, Int)> = [(0, 0)] + path.map(((x, y)) => (x, y))
+  looped = corners + corners.reversed()[..corners.size - turn % min(corners.size + 1, 3)]
+  expect paints_something(looped) or of_outlines([polygon(looped)])[0] is not none
+}
