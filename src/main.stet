@@ -80,7 +80,7 @@ fn write(options: Write) {
   }
 
   // The report comes first, so that no pack is written whose report was lost.
-  print(report.size_table(snapped, compared))
+  print(report.text(designs, snapped, compared))
   save(options.out.path(), compared)
 }
 

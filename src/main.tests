@@ -22,9 +22,24 @@ test "write saves the new encoding, and compares its size" with scenarios {
       a                  27         14    48%
       whole file         33         20    39%
 
+      Nothing collapsed.
+
       """
     expect run_command("write in --out out --grid 24") == CommandResult { stdout }
     expect read_file_bytes("out") == bytes_of("08 0000  48 06  50 04  83 01  48 11")
+  })
+}
+
+test "what collapses on a coarse grid is reported, and still written" with scenarios {
+  with_tool(() => {
+    write_file("in", "icon a 24 M1 1h.2v9H1z\nicon b 24 M0 0h9v9z M2 2h.2v.2z")
+    coarse = run_command("write in -o out -g 24")
+    expect coarse.exit_code == 0 and read_file_bytes("out") != "earlier".bytes
+    expect coarse.stdout.lines().last_items(2) == [
+      "a: outline 1 collapses to nothing: it's a straight line",
+      "b: outline 2 collapses to nothing: it's a single point",
+    ]
+    expect run_command("write in -o out").stdout.ends_with("\nNothing collapsed.\n")
   })
 }
 

@@ -1,0 +1,98 @@
+// Compares an icon before and after snapping, to find what the grid lost.
+
+import ./collapse { Collapse }
+import ./design { Point }
+import ./geometry { is_flat }
+import ./pack
+
+// Outlines are named by their indexes, and points by where the designer put them.
+pub type Finding =
+  | collapsed(outline: Size, Collapse)
+  | merged(outline: Size, point: Point, other_outline: Size, other: Point)
+  | flat_curve(outline: Size, from: Point, to: Point)
+  | flat_corner(outline: Size, corner: Point)
+
+// An outline before and after snapping. The two have the same segments.
+data Versions { index: Size, before: read design.Outline, after: read pack.Outline }
+
+fn Versions.has_flattened(self, at: [Size]) -> Bool {
+  is_flat(geometry.snapped(at.map(i => @after.points[i])))
+    and not is_flat(geometry.designed(at.map(i => @before.points[i])))
+}
+
+// The points that the outline passes through, which leaves out the control points.
+fn Versions.anchors(self) -> List<Size> { [0] + pack.spans(@after.kinds).map(span => span.last) }
+
+// Each anchor that lands on a different one is listed once, however many outlines share it.
+fn add_merged(edit found: List<Finding>, outlines: [Versions]) {
+  var first_at = Map<pack.Point, (Size, Point)>(), seen = Set<Point>()
+  for outline in outlines {
+    for i in outline.anchors() {
+      point = outline.before.points[i]
+      if seen.has(point) { continue }
+      seen.add(point)
+      (other_outline, other) =
+        first_at.get_or_insert(outline.after.points[i], (outline.index, point))
+      if other != point {
+        found.push(:merged(outline.index, point, other_outline, other))
+      }
+    }
+  }
+}
+
+fn add_flat_curves(edit found: List<Finding>, outline: Versions) {
+  points = outline.before.points
+  for span in pack.spans(outline.after.kinds) {
+    if outline.has_flattened(List.filled_by(span.last - span.first + 1, i => span.first + i)) {
+      found.push(:flat_curve(outline.index, points[span.first], points[span.last]))
+    }
+  }
+}
+
+data Edge { from: Size, to: Size, is_line: Bool }
+
+// The edges all the way round, without lines that had no length in the design.
+fn Versions.edges(self) -> List<Edge> {
+  points = @before.points
+  drawn = pack.spans(@before.kinds).map(span => {
+    Edge { from: span.first, to: span.last, is_line: span.last == span.first + 1 }
+  })
+
+  closing = Edge { from: points.size - 1, to: 0, is_line: true }
+  (drawn + [closing]).filter(edge => not edge.is_line or points[edge.from] != points[edge.to])
+}
+
+// A corner that has landed on its neighbor is left to add_merged.
+fn add_flat_corners(edit found: List<Finding>, outline: Versions) {
+  edges = outline.edges()
+  points = outline.after.points
+  for i, arriving in edges {
+    leaving = edges[(i + 1) % edges.size]
+    if not arriving.is_line or not leaving.is_line { continue }
+    (from, corner, to) = (arriving.from, arriving.to, leaving.to)
+    is_apart = points[from] != points[corner] and points[corner] != points[to]
+    if is_apart and outline.has_flattened([from, corner, to]) {
+      found.push(:flat_corner(outline.index, outline.before.points[corner]))
+    }
+  }
+}
+
+pub fn of_icon(before: design.Icon, after: pack.Icon) -> List<Finding> {
+  var found = List<Finding>(), visible = List<Versions>()
+  for index, outcome in collapse.of_outlines(after.outlines) {
+    if outcome is some(how) {
+      found.push(:collapsed(index, how))
+    } else {
+      visible.push(Versions { index, before: before.outlines[index], after: after.outlines[index] })
+    }
+  }
+
+  // An outline that's gone would only repeat that news for each of its details.
+  add_merged(edit found, visible)
+  for outline in visible {
+    add_flat_curves(edit found, outline)
+    add_flat_corners(edit found, outline)
+  }
+
+  found
+}

@@ -1,0 +1,43 @@
+import ./report
+import ./snap
+import ./source
+
+// The findings for a path, with one cell to each unit.
+fn lost_from(path: Str) -> List<Text> {
+  icon = source.read_icons("icon a 24 {path}")[0]
+  of_icon(icon, snap.snap_icon(icon, 24)).map(report.finding_text)
+}
+
+test "shared edges, straight curves and repeated points in the design aren't losses" {
+  expect lost_from("M0 0H4.4V4H0z M4.4 0H9V4H4.4V0z").is_empty()
+  expect lost_from("M0 0Q2 0 4 0h0H6V4z").is_empty()
+}
+
+test "an outline that's gone is reported once, without its details" {
+  expect lost_from("M0 0H9V9z M1 1h.3q.1 .1 0 .3z")
+    == ["outline 2 collapses to nothing: it's a single point"]
+  expect lost_from("M1 1V9H9V8.8H1.2V1z") == ["outline 1 collapses to nothing: it encloses no area"]
+}
+
+test "a thin ring, and a thin frame with two panes" {
+  expect lost_from("M1 1H9V9H1z M1.2 1.2V8.8H8.8V1.2z")
+    == ["outline 2 collapses to nothing: it and outline 1 cancel out"]
+  expect lost_from("M1 1H9V9H1z M1.2 1.2V8.8H4.9V1.2z M5.1 1.2V8.8H8.8V1.2z").first()
+    == "outline 3 collapses to nothing: it and those before it, from outline 1 on, cancel out"
+}
+
+test "a short edge disappears, and a gap closes" {
+  expect lost_from("M0 0H5V.25L9 4H0z") == ["outline 1: (5, 0.25) merges with (5, 0)"]
+  expect lost_from("M0 0H4V4z M4.1 4H9V9z")
+    == ["outline 2: (4.1, 4) merges with (4, 4) of outline 1"]
+}
+
+test "a shallow curve goes flat" {
+  expect lost_from("M0 0Q3 -.4 9 0V9z") == ["outline 1: the curve from (0, 0) to (9, 0) goes flat"]
+}
+
+test "a shallow corner goes flat, even where the outline starts or ends" {
+  path =
+    each("M0 0L3 -.4L9 0V9z", "M3 -.4L9 0V9L0 0z", "M3 -.4L9 0V9L0 0L3 -.4", "M9 0V9L0 0L3 -.4")
+  expect lost_from(path) == ["outline 1: the corner at (3, -0.4) goes flat"]
+}
