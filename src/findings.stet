@@ -2,7 +2,7 @@
 
 import ./collapse { Collapse }
 import ./design { Point }
-import ./geometry { is_flat }
+import ./geometry { Mirror, is_flat, is_symmetric }
 import ./pack
 
 // Outlines are named by their indexes, and points by where the designer put them.
@@ -11,6 +11,7 @@ pub type Finding =
   | merged(outline: Size, point: Point, other_outline: Size, other: Point)
   | flat_curve(outline: Size, from: Point, to: Point)
   | flat_corner(outline: Size, corner: Point)
+  | uneven(outline: Size?, Mirror)  // With no outline, it's about the whole icon.
 
 // An outline before and after snapping. The two have the same segments.
 data Versions { index: Size, before: read design.Outline, after: read pack.Outline }
@@ -77,6 +78,13 @@ fn add_flat_corners(edit found: List<Finding>, outline: Versions) {
   }
 }
 
+// Snapping keeps every mirror that's on a grid line, so these can only be between grid lines.
+fn lost_mirrors(outlines: [Versions]) -> List<Mirror> {
+  before = outlines.flat_map(outline => geometry.designed(outline.before.points))
+  after = outlines.flat_map(outline => geometry.snapped(outline.after.points))
+  Mirror.all.filter(mirror => is_symmetric(before, mirror) and not is_symmetric(after, mirror))
+}
+
 pub fn of_icon(before: design.Icon, after: pack.Icon) -> List<Finding> {
   var found = List<Finding>(), visible = List<Versions>()
   for index, outcome in collapse.of_outlines(after.outlines) {
@@ -92,6 +100,11 @@ pub fn of_icon(before: design.Icon, after: pack.Icon) -> List<Finding> {
   for outline in visible {
     add_flat_curves(edit found, outline)
     add_flat_corners(edit found, outline)
+    for mirror in lost_mirrors([outline]) { found.push(:uneven(outline.index, mirror)) }
+  }
+
+  if visible.size > 1 {
+    for mirror in lost_mirrors(visible) { found.push(:uneven(none, mirror)) }
   }
 
   found

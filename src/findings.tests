@@ -41,3 +41,20 @@ test "a shallow corner goes flat, even where the outline starts or ends" {
     each("M0 0L3 -.4L9 0V9z", "M3 -.4L9 0V9L0 0z", "M3 -.4L9 0V9L0 0L3 -.4", "M9 0V9L0 0L3 -.4")
   expect lost_from(path) == ["outline 1: the corner at (3, -0.4) goes flat"]
 }
+
+test "symmetry about a line between grid lines is reported if it's lost" {
+  reason = "no longer match, as its middle is between grid lines"
+  expect lost_from("M1 0H4L2.5 5z") == ["outline 1: left and right {reason}"]
+  expect lost_from("M0 1V4L5 2.5z") == ["outline 1: top and bottom {reason}"]
+  expect lost_from("M1 0H2.4V3H1z M4.2 0H5.6V3H4.2z") == ["the whole icon: left and right {reason}"]
+  expect lost_from("M1 0H6L4 5H3z").is_empty()
+}
+
+type Tenths = Int where 1 <= it <= 200
+
+test "symmetry about a grid line is never lost" (line: u8, half: List<(Tenths, Tenths)>) {
+  right = half.map(((x, y)) => "{10 * Int(line) + x}e-1 {y}e-1")
+  left = half.map(((x, y)) => "{10 * Int(line) - x}e-1 {y}e-1").reversed()
+  path = "M{line} 0 {(right + left).join(" ")}"
+  expect not lost_from(path).any(finding => finding.contains("left and right"))
+}

@@ -24,3 +24,18 @@ pub fn is_flat(places: [Place]) -> Bool {
   other = places.first_where(place => place != first) else return true
   places.all(place => are_in_line(first, other, place))
 }
+
+pub table Mirror | halves: Str {
+  vertical       | "left and right"
+  horizontal     | "top and bottom"
+}
+
+// Returns whether the places are their own image in a mirror through their middle.
+pub fn is_symmetric(places: [Place], mirror: Mirror) -> Bool {
+  pairs =
+    places.map(place => if mirror is :vertical { (place.x, place.y) } else { (place.y, place.x) })
+  (low, _) = pairs.min() else return true
+  (high, _) = pairs.max() else return true
+  present = Set.of(pairs)
+  pairs.all(((across, along)) => present.has((high - (across - low), along)))
+}

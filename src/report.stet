@@ -49,6 +49,10 @@ pub fn finding_text(finding: Finding) -> Text {
       "{outline_text(outline)}: the curve from {point_text(from)} to {point_text(to)} goes flat"
     :flat_corner(outline, corner) =>
       "{outline_text(outline)}: the corner at {point_text(corner)} goes flat"
+    :uneven(outline, mirror) => {
+      subject = outline.map(outline_text) else "the whole icon"
+      "{subject}: {mirror.halves} no longer match, as its middle is between grid lines"
+    }
   }
 }
 
