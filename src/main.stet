@@ -1,4 +1,5 @@
 // iconpath write SOURCE --out PACK [--grid CELLS]
+// iconpath show PACK
 
 import cli
 import io
@@ -6,6 +7,8 @@ import system
 import ./comparison { Compared }
 import ./design
 import ./encoder
+import ./legacy { Legacy }
+import ./listing
 import ./pack { Grid, Pack }
 import ./report
 import ./snap
@@ -15,7 +18,8 @@ import ./source
 data Options { command: Command }
 
 type Command =
-  | write(Write)  // snap and encode icons, and report on them
+  | write(Write)          // snap and encode icons, and report on them
+  | show(pack: cli.File)  // print what the old decoder reads from a pack
 
 data Write {
   source: cli.File,  // the designers' icons
@@ -84,9 +88,19 @@ fn write(options: Write) {
   save(options.out.path(), compared)
 }
 
+fn show(file: cli.File) {
+  bytes = read_input(file)
+  decoded = Legacy.decode(bytes) catch e {
+    fail failure(:bad_input, "{file}: {e.problem} (after {e.offset.with_noun("byte", "bytes")})")
+  }
+
+  print(listing.text(decoded.pack))
+}
+
 fn run(command: Command) {
   match command {
     :write(options) => write(options)
+    :show(file) => show(file)
   }
 }
 

@@ -43,6 +43,24 @@ test "what collapses on a coarse grid is reported, and still written" with scena
   })
 }
 
+test "show prints the snapped points, with shared and mirrored ones intact" with scenarios {
+  with_tool(() => {
+    write_file("in", "icon a 24 M12 .5Q2.5 4 2.5 9.5H12z m0 0q9.5 3.5 9.5 9h-9.5z")
+    expect run_command("write in -o out -g 24").exit_code == 0
+    expect run_command("show out") == CommandResult {
+      stdout: "icon a 24\nM12 0 Q2 4 2 10 L12 10 Z\nM12 0 Q22 4 22 10 L12 10 Z\n",
+    }
+  })
+}
+
+test "show refuses what isn't a whole pack" with scenarios {
+  with_tool(() => {
+    expect run_command("show in") == refusal(1, "in: it isn't an icon pack (after 0 bytes)")
+    write_file("out", bytes_of("08 00"))
+    expect run_command("show out") == refusal(1, "out: it's cut short (after 11 bytes)")
+  })
+}
+
 test "a mistake in the source leaves the earlier pack alone" with scenarios {
   with_tool(() => {
     write_file("in", "icon a 24\nM0 0 L1")

@@ -24,6 +24,9 @@ expect_exit 0 "$PROGRAM" write in --out pack --grid 24
 cmp expected pack
 expect_text out 'whole file'
 
+expect_exit 0 "$PROGRAM" show pack
+expect_text out 'M0 0 L3 0 L3 2 L6 2 L6 4 L9 4 L9 6 L0 6 Z'
+
 expect_exit 2 "$PROGRAM" write missing --out pack
 expect_text err 'no such file or folder'
 
