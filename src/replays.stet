@@ -39,31 +39,32 @@ fn Turn.shape(self, shape: Shape) -> Shape {
   }
 }
 
-// Returns how many steps from `at` on are drawn by a replay that starts at step `source`.
-fn matching_steps(all: [Step], at: Size, source: Size, turn: Turn) -> Size {
-  require source < at < all.size
+// Returns whether a replay from step `source`, at `at`, gets the step `ahead` steps later right.
+fn Turn.matches(self, all: [Step], source: Size, at: Size, ahead: Size) -> Bool {
+  require source < at and at + ahead < all.size
 
-  limit = min(max_steps, all.size - at)
-  for count in 0..limit {
-    from = if turn.is_backward { source - count } else { source + count }
-    if from < 0 or turn.shape(all[from].shape) != all[at + count].shape { return count }
-  }
-
-  limit
+  from = if @is_backward { source - ahead } else { source + ahead }
+  from >= 0 and @shape(all[from].shape) == all[at + ahead].shape
 }
 
 // Every replay takes two bytes and can be cut short, so only the longest is of interest.
 pub fn longest(all: [Step], at: Size) -> Replay? {
   require at < all.size
 
+  limit = min(max_steps, all.size - at)
   var best: Replay? = none
   for turn in Turn.all {
     wanted = turn.shape(all[at].shape)
     for distance in 1..=min(max_distance, at) {
-      if all[at - distance].shape != wanted { continue }
-      step_count = matching_steps(all, at, at - distance, turn)
+      source = at - distance
+      if all[source].shape != wanted { continue }
+
+      // Testing the step that would beat the best comes first, as most near misses fail there.
+      if not turn.matches(all, source, at, best?.step_count else 0) { continue }
+      var step_count = 1
+      while step_count < limit and turn.matches(all, source, at, step_count) { step_count += 1 }
       if step_count > (best?.step_count else 0) { best = Replay { turn, distance, step_count } }
-      if step_count == max_steps { return best }
+      if step_count == limit { return best }
     }
   }
 
