@@ -63,6 +63,8 @@ type Pen {
 fn Pen.close(edit self) {
   if @points.is_empty() { return }
   @at = @points[0]
+
+  // allow(slow-guard): it runs once for each outline, so it adds one pass over the points.
   @finished.push(Outline { kinds: replace(edit @kinds, []), points: replace(edit @points, []) })
 }
 
