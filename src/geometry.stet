@@ -37,5 +37,5 @@ pub fn is_symmetric(places: [Place], mirror: Mirror) -> Bool {
   (low, _) = pairs.min() else return true
   (high, _) = pairs.max() else return true
   present = Set.of(pairs)
-  pairs.all(((across, along)) => present.has((high - (across - low), along)))
+  pairs.all(((across, along)) => present.has((Length(high - (across - low)), along)))
 }

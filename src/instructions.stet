@@ -1,5 +1,6 @@
 // Lists the instructions that can draw an icon's next steps, and spells them as FORMAT.md says.
 
+import ./old_size
 import ./pack { Point }
 import ./replays { Replay }
 import ./steps { Step }
@@ -23,9 +24,17 @@ table Form           | opcode: u8 {
   smooth_cubic       | 0x60
 }
 
+spec fn count_size(count: Int) -> Int {
+  if count < 128 { 1 } else { 1 + count_size(count / 128) }
+}
+
 pub fn put_count(edit bytes: List<u8>, count: Size) {
+  claim bytes.size == (old bytes).size + count_size(count)
+
   var rest: Size = count
   while rest >= 128 {
+    invariant bytes.size + count_size(rest) == (old bytes).size + count_size(count)
+
     bytes.push(u8(128 + rest % 128))
     rest /= 128
   }
@@ -34,6 +43,8 @@ pub fn put_count(edit bytes: List<u8>, count: Size) {
 }
 
 fn put_number(edit bytes: List<u8>, number: steps.Offset) {
+  claim bytes.size == (old bytes).size + old_size.of_number(number)
+
   put_count(edit bytes, if number < 0 { -2 * number - 1 } else { 2 * number })
 }
 
@@ -44,6 +55,8 @@ fn spell_numbers(numbers: [steps.Offset]) -> List<u8> {
 }
 
 fn spell_points(points: [Point]) -> List<u8> {
+  claim result.size == old_size.of_points(points)
+
   var bytes = List<u8>()
   for point in points {
     put_number(edit bytes, point.x)
@@ -70,29 +83,67 @@ fn Form.operands(self, step: Step) -> List<u8>? {
   }
 }
 
-// Adds an instruction in this form for the first step, one for the first two, and so on.
-fn add_runs(edit found: List<Instruction>, form: Form, next: [Step]) {
-  var operands = List<u8>()
-  for index, step in next.first_items(max_run) {
-    operands.append(form.operands(step) else return)
-    found.push(Instruction { step_count: index + 1, bytes: [form.opcode + u8(index)] + operands })
+spec fn is_absolute(form: Form, shape: steps.Shape) -> Bool {
+  match shape {
+    :move(_) => form is :absolute_move
+    :line(_) => form is :absolute_line
+    :quadratic(_, _) => form is :absolute_quadratic
+    :cubic(_, _, _) => form is :absolute_cubic
   }
 }
 
-// Adds the replay, and each shorter one that it starts with.
-fn add_replays(edit found: List<Instruction>, replay: Replay) {
-  for index in 0..replay.step_count {
-    bytes: List<u8> = [replay.turn.opcode + u8(index), u8(replay.distance - 1)]
-    found.push(Instruction { step_count: index + 1, bytes })
+// Whether one of these takes just this step, in as many bytes as the old writer would.
+pub spec fn has_old_spelling(options: [Instruction], step: Step) -> Bool {
+  any option in options {
+    option.step_count == 1 and option.bytes.size == 1 + old_size.of_points(step.points)
   }
+}
+
+// Returns an instruction in this form for the first step, one for the first two, and so on.
+fn runs(form: Form, next: [Step]) -> List<Instruction> {
+  require next.size > 0
+  claim every run in result { 1 <= run.step_count <= next.size }
+  claim if is_absolute(form, next[0].shape) { has_old_spelling(result, next[0]) }
+
+  var found = List<Instruction>(), operands = List<u8>()
+  for index, step in next.first_items(max_run) {
+    invariant every run in found { 1 <= run.step_count <= next.size }
+    invariant if index == 0 { operands.is_empty() }
+    invariant if index > 0 and is_absolute(form, next[0].shape) { has_old_spelling(found, next[0]) }
+
+    operands.append(form.operands(step) else break)
+    found.push(Instruction { step_count: index + 1, bytes: [form.opcode + u8(index)] + operands })
+  }
+
+  found
+}
+
+// Returns the replay, and each shorter one that it starts with.
+fn prefixes(replay: Replay) -> List<Instruction> {
+  claim every prefix in result { 1 <= prefix.step_count <= replay.step_count }
+
+  List.filled_by(replay.step_count, index => {
+    bytes: List<u8> = [replay.turn.opcode + u8(index), u8(replay.distance - 1)]
+    Instruction { step_count: index + 1, bytes }
+  })
 }
 
 // Returns the instructions that can start at step `at`.
 pub fn candidates(all: [Step], at: Size) -> List<Instruction> {
   require at < all.size
+  claim every option in result { 1 <= option.step_count <= all.size - at }
+  claim has_old_spelling(result, all[at])
 
   var found = List<Instruction>()
-  for form in Form.all { add_runs(edit found, form, all[at..]) }
-  if replays.longest(all, at) is some(replay) { add_replays(edit found, replay) }
+  for index, form in Form.all {
+    invariant every option in found { 1 <= option.step_count <= all.size - at }
+    invariant every earlier in 0..index {
+      if is_absolute(Form.all[earlier], all[at].shape) { has_old_spelling(found, all[at]) }
+    }
+
+    found.append(runs(form, all[at..]))
+  }
+
+  if replays.longest(all, at) is some(replay) { found.append(prefixes(replay)) }
   found
 }

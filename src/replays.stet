@@ -50,6 +50,7 @@ fn Turn.matches(self, all: [Step], source: Size, at: Size, ahead: Size) -> Bool 
 // Every replay takes two bytes and can be cut short, so only the longest is of interest.
 pub fn longest(all: [Step], at: Size) -> Replay? {
   require at < all.size
+  claim if result is some(replay) { replay.step_count <= all.size - at }
 
   limit = min(max_steps, all.size - at)
   var best: Replay? = none
