@@ -3,6 +3,7 @@
 import ./collapse { Collapse }
 import ./design { Point }
 import ./geometry { Mirror, is_flat, is_symmetric }
+import ./moments { Moments }
 import ./pack
 
 // Outlines are named by their indexes, and points by where the designer put them.
@@ -85,27 +86,46 @@ fn lost_mirrors(outlines: [Versions]) -> List<Mirror> {
   Mirror.all.filter(mirror => is_symmetric(before, mirror) and not is_symmetric(after, mirror))
 }
 
+fn lost_details(outlines: [Versions]) -> List<Finding> {
+  var found = List<Finding>()
+  add_merged(edit found, outlines)
+  for outline in outlines {
+    add_flat_curves(edit found, outline)
+    add_flat_corners(edit found, outline)
+    for mirror in lost_mirrors([outline]) { found.push(:uneven(outline.index, mirror)) }
+  }
+
+  if outlines.size > 1 {
+    for mirror in lost_mirrors(outlines) { found.push(:uneven(none, mirror)) }
+  }
+
+  found
+}
+
+pub spec fn lists_collapse(found: [Finding], index: Int) -> Bool {
+  any finding in found { finding is :collapsed(outline, _) and outline == index }
+}
+
 pub fn of_icon(before: design.Icon, after: pack.Icon) -> List<Finding> {
-  var found = List<Finding>(), visible = List<Versions>()
-  for index, outcome in collapse.of_outlines(after.outlines) {
+  // An outline that's a point or a line, or is measured as filling nothing, is always listed.
+  claim every i, outline in after.outlines {
+    if collapse.is_thin(outline) or moments.of_outline(outline) == Moments.zero() {
+      lists_collapse(result, i)
+    }
+  }
+
+  outcomes = collapse.of_outlines(after.outlines)
+  var collapsed = List<Finding>(), visible = List<Versions>()
+  for index, outcome in outcomes {
+    invariant every i in 0..index { outcomes[i] is none or lists_collapse(collapsed, i) }
+
     if outcome is some(how) {
-      found.push(:collapsed(index, how))
+      collapsed.push(:collapsed(index, how))
     } else {
       visible.push(Versions { index, before: before.outlines[index], after: after.outlines[index] })
     }
   }
 
   // An outline that's gone would only repeat that news for each of its details.
-  add_merged(edit found, visible)
-  for outline in visible {
-    add_flat_curves(edit found, outline)
-    add_flat_corners(edit found, outline)
-    for mirror in lost_mirrors([outline]) { found.push(:uneven(outline.index, mirror)) }
-  }
-
-  if visible.size > 1 {
-    for mirror in lost_mirrors(visible) { found.push(:uneven(none, mirror)) }
-  }
-
-  found
+  collapsed + lost_details(visible)
 }
