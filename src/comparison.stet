@@ -30,6 +30,12 @@ pub fn compare(snapped: Pack, bytes: [u8]) -> Compared {
     any Legacy.decode(given) returned decoded { given == result.bytes and decoded.pack == snapped }
   }
 
+  claim if succeeds {
+    any Legacy.encode(given) returned encoding {
+      given == snapped and result.bytes.size <= encoding.size
+    }
+  }
+
   old_encoding = Legacy.encode(snapped)
   old_sizes = decode_exactly(old_encoding, snapped, :old_differs).icon_sizes
   new_sizes = decode_exactly(bytes, snapped, :new_differs).icon_sizes

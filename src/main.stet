@@ -14,6 +14,17 @@ import ./report
 import ./snap
 import ./source
 
+// Nothing is saved until it has passed the comparison, and the report on it has been printed.
+claim before save(_, saved) {
+  any comparison.compare(snapped, _) returned passed {
+    passed == saved and any report.text(_, reported, _) returned text {
+      reported == snapped and print(text) returned _
+    }
+  }
+}
+
+claim never uses files except [files.read, save]
+
 // Writes vector icons in a compact byte format.
 data Options { command: Command }
 
@@ -57,10 +68,14 @@ fn read_designs(file: cli.File) -> List<design.Icon> {
 }
 
 fn print(text: Str) {
+  claim if succeeds { io.write_stdout(text) returned _ }
+
   io.write_stdout(text) catch e { fail failure(:cannot_write, e.unquoted()) }
 }
 
 fn save(out: Path, compared: Compared) {
+  claim before io.save(_, bytes, _) { bytes == compared.bytes }
+
   io.save(out, compared.bytes) catch e { fail failure(:cannot_write, e.unquoted()) }
 }
 
