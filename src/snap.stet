@@ -49,7 +49,14 @@ pub spec fn Scale.takes(self, from: design.Outline, to: pack.Outline) -> Bool {
   }
 }
 
+pub spec fn Scale.fits(self, outline: design.Outline) -> Bool {
+  every point in outline.points {
+    -32768 <= @nearest_line(point.x) <= 32767 and -32768 <= @nearest_line(point.y) <= 32767
+  }
+}
+
 fn Scale.snap_outline(self, outline: design.Outline) -> pack.Outline? {
+  claim (result is not none) == @fits(outline)
   claim if result is some(snapped) { @takes(outline, snapped) }
 
   var points = List<pack.Point>()
@@ -63,6 +70,9 @@ fn Scale.snap_outline(self, outline: design.Outline) -> pack.Outline? {
 }
 
 pub fn snap_icon(icon: design.Icon, grid: Grid) -> pack.Icon {
+  claim succeeds
+    == every outline in icon.outlines { Scale { width: icon.width, grid }.fits(outline) }
+
   // Every point is kept, and goes to its nearest grid lines.
   claim if succeeds {
     result.name == icon.name
