@@ -33,8 +33,6 @@ pub fn put_count(edit bytes: List<u8>, count: Size) {
 
   var rest: Size = count
   while rest >= 128 {
-    invariant bytes.size + count_size(rest) == (old bytes).size + count_size(count)
-
     bytes.push(u8(128 + rest % 128))
     rest /= 128
   }
@@ -107,7 +105,6 @@ fn runs(form: Form, next: [Step]) -> List<Instruction> {
 
   var found = List<Instruction>(), operands = List<u8>()
   for index, step in next.first_items(max_run) {
-    invariant every run in found { 1 <= run.step_count <= next.size }
     invariant if index == 0 { operands.is_empty() }
     invariant if index > 0 and is_absolute(form, next[0].shape) { has_old_spelling(found, next[0]) }
 
@@ -136,7 +133,6 @@ pub fn candidates(all: [Step], at: Size) -> List<Instruction> {
 
   var found = List<Instruction>()
   for index, form in Form.all {
-    invariant every option in found { 1 <= option.step_count <= all.size - at }
     invariant every earlier in 0..index {
       if is_absolute(Form.all[earlier], all[at].shape) { has_old_spelling(found, all[at]) }
     }

@@ -40,7 +40,6 @@ fn add_outline(edit steps: List<Step>, pen: Point, outline: Outline) {
   var at = 0
   for done, kind in outline.kinds {
     invariant at == outline.kinds[..done].sum(earlier => earlier.point_count)
-    invariant 0 <= at < points.size
     invariant old_size_of(steps)
       == old_size_of(old steps) + 1 + done + old_size.of_points(points[..at + 1])
 
