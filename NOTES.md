@@ -24,3 +24,18 @@
 - An icon's name is unique in its file, and capitals count. An icon may have no outlines.
 - A path may have one comma after any number, and a comment between any two of its parts.
 - A subpath that's only a move is an outline too, so it's written, and reported as collapsed.
+- A number with more than 9 decimal places is refused and not rounded, since rounding could part
+  points that coincide.
+- A point halfway between grid lines goes to the even one. So 1.5 and 2.5 both go to 2.
+- Edges are shared through their points. A point in the middle of another outline's slanted edge
+  snaps by itself, and may leave that edge by a fraction of a cell.
+- An outline that had no area in the design is reported as collapsed too.
+- Outlines that together fill nothing, such as a thin ring's rim and hole, are reported as collapsed
+  if they're any two, or a consecutive run. Other groups show only as merged points.
+- "Fills nothing" means that its area and its first and second moments are all 0. That misses no
+  empty outline, but also reports a rare one that crosses itself into perfectly balanced lobes.
+- The details that are reported are: different points that land together (apart from control
+  points), a curve or a corner between two lines that goes flat, and lost symmetry of an outline or
+  a whole icon. They're left out for an outline that's reported as collapsed.
+- The report numbers outlines from 1, gives points in the design's units, and rounds savings down.
+- `--out` replaces an existing file, but is refused if it's the source.
