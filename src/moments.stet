@@ -5,13 +5,17 @@
 // fills nothing, all of these moments are 0. The area alone (a = b = 0) is also 0 for an hourglass,
 // whose halves wind opposite ways, so the moments up to a + b = 2 are kept too.
 
-import arrays
 import ./pack { Outline, Point }
 
 pub type Moments { values: [i128; 6] = [0; 6] }
 
 pub fn Moments.zero() -> Moments { Moments {} }
-pub fn Moments.negated(self) -> Moments { Moments { values: arrays.map(@values, value => -value) } }
+
+pub fn Moments.negated(self) -> Moments {
+  var opposite = Moments.zero()
+  for i, value in @values { opposite.values[i] = -value }
+  opposite
+}
 
 pub fn Moments.add(edit self, other: Moments) {
   for i, value in other.values { @values[i] += value }
@@ -55,7 +59,10 @@ fn of_segment(points: [Point]) -> Moments {
   by_x = product(area, x)
   by_y = product(area, y)
   integrands = [area, by_x, by_y, product(by_x, x), product(by_x, y), product(by_y, y)]
-  Moments { values: arrays.map(integrands, scaled_integral) }
+
+  var measured = Moments.zero()
+  for i, integrand in integrands { measured.values[i] = scaled_integral(integrand) }
+  measured
 }
 
 pub fn of_outline(outline: Outline) -> Moments {

@@ -1,4 +1,3 @@
-import arrays
 import ./samples { Sketch, outline, polygon }
 
 fn area_of(shape: Outline) -> i128 { of_outline(shape).values[0] / 27_720 }
@@ -31,7 +30,7 @@ test "nor does one that comes back along the same curve in two halves" (xs: [i8;
 }
 
 fn there_and_back_in_halves(controls: [i8; 4]) -> List<Int> {
-  [a, b, c, d] = arrays.map(controls, control => 8 * Int(control))
+  [a, b, c, d] = controls.map(control => 8 * Int(control)) else panic("a cubic has four points")
   middle = (a + 3 * b + 3 * c + d) / 8
   [a, b, c, d, (c + d) / 2, (b + 2 * c + d) / 4, middle, (a + 2 * b + c) / 4, (a + b) / 2, a]
 }
