@@ -3,8 +3,9 @@
 ## Open questions about the spec
 - **Mirrored about which line?** Any two points at one height are mirrored about some line, and a
   grid can't keep them all. The program keeps symmetry about every horizontal and vertical grid
-  line, which includes the icon's two center lines, and about the icon's diagonals. An outline that
-  is symmetric about a line between grid lines may come out uneven, and is then reported.
+  line, which includes the icon's two center lines, and about the icon's two diagonals. An outline
+  that is symmetric about a horizontal or vertical line between grid lines may come out uneven, and
+  is then reported. Symmetry about any other slanted line may be lost with no report.
 - **Are outlines filled or stroked?** They're taken as closed and filled, by the nonzero rule. So an
   outline "collapses to nothing" when it encloses no area on the grid.
 - **Should a collapse stop the run?** It doesn't. The outline is written as it snapped, it's
@@ -16,7 +17,8 @@
 1. The application draws exactly the snapped points, from the new encoding as from the old.
 2. No icon takes more bytes than the old writer gave it.
 3. Points that coincided still coincide, so a shared edge never opens.
-4. Mirrored points stay mirrored.
+4. Two points of an icon stay mirrored if their mirror is a horizontal or vertical grid line, or one
+   of the two diagonals from corner to corner of the icon.
 5. No point moves by more than half a cell, across or down.
 6. An outline that collapses to nothing is always reported.
 

@@ -6,6 +6,7 @@
 
 import ./design { Length, Width }
 import ./pack { Coordinate, Grid }
+import ./promises { Axis }
 
 // A point of this icon is too far outside it for the format.
 pub data OutOfRange { icon: Text }
@@ -37,6 +38,35 @@ pub proof fn keeps_center_mirror(scale: Scale, a: Length, b: Length) {
   keeps_mirrors(scale, a, b, scale.grid / 2)
 }
 
+pub spec fn Scale.takes_point(self, from: design.Point, to: pack.Point) -> Bool {
+  to.x == @nearest_line(from.x) and to.y == @nearest_line(from.y)
+}
+
+// A mirror of points is a mirror of their lengths. The rising diagonal mirrors each point's x to
+// the other's y, about the center.
+proof fn keeps_mirrored_points(
+  scale: Scale,
+  axis: Axis,
+  p: design.Point,
+  q: design.Point,
+  p_snapped: pack.Point,
+  q_snapped: pack.Point,
+) {
+  require scale.takes_point(p, p_snapped) and scale.takes_point(q, q_snapped)
+  require axis.mirrors_in_design(p, q, scale.width, scale.grid)
+  claim axis.mirrors_on_grid(p_snapped, q_snapped, scale.grid)
+
+  match axis {
+    :vertical(line) => keeps_mirrors(scale, p.x, q.x, line)
+    :horizontal(line) => keeps_mirrors(scale, p.y, q.y, line)
+    :falling_diagonal => {}
+    :rising_diagonal => {
+      keeps_center_mirror(scale, p.x, q.y)
+      keeps_center_mirror(scale, p.y, q.x)
+    }
+  }
+}
+
 // Two edges may meet, but they never change sides.
 pub proof fn keeps_order(scale: Scale, a: Length, b: Length) {
   require a <= b
@@ -44,9 +74,9 @@ pub proof fn keeps_order(scale: Scale, a: Length, b: Length) {
 }
 
 pub spec fn Scale.takes(self, from: design.Outline, to: pack.Outline) -> Bool {
-  to.kinds == from.kinds and to.points.size == from.points.size and every i, point in from.points {
-    to.points[i].x == @nearest_line(point.x) and to.points[i].y == @nearest_line(point.y)
-  }
+  to.kinds == from.kinds
+    and to.points.size == from.points.size
+    and every i, point in from.points { @takes_point(point, to.points[i]) }
 }
 
 pub spec fn Scale.fits(self, outline: design.Outline) -> Bool {
@@ -69,18 +99,20 @@ fn Scale.snap_outline(self, outline: design.Outline) -> pack.Outline? {
   pack.Outline { kinds: outline.kinds, points }
 }
 
+pub spec fn takes_icon(from: design.Icon, to: pack.Icon, grid: Grid) -> Bool {
+  to.name == from.name
+    and to.outlines.size == from.outlines.size
+    and every i, outline in from.outlines {
+      Scale { width: from.width, grid }.takes(outline, to.outlines[i])
+    }
+}
+
 pub fn snap_icon(icon: design.Icon, grid: Grid) -> pack.Icon {
   claim succeeds
     == every outline in icon.outlines { Scale { width: icon.width, grid }.fits(outline) }
 
   // Every point is kept, and goes to its nearest grid lines.
-  claim if succeeds {
-    result.name == icon.name
-      and result.outlines.size == icon.outlines.size
-      and every i, outline in icon.outlines {
-        Scale { width: icon.width, grid }.takes(outline, result.outlines[i])
-      }
-  }
+  claim if succeeds { takes_icon(icon, result, grid) }
 
   scale = Scale { width: icon.width, grid }
   var outlines = List<pack.Outline>()
@@ -91,19 +123,32 @@ pub fn snap_icon(icon: design.Icon, grid: Grid) -> pack.Icon {
   pack.Icon { name: icon.name, outlines }
 }
 
-// Two points of an icon that coincided still do, whichever outlines they're in.
-pub proof fn keeps_shared_points(
-  icon: design.Icon,
-  grid: Grid,
-  a: Size,
-  i: Size,
-  b: Size,
-  j: Size,
-) {
-  require a < icon.outlines.size and i < icon.outlines[a].points.size
-  require b < icon.outlines.size and j < icon.outlines[b].points.size
-  require icon.outlines[a].points[i] == icon.outlines[b].points[j]
-  claim if snap_icon(icon, grid) returns snapped {
-    snapped.outlines[a].points[i] == snapped.outlines[b].points[j]
+// Going to the nearest grid lines keeps an icon's shared and mirrored points.
+pub proof fn keeps_promises(before: design.Icon, after: pack.Icon, grid: Grid) {
+  require takes_icon(before, after, grid)
+  claim promises.hold_for_icon(before, after, grid)
+
+  scale = Scale { width: before.width, grid }
+  prove every axis: Axis { promises.keeps_mirror(before, after, grid, axis) } by {
+    prove every a, one in before.outlines {
+      every b, other in before.outlines {
+        every i, p in one.points {
+          every j, q in other.points {
+            if axis.mirrors_in_design(p, q, before.width, grid) {
+              axis.mirrors_on_grid(after.outlines[a].points[i], after.outlines[b].points[j], grid)
+            }
+          }
+        }
+      }
+    } by {
+      keeps_mirrored_points(
+        scale,
+        axis,
+        p,
+        q,
+        after.outlines[a].points[i],
+        after.outlines[b].points[j],
+      )
+    }
   }
 }

@@ -1,0 +1,92 @@
+// What a designer can count on, as relations between an icon that was drawn and one on the grid.
+// The claims about snapping are measured against these, so they call nothing of snap.stet's.
+
+import ./design { Width }
+import ./pack { Grid }
+
+// The mirrors that are kept. Grid lines are counted from the icon's top left corner, so the center
+// lines are at half of the grid.
+pub type Axis =
+  | vertical(line: Int)
+  | horizontal(line: Int)
+  | falling_diagonal  // From the icon's top left corner to its bottom right.
+  | rising_diagonal   // From its bottom left corner to its top right.
+
+// In the design, grid line n is at n * width / grid.
+pub spec fn Axis.mirrors_in_design(
+  self,
+  p: design.Point,
+  q: design.Point,
+  width: Width,
+  grid: Grid,
+) -> Bool {
+  match self {
+    :vertical(line) => (p.x + q.x) * grid == 2 * line * width and p.y == q.y
+    :horizontal(line) => (p.y + q.y) * grid == 2 * line * width and p.x == q.x
+    :falling_diagonal => p.x == q.y and p.y == q.x
+    :rising_diagonal => p.x + q.y == width and p.y + q.x == width
+  }
+}
+
+pub spec fn Axis.mirrors_on_grid(self, p: pack.Point, q: pack.Point, grid: Grid) -> Bool {
+  match self {
+    :vertical(line) => p.x + q.x == 2 * line and p.y == q.y
+    :horizontal(line) => p.y + q.y == 2 * line and p.x == q.x
+    :falling_diagonal => p.x == q.y and p.y == q.x
+    :rising_diagonal => p.x + q.y == grid and p.y + q.x == grid
+  }
+}
+
+// The two have the same name, outlines and segments, so their points pair up by position.
+pub spec fn keeps_parts(before: design.Icon, after: pack.Icon) -> Bool {
+  after.name == before.name
+    and after.outlines.size == before.outlines.size
+    and every a, outline in before.outlines {
+      after.outlines[a].kinds == outline.kinds
+        and after.outlines[a].points.size == outline.points.size
+    }
+}
+
+// No point moves by more than half a cell, across or down.
+pub spec fn keeps_places(before: design.Icon, after: pack.Icon, grid: Grid) -> Bool {
+  keeps_parts(before, after) and every a, outline in before.outlines {
+    every i, p in outline.points {
+      2 * (after.outlines[a].points[i].x * before.width - p.x * grid).abs() <= before.width
+        and 2 * (after.outlines[a].points[i].y * before.width - p.y * grid).abs() <= before.width
+    }
+  }
+}
+
+// Two points that coincided still do, whichever outlines they're in.
+pub spec fn keeps_shared_points(before: design.Icon, after: pack.Icon) -> Bool {
+  keeps_parts(before, after) and every a, one in before.outlines {
+    every b, other in before.outlines {
+      every i, p in one.points {
+        every j, q in other.points {
+          if p == q { after.outlines[a].points[i] == after.outlines[b].points[j] }
+        }
+      }
+    }
+  }
+}
+
+// Two points that were mirrored about this axis still are, whichever outlines they're in.
+pub spec fn keeps_mirror(before: design.Icon, after: pack.Icon, grid: Grid, axis: Axis) -> Bool {
+  keeps_parts(before, after) and every a, one in before.outlines {
+    every b, other in before.outlines {
+      every i, p in one.points {
+        every j, q in other.points {
+          if axis.mirrors_in_design(p, q, before.width, grid) {
+            axis.mirrors_on_grid(after.outlines[a].points[i], after.outlines[b].points[j], grid)
+          }
+        }
+      }
+    }
+  }
+}
+
+pub spec fn hold_for_icon(before: design.Icon, after: pack.Icon, grid: Grid) -> Bool {
+  keeps_places(before, after, grid)
+    and keeps_shared_points(before, after)
+    and every axis: Axis { keeps_mirror(before, after, grid, axis) }
+}
