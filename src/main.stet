@@ -9,7 +9,8 @@ import ./design
 import ./encoder
 import ./legacy { Legacy }
 import ./listing
-import ./pack { Grid, Pack }
+import ./pack { Grid }
+import ./promises
 import ./report
 import ./snap
 import ./source
@@ -20,6 +21,23 @@ claim before save(_, saved) {
     passed == saved and any report.text(_, reported, _) returned text {
       reported == snapped and print(text) returned _
     }
+  }
+}
+
+// What's saved goes where the command line said. It decodes to the icons of the source that was
+// named there, all of them and in order, on the grid that was asked for, with every promise kept.
+claim before io.save(path, bytes, _) {
+  any cli.read<Options>(_, _, _, _, _) returned options {
+    options.command is :write(asked)
+      and path == asked.out.path()
+      and any io.read(from, _) returned contents {
+        from == asked.source.path() and any source.read_icons(text) returned designs {
+          text.bytes == contents
+            and any Legacy.decode(given) returned decoded {
+              given == bytes and promises.hold_for_pack(designs, decoded.pack, asked.grid)
+            }
+        }
+      }
   }
 }
 
@@ -89,11 +107,10 @@ fn write(options: Write) {
     fail failure(:cannot_start, "--out would overwrite the source")
   }
 
-  icons = designs.map(icon => snap.snap_icon(icon, options.grid)) catch e {
+  snapped = snap.snap_pack(designs, options.grid) catch e {
     fail failure(:bad_input, "{e.icon}: a point is outside -32768 to 32767 cells on this grid")
   }
 
-  snapped = Pack { grid: options.grid, icons }
   compared = comparison.compare(snapped, encoder.encode(snapped)) catch e {
     fail failure(:mismatch, "{e.message}, so nothing was written")
   }

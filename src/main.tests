@@ -53,6 +53,25 @@ test "show prints the snapped points, with shared and mirrored ones intact" with
   })
 }
 
+test "the pack has every icon in order, each scaled from its own width to the grid" with scenarios {
+  with_tool(() => {
+    write_file("in", "icon z 24 M0 0H24V6z\nicon blank 1\nicon a 2.5 M0 0H1V2.5z M1 1H2V2z")
+    expect run_command("write in -o out -g 20").exit_code == 0
+    stdout = """
+      icon z 20
+      M0 0 L20 0 L20 5 Z
+      icon blank 20
+      icon a 20
+      M0 0 L8 0 L8 20 Z
+      M8 8 L16 8 L16 16 Z
+
+      """
+    expect run_command("show out") == CommandResult { stdout }
+    expect run_command("write in -o out").exit_code == 0
+    expect run_command("show out").stdout.starts_with("icon z 240\nM0 0 L240 0 L240 60 Z\n")
+  })
+}
+
 test "show refuses what isn't a whole pack" with scenarios {
   with_tool(() => {
     expect run_command("show in") == refusal(1, "in: it isn't an icon pack (after 0 bytes)")

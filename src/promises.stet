@@ -2,7 +2,7 @@
 // The claims about snapping are measured against these, so they call nothing of snap.stet's.
 
 import ./design { Width }
-import ./pack { Grid }
+import ./pack { Grid, Pack }
 
 // The mirrors that are kept. Grid lines are counted from the icon's top left corner, so the center
 // lines are at half of the grid.
@@ -89,4 +89,11 @@ pub spec fn hold_for_icon(before: design.Icon, after: pack.Icon, grid: Grid) -> 
   keeps_places(before, after, grid)
     and keeps_shared_points(before, after)
     and every axis: Axis { keeps_mirror(before, after, grid, axis) }
+}
+
+// The pack is on this grid, and has all of the designs in order, and nothing else.
+pub spec fn hold_for_pack(designs: [design.Icon], snapped: Pack, grid: Grid) -> Bool {
+  snapped.grid == grid
+    and snapped.icons.size == designs.size
+    and every n, icon in designs { hold_for_icon(icon, snapped.icons[n], grid) }
 }

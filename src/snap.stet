@@ -5,7 +5,7 @@
 // treats both sides of every grid line alike, which rounding up or away from the center wouldn't.
 
 import ./design { Length, Width }
-import ./pack { Coordinate, Grid }
+import ./pack { Coordinate, Grid, Pack }
 import ./promises { Axis }
 
 // A point of this icon is too far outside it for the format.
@@ -151,4 +151,19 @@ pub proof fn keeps_promises(before: design.Icon, after: pack.Icon, grid: Grid) {
       )
     }
   }
+}
+
+pub fn snap_pack(designs: [design.Icon], grid: Grid) -> Pack {
+  claim succeeds == every icon in designs {
+    every outline in icon.outlines { Scale { width: icon.width, grid }.fits(outline) }
+  }
+
+  claim if succeeds { promises.hold_for_pack(designs, result, grid) }
+
+  icons = designs.map(icon => snap_icon(icon, grid))
+  prove every n, icon in designs { promises.hold_for_icon(icon, icons[n], grid) } by {
+    keeps_promises(icon, icons[n], grid)
+  }
+
+  Pack { grid, icons }
 }
