@@ -11,6 +11,8 @@ pub type Compared {
   pub readonly whole_file: Sizes,
   pub readonly icons: List<Sizes>,
 }
+  // No icon has grown, even if the others would make up for it.
+  claim every sizes in @icons { sizes.new_bytes <= sizes.old_bytes }
 
 // Any of these is a bug in an encoder or in the decoder.
 pub table Mismatch | message: Str {
@@ -25,6 +27,12 @@ fn decode_exactly(bytes: [u8], snapped: Pack, mismatch: Mismatch) -> Decoded {
   decoded
 }
 
+spec fn was_decoded(bytes: [u8], snapped: Pack, icon_sizes: [Size]) -> Bool {
+  any Legacy.decode(given) returned decoded {
+    given == bytes and decoded.pack == snapped and decoded.icon_sizes == icon_sizes
+  }
+}
+
 pub fn compare(snapped: Pack, bytes: [u8]) -> Compared {
   claim if succeeds {
     any Legacy.decode(given) returned decoded { given == result.bytes and decoded.pack == snapped }
@@ -33,6 +41,16 @@ pub fn compare(snapped: Pack, bytes: [u8]) -> Compared {
   claim if succeeds {
     any Legacy.encode(given) returned encoding {
       given == snapped and result.bytes.size <= encoding.size
+    }
+  }
+
+  // The sizes are those of the two encodings, and of their icons as the decoder counts them.
+  claim if succeeds {
+    any Legacy.encode(given) returned encoding {
+      given == snapped
+        and result.whole_file == Sizes { old_bytes: encoding.size, new_bytes: bytes.size }
+        and was_decoded(encoding, snapped, result.icons.map(sizes => sizes.old_bytes))
+        and was_decoded(result.bytes, snapped, result.icons.map(sizes => sizes.new_bytes))
     }
   }
 

@@ -1,4 +1,4 @@
-import ./samples { bytes_of, pack_of, polygon }
+import ./samples { bytes_of, from_hex, pack_of, polygon }
 
 fn corner() -> Pack { pack_of([polygon([(0, 0), (2, 0), (2, 2)])]) }
 
@@ -15,6 +15,20 @@ test "a wrong point, a missing one or damaged bytes are refused" {
 
 test "a longer spelling of the same points is refused" {
   expect compare(corner(), bytes_of("08 8000 00  10 0400  10 0404")) fails Mismatch.larger
+}
+
+test "one icon that has grown is refused, though the whole file has shrunk" {
+  two = Pack { grid: 24, icons: corner().icons + corner().icons }
+  (short, long) = ("01 61  08 0000  48 04  50 04  00", "01 61  08 8000 00  10 0400  10 0404  00")
+  bytes = concat(["ICP1", from_hex(each("18 02 {short} {long}", "18 02 {long} {short}"))])
+  expect bytes.size < Legacy.encode(two).size
+  expect compare(two, bytes) fails Mismatch.larger
+}
+
+test "the right points under another name or on another grid are refused" {
+  header = each("18 01 01 62", "1a 01 01 61")
+  bytes = concat(["ICP1", from_hex("{header}  08 0000  48 04  50 04  00")])
+  expect compare(corner(), bytes) fails Mismatch.new_differs
 }
 
 test "the old writer is checked too" {

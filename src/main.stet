@@ -41,6 +41,11 @@ claim before io.save(path, bytes, _) {
   }
 }
 
+// The pack never replaces its own source.
+claim before io.save(path, _, _) {
+  every io.read(from, _) returned _ { io.is_same_file(from, path) returned false }
+}
+
 claim never uses files except [files.read, save]
 
 // Writes vector icons in a compact byte format.
@@ -137,6 +142,11 @@ fn run(command: Command) {
 }
 
 fn main() -> u8 {
+  // `write` exits with 0 just when its pack has been saved.
+  claim every cli.read<Options>(_, _, _, _, _) returned options {
+    (options.command is :write(_) and result == 0) == (io.save returned _)
+  }
+
   options = cli.read<Options>("iconpath") catch e { return cli.report(e) }
   run(options.command) catch e {
     return io.report(e.trouble.exit_code, "iconpath: {system.unquoted_line(e.message)}")

@@ -106,6 +106,15 @@ test "a wrong command line is refused" with scenarios {
   })
 }
 
+test "no pack is written if the comparison fails" with scenarios {
+  Legacy.encode.answer_next(bytes_of("08 0000"))
+  with_tool(() => {
+    expect run_command("write in -o out")
+      == refusal(4, "the old encoding doesn't decode to the snapped points, so nothing was written")
+    expect read_file("out") == "earlier"
+  })
+}
+
 test "no pack is written if its report can't be printed" with scenarios {
   with_tool(() => {
     process = start_command("write in -o out")

@@ -33,5 +33,15 @@ expect_text err 'no such file or folder'
 expect_exit 3 "$PROGRAM" write in --out missing/pack
 expect_text err 'no such file or folder'
 
+# The source is safe under any of its names.
+cp in original
+ln -s in soft
+ln in hard
+for name in ./in soft hard; do
+  expect_exit 2 "$PROGRAM" write in --out "$name"
+  expect_text err 'would overwrite the source'
+done
+cmp original in
+
 expect_exit 0 "$PROGRAM" --help
 expect_text out usage
