@@ -21,6 +21,11 @@ pub spec fn is_thin(outline: Outline) -> Bool {
   }
 }
 
+// It's a point or a line, or it's measured as filling nothing.
+pub spec fn draws_nothing(outline: Outline) -> Bool {
+  is_thin(outline) or moments.of_outline(outline) == Moments.zero()
+}
+
 fn by_itself(outline: Outline, filled: Moments) -> Collapse? {
   claim if is_thin(outline) or filled == Moments.zero() { result is not none }
 

@@ -3,7 +3,6 @@
 import ./collapse { Collapse }
 import ./design { Point }
 import ./geometry { Mirror, is_flat, is_symmetric }
-import ./moments { Moments }
 import ./pack
 
 // Outlines are named by their indexes, and points by where the designer put them.
@@ -109,9 +108,7 @@ pub spec fn lists_collapse(found: [Finding], index: Int) -> Bool {
 pub fn of_icon(before: design.Icon, after: pack.Icon) -> List<Finding> {
   // An outline that's a point or a line, or is measured as filling nothing, is always listed.
   claim every i, outline in after.outlines {
-    if collapse.is_thin(outline) or moments.of_outline(outline) == Moments.zero() {
-      lists_collapse(result, i)
-    }
+    if collapse.draws_nothing(outline) { lists_collapse(result, i) }
   }
 
   outcomes = collapse.of_outlines(after.outlines)

@@ -41,6 +41,15 @@ claim before io.save(path, bytes, _) {
   }
 }
 
+// By then one report has been printed, which names each outline that has collapsed in those bytes.
+claim before io.save(_, bytes, _) {
+  io.write_stdout.calls.size == 1 and any io.write_stdout(printed) returned _ {
+    any Legacy.decode(given) returned decoded {
+      given == bytes and report.announces_every_collapse(printed, decoded.pack)
+    }
+  }
+}
+
 // The pack never replaces its own source.
 claim before io.save(path, _, _) {
   every io.read(from, _) returned _ { io.is_same_file(from, path) returned false }
@@ -143,6 +152,7 @@ fn run(command: Command) {
 
 fn main() -> u8 {
   // `write` exits with 0 just when its pack has been saved.
+  claim cli.read<Options> called
   claim every cli.read<Options>(_, _, _, _, _) returned options {
     (options.command is :write(_) and result == 0) == (io.save returned _)
   }

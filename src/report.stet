@@ -1,5 +1,7 @@
 // What `write` prints.
 
+part proofs/report
+
 import unicode
 import ./comparison { Compared, Sizes }
 import ./collapse { Collapse }
@@ -39,6 +41,11 @@ fn collapse_text(how: Collapse) -> Text {
 }
 
 pub fn finding_text(finding: Finding) -> Text {
+  claim ends_like_a_finding(result)
+  claim if finding is :collapsed(index, _) {
+    result.starts_with("outline {index + 1} collapses to nothing: ")
+  }
+
   match finding {
     :collapsed(outline, how) => "{outline_text(outline)} collapses to nothing: {collapse_text(how)}"
     :merged(outline, point, other_outline, other) => {
@@ -56,14 +63,74 @@ pub fn finding_text(finding: Finding) -> Text {
   }
 }
 
+// A line of the report, other than its first, starts with this.
+pub spec fn starts_a_line(report: [u8], start: [u8]) -> Bool {
+  opaque
+  report.contains("\n" + start)
+}
+
+// The report says that the icon's outline at this index has collapsed.
+pub spec fn announces(report: [u8], icon: Text, index: Int) -> Bool {
+  starts_a_line(report, "{icon}: outline {index + 1} collapses to nothing: ")
+}
+
+pub spec fn is_all_clear(report: [u8]) -> Bool { report.ends_with("\nNothing collapsed.\n") }
+
+// Each outline that draws nothing has its line, and the report doesn't then give the all-clear.
+pub spec fn announces_every_collapse(report: [u8], snapped: Pack) -> Bool {
+  every icon in snapped.icons {
+    every index, outline in icon.outlines {
+      if collapse.draws_nothing(outline) {
+        announces(report, icon.name, index) and not is_all_clear(report)
+      }
+    }
+  }
+}
+
+// Adds a line for each finding, with the line break before it.
+fn add_findings(edit lines: Text, icon: Text, found: [Finding]) {
+  claim lines.starts_with(old lines)
+  claim every finding in found { starts_a_line(lines, "{icon}: {finding_text(finding)}") }
+  claim every index: Size {
+    if findings.lists_collapse(found, index) { announces(lines, icon, index) }
+  }
+
+  claim if found.is_empty() { lines == old lines } else { ends_like_a_finding(lines) }
+
+  for finding in found {
+    spec earlier = lines
+    wording = finding_text(finding)
+    lines.add("\n{icon}: {wording}")
+    proof keeps_lines(earlier, lines)
+    proof adds_line(earlier, "{icon}: {wording}", lines)
+  }
+}
+
 // The table of sizes, and then a line for each finding.
 pub fn text(designs: [design.Icon], snapped: Pack, compared: Compared) -> Text {
-  var lines = ""
-  for i, icon in snapped.icons {
-    for finding in findings.of_icon(designs[i], icon) {
-      lines.add("{icon.name}: {finding_text(finding)}\n")
+  require designs.size == snapped.icons.size
+  claim every i, icon in snapped.icons {
+    every finding in findings.of_icon(designs[i], icon) {
+      starts_a_line(result, "{icon.name}: {finding_text(finding)}")
     }
   }
 
-  "{size_table(snapped, compared)}\n{if lines.is_empty() { "Nothing collapsed.\n" } else { lines }}"
+  claim announces_every_collapse(result, snapped)
+  claim is_all_clear(result)
+    == every i, icon in snapped.icons { findings.of_icon(designs[i], icon).is_empty() }
+
+  var lines = ""
+  for i, icon in snapped.icons {
+    spec earlier = lines
+    add_findings(edit lines, icon.name, findings.of_icon(designs[i], icon))
+    proof keeps_lines(earlier, lines)
+  }
+
+  if lines.is_empty() { lines = "\nNothing collapsed." }
+  sizes = size_table(snapped, compared)
+  proof keeps_lines_between(sizes, lines, "\n")
+  "{sizes}{lines}\n"
 }
+
+// No finding ends with a period, so none can pass for "Nothing collapsed."
+spec fn ends_like_a_finding(lines: [u8]) -> Bool { lines.size > 0 and not lines.ends_with(".") }

@@ -1,0 +1,47 @@
+import ./encoder
+import ./snap
+import ./source
+
+// The report on a source, with 24 cells across each icon.
+fn report_on(icons: Str) -> Text {
+  designs = source.read_icons(icons)
+  snapped = snap.snap_pack(designs, 24)
+  text(designs, snapped, comparison.compare(snapped, encoder.encode(snapped)))
+}
+
+test "every finding has a line under its own icon's name, with collapses first" {
+  icons = """
+    icon first 24 M0 0H5V.25L9 4H0z M1 1h.2v.2z M2 2h.2v5z
+    icon fine 24 M0 0H9V9z
+    icon last 48 M3 3
+    """
+  expect report_on(icons) == """
+    icon        old bytes  new bytes  saved
+    first              40         30    25%
+    fine               15         13    13%
+    last                9          9     0%
+    whole file         70         58    17%
+
+    first: outline 2 collapses to nothing: it's a single point
+    first: outline 3 collapses to nothing: it's a straight line
+    first: outline 1: (5, 0.25) merges with (5, 0)
+    last: outline 1 collapses to nothing: it's a single point
+
+    """
+}
+
+test "one finding in any icon withholds the all-clear" {
+  (fine, lossy) = ("M0 0H9V9z", each("M3 3", "M0 0H5V.25L9 4H0z"))
+  (a, b, c) = each((lossy, fine, fine), (fine, lossy, fine), (fine, fine, lossy))
+  expect not report_on("icon a 24 {a} icon b 24 {b} icon c 24 {c}").contains("Nothing collapsed")
+}
+
+test "a source with no icons has a report too" {
+  expect report_on("") == """
+    icon        old bytes  new bytes  saved
+    whole file          6          6     0%
+
+    Nothing collapsed.
+
+    """
+}
