@@ -1,5 +1,7 @@
 // Finds the snapped outlines that draw nothing.
 
+part proofs/collapse
+
 import ./geometry
 import ./moments { Moments }
 import ./pack { Outline }
@@ -21,53 +23,133 @@ pub spec fn is_thin(outline: Outline) -> Bool {
   }
 }
 
-// It's a point or a line, or it's measured as filling nothing.
-pub spec fn draws_nothing(outline: Outline) -> Bool {
-  is_thin(outline) or moments.of_outline(outline) == Moments.zero()
+// It's the last of some consecutive outlines that together fill nothing. It may be the only one.
+spec fn ends_empty_run(measures: [Moments], index: Int) -> Bool {
+  0 <= index < measures.size
+    and any first in 0..index + 1 { moments.add_up_to_nothing(measures[first..index + 1]) }
+}
+
+// How many of the outlines that this one would undo haven't been undone by one like it.
+spec fn left_to_undo(earlier: [Moments], filled: Moments) -> Int {
+  earlier.count(other => other.undoes(filled)) - earlier.count(other => other == filled)
+}
+
+// What it means for an icon's outline to collapse to nothing.
+pub spec fn has_collapsed(outlines: [Outline], index: Int) -> Bool {
+  opaque
+  measures = outlines.map(moments.of_outline)
+  0 <= index < outlines.size
+    and (is_thin(outlines[index])
+      or ends_empty_run(measures, index)
+      or left_to_undo(measures[..index], measures[index]) > 0)
 }
 
 fn by_itself(outline: Outline, filled: Moments) -> Collapse? {
-  claim if is_thin(outline) or filled == Moments.zero() { result is not none }
+  claim (result is not none) == (is_thin(outline) or filled == Moments.zero())
 
   if outline.points.all(point => point == outline.points[0]) { return :point }
   if geometry.is_flat(geometry.snapped(outline.points)) { return :line }
   if filled == Moments.zero() { :no_area } else { none }
 }
 
-// What the outlines so far fill.
-type Ledger {
-  unpaired: Map<Moments, List<Size>> = Map(),
-  total: Moments = Moments.zero(),
-  index_after_total: Map<Moments, Size> = Map(),  // For each earlier total, the next outline.
-}
-
-fn Ledger.enter(edit self, index: Size, filled: Moments) -> Collapse? {
-  @index_after_total[@total] = index
-  @total.add(filled)
-  if edit @unpaired.get(filled.negated()) is some(opposites) and opposites.pop() is some(other) {
-    return :cancels(other)
+// For each outline, the earlier one that it undoes. None is in two pairs.
+fn partners(measures: [Moments]) -> List<Size?> {
+  claim result.size == measures.size
+  claim every i, filled in measures {
+    if filled != Moments.zero() {
+      (result[i] is not none) == (left_to_undo(measures[..i], filled) > 0)
+    }
   }
 
-  @unpaired.get_or_insert(filled, []).push(index)
-  :cancels_from(try @index_after_total.get(@total))
+  var found = List<Size?>(), unpaired = Map<Moments, List<Size>>()
+  for index, filled in measures {
+    invariant found.size == index
+    invariant every i in 0..index {
+      if measures[i] != Moments.zero() {
+        (found[i] is not none) == (left_to_undo(measures[..i], measures[i]) > 0)
+      }
+    }
+
+    invariant every key: Moments {
+      if key != Moments.zero() {
+        (unpaired.get(key)?.size else 0) == max(0, -left_to_undo(measures[..index], key))
+      }
+    }
+
+    opposite = filled.negated()
+    proof swaps_sides(measures[..index], filled, opposite)
+    if edit unpaired.get(opposite) is some(opposites) and opposites.pop() is some(other) {
+      found.push(other)
+    } else {
+      unpaired.get_or_insert(filled, []).push(index)
+      found.push(none)
+    }
+  }
+
+  found
+}
+
+// For each outline, where the shortest run that ends with it and fills nothing starts.
+fn run_starts(measures: [Moments]) -> List<Size?> {
+  claim result.size == measures.size
+  claim every i, start in result { (start is not none) == ends_empty_run(measures, i) }
+
+  var found = List<Size?>(), total = Moments.zero()
+  var index_after_total = Map<Moments, Size>()  // For each earlier total, the next outline.
+  for index, filled in measures {
+    invariant found.size == index and is_total(total, measures[..index])
+    invariant every i, start in found { (start is not none) == ends_empty_run(measures, i) }
+    invariant every key, first in index_after_total {
+      first < index and is_total(key, measures[..first])
+    }
+
+    invariant every first in 0..index {
+      every key: Moments {
+        if is_total(key, measures[..first]) { index_after_total.has(key) }
+      }
+    }
+
+    index_after_total[total] = index
+    total.add(filled)
+    found.push(index_after_total.get(total))
+  }
+
+  found
+}
+
+spec fn is_total(total: Moments, measures: [Moments]) -> Bool {
+  every k in 0..6 {
+    total.values[k] == measures.sum(measure => measure.values[k])
+  }
 }
 
 // Returns how each of an icon's outlines has collapsed, or none for one that hasn't.
 pub fn of_outlines(outlines: [Outline]) -> List<Collapse?> {
   claim result.size == outlines.size
-  claim every i, outline in outlines {
-    if is_thin(outline) { result[i] is not none }
+  claim every i, how in result { (how is not none) == has_collapsed(outlines, i) }
+
+  measures = outlines.map(moments.of_outline)
+  (undone, starts) = (partners(measures), run_starts(measures))
+  List.filled_by(outlines.size, i => {
+    if by_itself(outlines[i], measures[i]) is some(how) { return how }
+    if undone[i] is some(other) { return :cancels(other) }
+    :cancels_from(try starts[i])
+  })
+}
+
+// A ring whose hole has grown to its rim is never missed, whatever else the icon has: either the
+// first of the two has collapsed, or a later outline that undoes it has.
+pub proof fn no_ring_is_missed(outlines: [Outline], rim: Size, hole: Size) {
+  require every outline in outlines { moments.of_outline(outline) returns _ }
+  require rim < hole < outlines.size
+  require moments.of_outline(outlines[hole]).undoes(moments.of_outline(outlines[rim]))
+  claim has_collapsed(outlines, rim) or any later in rim + 1..hole + 1 {
+    moments.of_outline(outlines[later]).undoes(moments.of_outline(outlines[rim]))
+      and has_collapsed(outlines, later)
   }
 
-  claim every i, outline in outlines {
-    if moments.of_outline(outline) == Moments.zero() { result[i] is not none }
+  measures = outlines.map(moments.of_outline)
+  if measures[rim + 1..hole + 1].find_where(other => other.undoes(measures[rim])) is some(gap) {
+    first_opposite_is_paired(measures, rim, rim + 1 + gap)
   }
-
-  var found = List<Collapse?>(), ledger = Ledger {}
-  for index, outline in outlines {
-    filled = moments.of_outline(outline)
-    found.push(by_itself(outline, filled) else ledger.enter(index, filled))
-  }
-
-  found
 }

@@ -27,6 +27,44 @@ test "a smaller hole, a hole elsewhere or a second copy cancels nothing" {
   expect of_outlines([box(0, 4), each(hole(1, 3), hole(5, 9), box(0, 4))]) == [none, none]
 }
 
+// A strip that's 4 cells high, from one of these columns to another, is a box, a hole or a line.
+type Column = Int where 0 <= it <= 3
+
+fn paint_nothing(strips: [(Column, Column)]) -> Bool {
+  [0, 1, 2].all(cell => {
+    strips.count(((from, to)) => from <= cell < to)
+      == strips.count(((from, to)) => to <= cell < from)
+  })
+}
+
+test "strips are reported just when they paint nothing, alone, in pairs or in runs" (
+  strips: List<(Column, Column)>,
+) {
+  var is_paired = List.filled(strips.size, false)
+  for i, how in of_outlines(strips.map(((from, to)) => box(from, to))) {
+    (from, to) = strips[i]
+    before = List.filled_by(i + 1, n => n)
+    partner = before.find_last_where(n => n < i and strips[n] == (to, from) and not is_paired[n])
+    if from == to {
+      expect how == :line
+    } else if partner is some(other) {
+      expect how == :cancels(other)
+      is_paired[other] = true
+      is_paired[i] = true
+    } else if before.find_last_where(n => paint_nothing(strips[n..i + 1])) is some(first) {
+      expect how == :cancels_from(first)
+    } else {
+      expect how is none
+    }
+  }
+}
+
+test "a speck among outlines that cancel out hides nothing" {
+  speck = polygon([(9, 9)])
+  expect of_outlines([speck, box(0, 4), speck, hole(0, 1), speck, hole(1, 4), speck])
+    == [:point, none, :point, none, :point, :cancels_from(1), :point]
+}
+
 // The model paints a polygon by the nonzero rule. Its samples are finer than any gap between lines
 // through so few points, and are offset so that none is on such a line.
 fn paints_something(corners: [(Int, Int)]) -> Bool {

@@ -86,6 +86,8 @@ fn lost_mirrors(outlines: [Versions]) -> List<Mirror> {
 }
 
 fn lost_details(outlines: [Versions]) -> List<Finding> {
+  claim every finding in result { finding is not :collapsed(_, _) }
+
   var found = List<Finding>()
   add_merged(edit found, outlines)
   for outline in outlines {
@@ -106,15 +108,16 @@ pub spec fn lists_collapse(found: [Finding], index: Int) -> Bool {
 }
 
 pub fn of_icon(before: design.Icon, after: pack.Icon) -> List<Finding> {
-  // An outline that's a point or a line, or is measured as filling nothing, is always listed.
-  claim every i, outline in after.outlines {
-    if collapse.draws_nothing(outline) { lists_collapse(result, i) }
+  claim every i in 0..after.outlines.size {
+    lists_collapse(result, i) == collapse.has_collapsed(after.outlines, i)
   }
 
   outcomes = collapse.of_outlines(after.outlines)
   var collapsed = List<Finding>(), visible = List<Versions>()
   for index, outcome in outcomes {
-    invariant every i in 0..index { outcomes[i] is none or lists_collapse(collapsed, i) }
+    invariant every i in 0..outcomes.size {
+      lists_collapse(collapsed, i) == (i < index and outcomes[i] is not none)
+    }
 
     if outcome is some(how) {
       collapsed.push(:collapsed(index, how))

@@ -18,10 +18,50 @@ fn are_in_line(a: Place, b: Place, c: Place) -> Bool {
   i128(b.x - a.x) * (c.y - a.y) == i128(b.y - a.y) * (c.x - a.x)
 }
 
+pub spec fn has_no_area(a: Place, b: Place, c: Place) -> Bool {
+  (b.x - a.x) * (c.y - a.y) == (b.y - a.y) * (c.x - a.x)
+}
+
+// Three places on the line through two different ones make no triangle.
+proof fn share_a_line(first: Place, other: Place, a: Place, b: Place, c: Place) {
+  require first != other
+  require has_no_area(first, other, a), has_no_area(first, other, b), has_no_area(first, other, c)
+  claim has_no_area(a, b, c)
+
+  (across, down) = (other.x - first.x, other.y - first.y)
+  prove across * (b.y - a.y) == down * (b.x - a.x)
+  prove across * (c.y - a.y) == down * (c.x - a.x)
+  twice_area = (b.x - a.x) * (c.y - a.y) - (b.y - a.y) * (c.x - a.x)
+  prove across * twice_area == 0
+  prove down * twice_area == 0
+}
+
 // Returns whether one straight line goes through them all.
 pub fn is_flat(places: [Place]) -> Bool {
+  claim result == every a in places {
+    every b in places {
+      every c in places { has_no_area(a, b, c) }
+    }
+  }
+
   first = places.first() else return true
   other = places.first_where(place => place != first) else return true
+  prove if every place in places { has_no_area(first, other, place) } {
+    every a in places {
+      every b in places {
+        every c in places { has_no_area(a, b, c) }
+      }
+    }
+  } by {
+    prove every a in places {
+      every b in places {
+        every c in places { has_no_area(a, b, c) }
+      }
+    } by {
+      share_a_line(first, other, a, b, c)
+    }
+  }
+
   places.all(place => are_in_line(first, other, place))
 }
 

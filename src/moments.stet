@@ -7,17 +7,29 @@
 
 import ./pack { Outline, Point }
 
-pub type Moments { values: [i128; 6] = [0; 6] }
+pub type Moments { pub readonly values: [i128; 6] = [0; 6] }
 
 pub fn Moments.zero() -> Moments { Moments {} }
 
+pub spec fn Moments.undoes(self, other: Moments) -> Bool {
+  every k in 0..6 { @values[k] + other.values[k] == 0 }
+}
+
+pub spec fn add_up_to_nothing(measures: [Moments]) -> Bool {
+  every k in 0..6 { measures.sum(measure => measure.values[k]) == 0 }
+}
+
 pub fn Moments.negated(self) -> Moments {
+  claim result.undoes(self)
+
   var opposite = Moments.zero()
   for i, value in @values { opposite.values[i] = -value }
   opposite
 }
 
 pub fn Moments.add(edit self, other: Moments) {
+  claim every k in 0..6 { @values[k] == (old @values)[k] + other.values[k] }
+
   for i, value in other.values { @values[i] += value }
 }
 

@@ -76,11 +76,11 @@ pub spec fn announces(report: [u8], icon: Text, index: Int) -> Bool {
 
 pub spec fn is_all_clear(report: [u8]) -> Bool { report.ends_with("\nNothing collapsed.\n") }
 
-// Each outline that draws nothing has its line, and the report doesn't then give the all-clear.
+// Each outline that has collapsed has its line, and the report doesn't then give the all-clear.
 pub spec fn announces_every_collapse(report: [u8], snapped: Pack) -> Bool {
   every icon in snapped.icons {
-    every index, outline in icon.outlines {
-      if collapse.draws_nothing(outline) {
+    every index in 0..icon.outlines.size {
+      if collapse.has_collapsed(icon.outlines, index) {
         announces(report, icon.name, index) and not is_all_clear(report)
       }
     }
@@ -121,6 +121,24 @@ pub fn text(designs: [design.Icon], snapped: Pack, compared: Compared) -> Text {
 
   var lines = ""
   for i, icon in snapped.icons {
+    invariant every n in 0..i {
+      every finding in findings.of_icon(designs[n], snapped.icons[n]) {
+        starts_a_line(lines, "{snapped.icons[n].name}: {finding_text(finding)}")
+      }
+    }
+
+    invariant every n in 0..i {
+      every index in 0..snapped.icons[n].outlines.size {
+        if collapse.has_collapsed(snapped.icons[n].outlines, index) {
+          announces(lines, snapped.icons[n].name, index) and not lines.is_empty()
+        }
+      }
+    }
+
+    invariant lines.is_empty() or ends_like_a_finding(lines)
+    invariant lines.is_empty()
+      == every n in 0..i { findings.of_icon(designs[n], snapped.icons[n]).is_empty() }
+
     spec earlier = lines
     add_findings(edit lines, icon.name, findings.of_icon(designs[i], icon))
     proof keeps_lines(earlier, lines)
