@@ -3,6 +3,7 @@ import server/scenarios {
   CommandResult, check_all_or_nothing, read_file, read_file_bytes, run_command, start_command,
   write_file,
 }
+import ./drawing_model { Commands }
 import ./samples { bytes_of }
 
 const stairs = "icon a 24\nM0 0h3v2h3v2h3v2H0z\n"
@@ -69,6 +70,34 @@ test "the pack has every icon in order, each scaled from its own width to the gr
     expect run_command("show out") == CommandResult { stdout }
     expect run_command("write in -o out").exit_code == 0
     expect run_command("show out").stdout.starts_with("icon z 240\nM0 0 L240 0 L240 60 Z\n")
+  })
+}
+
+type Width = Int where 1 <= it <= 6
+type SmallGrid = Int where 2 <= it <= 12 and it % 2 == 0
+type Drawings = List<(Width, Commands)> where it.size <= 3
+
+test "any source is accepted, and its pack has the points that a plain model gives" (
+  drawings: Drawings,
+  grid: SmallGrid,
+) with scenarios {
+  var written = "", icons = List<pack.Icon>()
+  for n, (width, commands) in drawings {
+    written.add("icon i{n} {width}\n{drawing_model.path_data(commands)}\n")
+    outlines = drawing_model.outlines(commands).map(drawn => {
+      samples.outline(drawn.kinds, drawn.points.map(((x, y)) => {
+        (drawing_model.nearest_line(x, width, grid), drawing_model.nearest_line(y, width, grid))
+      }))
+    })
+
+    icons.push(pack.Icon { name: "i{n}", outlines })
+  }
+
+  with_tool(() => {
+    write_file("in", written)
+    expect run_command("write in -o out -g {grid}").exit_code == 0
+    saved = read_file_bytes("out") else panic("the pack is missing")
+    expect Legacy.decode(saved).pack == pack.Pack { grid, icons }
   })
 }
 

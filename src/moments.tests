@@ -12,6 +12,48 @@ test "known areas" {
   expect area_of(outline([:cubic], [(5, 0), (5, 4), (0, 4), (0, 0)])) == 12
 }
 
+// The integral of t^power from low to high, times power + 1.
+fn spread(low: Int, high: Int, power: Int) -> i128 {
+  i128(high.pow(power + 1)) - low.pow(power + 1)
+}
+
+test "all six moments of any box are those that calculus gives" (a: Point, b: Point) {
+  measured = of_outline(polygon([(a.x, a.y), (b.x, a.y), (b.x, b.y), (a.x, b.y)]))
+  for k, (x_power, y_power) in [(0, 0), (1, 0), (0, 1), (2, 0), (1, 1), (0, 2)] {
+    expect measured.values[k] * (y_power + 1)
+      == 27_720 * spread(a.x, b.x, x_power) * spread(a.y, b.y, y_power)
+  }
+}
+
+// Multiples of 12 keep each spelling's points on the grid, and these reach nearly to its edges.
+type Twelfth = Int where -2730 <= it <= 2730
+type Spot = (Twelfth, Twelfth)
+
+// Each point of the outline is a mix of the three spots, by weights that add up to 12.
+fn measure_mix(kinds: [pack.Kind], spots: [Spot; 3], mixes: [(Int, Int, Int)]) -> Moments {
+  [(ax, ay), (bx, by), (cx, cy)] = spots
+  points = mixes.map(((a, b, c)) => (a * ax + b * bx + c * cx, a * ay + b * by + c * cy))
+  of_outline(outline(kinds, points))
+}
+
+test "a quadratic measures the same as a cubic, or in two halves" (spots: [Spot; 3]) {
+  whole = measure_mix([:quadratic], spots, [(12, 0, 0), (0, 12, 0), (0, 0, 12)])
+  expect measure_mix([:cubic], spots, [(12, 0, 0), (4, 8, 0), (0, 8, 4), (0, 0, 12)]) == whole
+
+  halves = [(12, 0, 0), (6, 6, 0), (3, 6, 3), (0, 6, 6), (0, 0, 12)]
+  expect measure_mix([:quadratic, :quadratic], spots, halves) == whole
+}
+
+test "a straight edge measures the same as a curve, or in two parts" (spots: [Spot; 3]) {
+  a = (12, 0, 0)
+  b = (0, 12, 0)
+  c = (0, 0, 12)
+  triangle = measure_mix([:line, :line], spots, [a, b, c])
+  expect measure_mix([:quadratic, :line], spots, [a, (11, 1, 0), b, c]) == triangle
+  expect measure_mix([:line, :cubic], spots, [a, b, c, b, c]) == triangle
+  expect measure_mix([:line, :line, :line], spots, [b, c, (5, 0, 7), a]) == triangle
+}
+
 test "an outline that goes back the way it came has no moments" (sketch: Sketch<Point>) {
   out = sketch.outline(point => point)
   there_and_back = Outline {
