@@ -48,6 +48,13 @@ test "a level line joins a run when that's cheaper than its own opcode" {
   expect encode_outlines([polygon([(1, 1), (4, 1), (4, 6)])]) == from_hex("08 0202  48 06  50 0a")
 }
 
+test "one opcode draws eight steps, and no more" {
+  points = List.filled_by(10, n => (n, n * (n + 1) / 2))
+  eight = "08 0000  17 0202 0406 060c 0814 0a1e 0c2a 0e38 1048"
+  expect encode_outlines([polygon(points[..9])]) == from_hex(eight)
+  expect encode_outlines([polygon(points)]).size == from_hex(eight).size + 3
+}
+
 test "a smooth curve leaves out its first leg" {
   curves = outline([:quadratic, :cubic], [(0, 0), (1, 3), (3, 4), (5, 5), (9, 5), (9, 1)])
   expect encode_outlines([curves]) == from_hex("08 0000  18 0206 0608  60 0800 0007")

@@ -50,6 +50,46 @@ test "symmetry about a line between grid lines is reported if it's lost" {
   expect lost_from("M1 0H6L4 5H3z").is_empty()
 }
 
+test "a merged point is listed once, however many outlines share it" {
+  expect lost_from("M0 0H4V4z M4.1 4H9V9z M4.1 4V8H2z")
+    == ["outline 2: (4.1, 4) merges with (4, 4) of outline 1"]
+}
+
+test "a curve's end can merge, and its control points can't" {
+  expect lost_from("M0 0Q5 -4 9 0L9.2 0L7 9z") == ["outline 1: (9.2, 0) merges with (9, 0)"]
+  expect lost_from("M0 0C.2 0 5 -4 9 0V9z").is_empty()
+}
+
+test "a cubic goes flat only if all four of its points do" {
+  expect lost_from("M0 0C2 .4 4 0 9 0V9z")
+    == ["outline 1: the curve from (0, 0) to (9, 0) goes flat"]
+  expect lost_from("M0 0C2 .4 4 0 9 3V9z").is_empty()
+}
+
+test "where a line meets a curve or a loop, there's no corner to go flat" {
+  path =
+    each("M0 0L3 -.4Q5 -4 9 0V9z", "M0 0Q1 -4 3 -.4L9 0V9z", "M0 0L3 -.4c-2 -4 2 -4 0 0L9 0V9z")
+  expect lost_from(path).is_empty()
+}
+
+test "each detail names its own outline, after one that's fine and one that's gone" {
+  (path, lost) = each(
+    ("M0 0H5V.25L9 4H0z", "(5, 0.25) merges with (5, 0)"),
+    ("M0 0Q3 -.4 9 0V9z", "the curve from (0, 0) to (9, 0) goes flat"),
+    ("M0 0L3 -.4L9 0V9z", "the corner at (3, -0.4) goes flat"),
+    ("M1 0H4L2.5 5z", "left and right no longer match, as its middle is between grid lines"),
+  )
+
+  expect lost_from("M20 20h3v2z M15 15 {path}")
+    == ["outline 2 collapses to nothing: it's a single point", "outline 3: {lost}"]
+}
+
+test "lost symmetry is found outside the icon, and across three outlines" {
+  lost = "left and right no longer match, as its middle is between grid lines"
+  expect lost_from("M-4 0H-1L-2.5 5z") == ["outline 1: {lost}"]
+  expect lost_from("M1 0H2.4V3H1z M4.2 0H5.6V3H4.2z M1 5H5.6V7H1z") == ["the whole icon: {lost}"]
+}
+
 type Tenths = Int where 1 <= it <= 200
 
 test "symmetry about a grid line is never lost" (line: u8, half: List<(Tenths, Tenths)>) {

@@ -49,7 +49,8 @@ test "the decoder says what's wrong with a damaged pack" {
     == "a name is invalid"
   expect problem_in(bytes_of("00")) == "bytes follow the last icon"
   expect problem_in(bytes_of("10 0000")) == "an icon starts with no move"
-  expect problem_in(bytes_of("08 808004 00")) == "a point is out of range"
+  expect problem_in(bytes_of(each("08 808004 00", "08 00 808004", "08 818004 00", "08 00 818004")))
+    == "a point is out of range"
   expect problem_in(bytes_of("08 ffffffff10 00")) == "a number is too large"
   expect problem_in(bytes_of(each("01", "68", "7f"))) == "an opcode is unknown"
 }

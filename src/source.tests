@@ -1,4 +1,6 @@
 import ./design { unit }
+import ./legacy { Damaged, Legacy }
+import ./pack { Pack }
 
 fn problem_in(text: Str) -> Text {
   _ = read_icons(text) catch e { return "{e.line}:{e.column}: {e.message}" }
@@ -23,6 +25,27 @@ test "a mistake is named, with its line and column" {
   expect problem_in("icon a 24\nicon a 24") == "2:6: there's already an icon named a"
   expect problem_in("icon a\nM1 1") == "2:1: expected a number"
   expect problem_in(each("icon a 0", "icon a -1")) == "1:8: an icon's width must be above 0"
+}
+
+// If the two disagreed, the designer would be told that the comparison had failed.
+test "the source and the decoder allow the same bytes in a name" {
+  allowed = "-.0123456789ABCDEFGHIJKLMNOPQRSTUVWXYZ_abcdefghijklmnopqrstuvwxyz"
+  for byte in u8(33)..127 {
+    name = "a{Char(byte)}b"
+    is_allowed = allowed.bytes.has(byte)
+    expect (problem_in("icon {name} 24") == "none") == is_allowed
+
+    bytes = Legacy.encode(Pack { grid: 24, icons: [pack.Icon { name, outlines: [] }] })
+    if is_allowed {
+      expect Legacy.decode(bytes).pack.icons[0].name == name
+    } else {
+      expect Legacy.decode(bytes) fails Damaged { problem: "a name is invalid", .. }
+    }
+  }
+}
+
+test "capitals count in a name" {
+  expect read_icons("icon up 24 icon Up 24 icon UP 24").map(icon => icon.name) == ["up", "Up", "UP"]
 }
 
 test "a damaged file is read or refused" (position: u8, new_byte: u8?) {
