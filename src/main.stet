@@ -16,10 +16,14 @@ import ./snap
 import ./source
 
 // Nothing is saved until it has passed the comparison, and the report on it has been printed.
+// That report is on the same designs, points and sizes.
 claim before save(_, saved) {
   any comparison.compare(snapped, _) returned passed {
-    passed == saved and any report.text(_, reported, _) returned text {
-      reported == snapped and print(text) returned _
+    passed == saved and any report.text(designs, reported, sizes) returned text {
+      source.read_icons returned designs
+        and reported == snapped
+        and sizes == saved
+        and print(text) returned _
     }
   }
 }
@@ -55,7 +59,7 @@ claim before io.save(path, _, _) {
   every io.read(from, _) returned _ { io.is_same_file(from, path) returned false }
 }
 
-claim never uses files except [files.read, save]
+claim never uses files except [files.read, io.save]
 
 // Writes vector icons in a compact byte format.
 data Options { command: Command }
