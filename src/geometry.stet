@@ -27,13 +27,6 @@ proof fn share_a_line(first: Place, other: Place, a: Place, b: Place, c: Place) 
   require first != other
   require has_no_area(first, other, a), has_no_area(first, other, b), has_no_area(first, other, c)
   claim has_no_area(a, b, c)
-
-  (across, down) = (other.x - first.x, other.y - first.y)
-  prove across * (b.y - a.y) == down * (b.x - a.x)
-  prove across * (c.y - a.y) == down * (c.x - a.x)
-  twice_area = (b.x - a.x) * (c.y - a.y) - (b.y - a.y) * (c.x - a.x)
-  prove across * twice_area == 0
-  prove down * twice_area == 0
 }
 
 // Returns whether one straight line goes through them all.

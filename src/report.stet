@@ -1,7 +1,5 @@
 // What `write` prints.
 
-part proofs/report
-
 import unicode
 import ./comparison { Compared, Sizes }
 import ./collapse { Collapse }
@@ -101,7 +99,6 @@ fn add_findings(edit lines: Text, icon: Text, found: [Finding]) {
     spec earlier = lines
     wording = finding_text(finding)
     lines.add("\n{icon}: {wording}")
-    proof keeps_lines(earlier, lines)
     proof adds_line(earlier, "{icon}: {wording}", lines)
   }
 }
@@ -139,16 +136,20 @@ pub fn text(designs: [design.Icon], snapped: Pack, compared: Compared) -> Text {
     invariant lines.is_empty()
       == every n in 0..i { findings.of_icon(designs[n], snapped.icons[n]).is_empty() }
 
-    spec earlier = lines
     add_findings(edit lines, icon.name, findings.of_icon(designs[i], icon))
-    proof keeps_lines(earlier, lines)
   }
 
   if lines.is_empty() { lines = "\nNothing collapsed." }
-  sizes = size_table(snapped, compared)
-  proof keeps_lines_between(sizes, lines, "\n")
-  "{sizes}{lines}\n"
+  "{size_table(snapped, compared)}{lines}\n"
 }
 
 // No finding ends with a period, so none can pass for "Nothing collapsed."
 spec fn ends_like_a_finding(lines: [u8]) -> Bool { lines.size > 0 and not lines.ends_with(".") }
+
+// A line that has just been added is found by any start of it.
+proof fn adds_line(earlier: [u8], line: [u8], lines: [u8]) {
+  require lines == earlier + "\n" + line
+  claim every start: List<u8> {
+    if line.starts_with(start) { starts_a_line(lines, start) }
+  }
+}

@@ -6,7 +6,6 @@ proof fn swaps_sides(earlier: [Moments], filled: Moments, opposite: Moments) {
   require opposite.undoes(filled)
   claim left_to_undo(earlier, filled) == -left_to_undo(earlier, opposite)
 
-  prove every other: Moments { other.undoes(filled) == (other == opposite) }
   prove every other: Moments { other.undoes(opposite) == (other == filled) }
 }
 
