@@ -33,11 +33,13 @@
   snaps by itself, and may leave that edge by a fraction of a cell.
 - An outline that had no area in the design is reported as collapsed too.
 - Outlines that together fill nothing, such as a thin ring's rim and hole, are reported as collapsed
-  if they're any two, or a consecutive run. Other groups show only as merged points.
+  if they're any two, or a consecutive run. The line is about the last of them, and an outline is in
+  at most one pair. Other groups show only as merged points.
 - "Fills nothing" means that its area and its first and second moments are all 0. That misses no
   empty outline, but also reports a rare one that crosses itself into perfectly balanced lobes.
 - The details that are reported are: different points that land together (apart from control
   points), a curve or a corner between two lines that goes flat, and lost symmetry of an outline or
   a whole icon. They're left out for an outline that's reported as collapsed.
+- "Nothing collapsed." is printed only if no detail was lost either.
 - The report numbers outlines from 1, gives points in the design's units, and rounds savings down.
 - `--out` replaces an existing file, but is refused if it's the source.

@@ -32,23 +32,39 @@ input, 2 for a wrong command line or a file that can't be read, 3 if the report 
 be written, and 4 if the comparison failed. A run that fails never leaves part of a pack.
 
 ## How far it's checked
-**Proved**
-- Snapping keeps every point, and moves none by more than half a cell across or down. It refuses
-  only a point that's outside the format's range.
-- Points of an icon that coincided still coincide.
-- Points that were mirrored about a grid line, such as the icon's center line, still are.
+**Proved, of the pack that `write` saves.** These start at the icons that were read from SOURCE, and
+end at what the C decoder reads from the saved bytes. The reading and the decoder are only tested.
+- It has all of the source's icons, outlines and segments, in order, on the grid that was asked for.
+- No point has moved by more than half a cell, across or down.
+- Two points of an icon that coincided still coincide.
+- Two points of an icon stay mirrored if their mirror is a horizontal or vertical grid line, such as
+  a center line, or one of the icon's two diagonals. No other mirror is promised.
+- It's saved to `--out`, only after the comparison below has passed and the report has been printed,
+  and only if `--out` was found not to be the source. The exit code is 0 just when saving succeeds.
+
+**Proved, of the report.** These rest on the measure of what an outline fills, which is only tested.
+- An outline is listed as collapsed just when it's a point or a straight line, or is measured as
+  filling nothing: alone, as the last of a consecutive run, or with an earlier outline that no other
+  has cancelled. So of a rim and a hole that cancel out, the first or one that undoes it is listed.
+- Each such outline of the saved pack has a line with its icon's name and its number. The reason
+  that the line gives is only tested.
+- Every other finding has its line too. Finding and wording those lost details is only tested.
+- The report ends with "Nothing collapsed." just when there's no finding at all.
+
+**Also proved**
+- Snapping refuses a source only for a point that's outside the format's range.
 - An icon's instructions never take more bytes than FORMAT.md gives the old writer's.
-- An outline that snaps to a point or a straight line, or that's measured as filling nothing, is
-  always among its icon's findings. The measuring, and wording the findings, are only tested.
-- A pack is saved only after it has passed the comparison below, and its report has been printed.
 
 **Checked on every run:** the C decoder gives exactly the snapped points for both encodings, and the
-new one is no larger than the C writer's, for each icon and for the whole file.
+new one is no larger than the C writer's, for each icon and for the whole file. It isn't proved that
+the encoder's bytes pass this comparison. If they didn't, nothing would be saved.
 
-**Only tested:** reading the source, that the comparison passes, that no spelling is shorter
-(against a plain model), finding outlines that cancel each other and lost details, `show`, and all
-of the C code. The decoder is also run on damaged packs under the C compiler's sanitizers.
+**Only tested,** besides what's named above: that a valid source is accepted and passes the
+comparison, that no spelling is shorter, the table of sizes, `show`, and all of the C code. The
+whole command and the encoder are each compared with a plain model on generated icons. The decoder
+is also run on damaged packs under the C compiler's sanitizers.
 
 ## Where things are
 legacy/ is the old C library, which src/legacy.c calls in a sandbox. In src/, an icon goes through
-source, snap, encoder, comparison, findings and report, in that order.
+source, snap, encoder, comparison, findings and report, in that order. promises.stet states the
+rules about points, and the claims at the top of main.stet apply them to the saved file.
