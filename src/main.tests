@@ -73,6 +73,14 @@ test "the pack has every icon in order, each scaled from its own width to the gr
   })
 }
 
+test "a comment hides no icons in a source whose lines end with CR" with scenarios {
+  with_tool(() => {
+    write_file("in", "# A set\ricon a 24\rM0 0H9V9z\r")
+    expect run_command("write in -o out -g 24").exit_code == 0
+    expect run_command("show out") == CommandResult { stdout: "icon a 24\nM0 0 L9 0 L9 9 Z\n" }
+  })
+}
+
 type Width = Int where 1 <= it <= 6
 type SmallGrid = Int where 2 <= it <= 12 and it % 2 == 0
 type Drawings = List<(Width, Commands)> where it.size <= 3
