@@ -54,3 +54,29 @@ test "a damaged file is read or refused" (position: u8, new_byte: u8?) {
   if new_byte is some(byte) { bytes[index] = byte } else { bytes.truncate(index) }
   _ = problem_in(bytes.utf8_lossy())
 }
+
+table LineEnd | text: Str {
+  lf          | "\n"
+  cr_lf       | "\r\n"
+  cr          | "\r"
+}
+
+// How a line ends: perhaps with a comment, and then with any system's line break.
+data Ending { is_commented: Bool, line_end: LineEnd }
+
+fn laid_out(lines: [Str; 6], endings: [Ending; 6]) -> Text {
+  var text = ""
+  for i, line in lines {
+    comment = if endings[i].is_commented { "# icon c 1 M2 2" } else { "" }
+    text.add("{line} {comment}{endings[i].line_end.text}")
+  }
+
+  text
+}
+
+test "comments and line breaks change no icon, and no mistake's place" (endings: [Ending; 6]) {
+  expect read_icons(laid_out(["", "icon a", "24 M1", "2 h3", "icon b 9", "M4 5"], endings))
+    == read_icons("icon a 24 M1 2 h3 icon b 9 M4 5")
+  expect problem_in(laid_out(["", "icon a", "24 M1", "2 h3", "icon a 9", "M4 5"], endings))
+    == "5:6: there's already an icon named a"
+}
