@@ -25,6 +25,7 @@
 ## Other rules
 - An icon's name is unique in its file, and capitals count. An icon may have no outlines.
 - A path may have one comma after any number, and a comment between any two of its parts.
+- A line of the source, and so a comment, ends at LF, CR LF or CR.
 - A subpath that's only a move is an outline too, so it's written, and reported as collapsed.
 - A number with more than 9 decimal places is refused and not rounded, since rounding could part
   points that coincide.

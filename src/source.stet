@@ -30,7 +30,9 @@ fn read_width(edit scanner: Scanner) -> Width {
 }
 
 pub fn read_icons(text: Str) -> List<Icon> {
-  var scanner = scan.new(text.trim_prefix("\u{feff}"), scan.Comments { line: "#" })
+  // The scanner takes only LF as the end of a line, and so of a comment.
+  plain = text.trim_prefix("\u{feff}").replace("\r\n", "\n").replace("\r", "\n")
+  var scanner = scan.new(plain, scan.Comments { line: "#" })
   var icons = List<Icon>(), names = Set<Text>()
   while scanner.skip_to_token() is not none {
     if not scanner.eat_keyword("icon", name_bytes) {
