@@ -98,3 +98,8 @@ test "symmetry about a grid line is never lost" (line: u8, half: List<(Tenths, T
   path = "M{line} 0 {(right + left).join(" ")}"
   expect not lost_from(path).any(finding => finding.contains("left and right"))
 }
+
+// Flipping an outline reverses its winding, and these two have the same area, middle and spread.
+test "a star made of a triangle and its flipped copy hasn't collapsed" {
+  expect lost_from("M12 2L21 17H3z M12 22L21 7H3z").is_empty()
+}
