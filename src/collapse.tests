@@ -67,9 +67,9 @@ test "a speck among outlines that cancel out hides nothing" {
 
 // The model paints a polygon by the nonzero rule. Its samples are finer than any gap between lines
 // through so few points, and are offset so that none is on such a line.
-fn paints_something(corners: [(Int, Int)]) -> Bool {
-  for row in 0..60 {
-    for column in 0..60 {
+fn paints_something(corners: [(Int, Int)], cells: Int = 2) -> Bool {
+  for row in 0..30 * cells {
+    for column in 0..30 * cells {
       if winding(corners, 100 * column + 37, 100 * row + 11) != 0 { return true }
     }
   }
@@ -103,4 +103,29 @@ test "any polygon that paints nothing is reported" (path: List<(Third, Third)>, 
   corners: List<(Int, Int)> = [(0, 0)] + path.map(((x, y)) => (x, y))
   looped = corners + corners.reversed()[..corners.size - turn % min(corners.size + 1, 3)]
   expect paints_something(looped) or of_outlines([polygon(looped)])[0] is not none
+}
+
+type Offset = Int where -2 <= it <= 2
+type Blade = List<(Offset, Offset)> where 1 <= it.size <= 3
+
+// Four quarter turns of a blade balance about (2, 2) in every direction. So sums over what it fills
+// can hardly tell it from its mirror image, which winds the other way.
+fn pinwheel(blade: Blade) -> List<(Int, Int)> {
+  var corners = List<(Int, Int)>()
+  for (cos, sin) in [(1, 0), (0, 1), (-1, 0), (0, -1)] {
+    for (x, y) in blade { corners.push((2 + cos * x - sin * y, 2 + sin * x + cos * y)) }
+  }
+
+  corners
+}
+
+test "outlines that paint something aren't said to cancel, however well they balance" (
+  blade: Blade,
+) {
+  one = pinwheel(blade)
+  other = one.map(((x, y)) => (4 - x, y))
+  joined = one + [one[0]] + other + [other[0]]
+  is_blank = not paints_something(joined, cells: 4)
+  expect (of_outlines([polygon(joined)])[0] is not none) == is_blank
+  expect (of_outlines([polygon(one), polygon(other)])[1] is not none) == is_blank
 }
