@@ -36,8 +36,8 @@
 - Outlines that together fill nothing, such as a thin ring's rim and hole, are reported as collapsed
   if they're any two, or a consecutive run. The line is about the last of them, and an outline is in
   at most one pair. Other groups show only as merged points.
-- "Fills nothing" means that its area and its first and second moments are all 0. That misses no
-  empty outline, but also reports a rare one that crosses itself into perfectly balanced lobes.
+- "Fills nothing" means that every stretch of edge is traveled as often one way as the other. That's
+  found by 64-bit hashes, so a clash could add a false line to the report, but never lose one.
 - The details that are reported are: different points that land together (apart from control
   points), a curve or a corner between two lines that goes flat, and lost symmetry of an outline or
   a whole icon. They're left out for an outline that's reported as collapsed.

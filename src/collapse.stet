@@ -2,8 +2,8 @@
 
 part proofs/collapse
 
+import ./fingerprint { Fingerprint }
 import ./geometry
-import ./moments { Moments }
 import ./pack { Outline }
 
 // The numbers are other outlines' indexes.
@@ -24,61 +24,58 @@ pub spec fn is_thin(outline: Outline) -> Bool {
 }
 
 // It's the last of some consecutive outlines that together fill nothing. It may be the only one.
-spec fn ends_empty_run(measures: [Moments], index: Int) -> Bool {
-  0 <= index < measures.size
-    and any first in 0..index + 1 { moments.add_up_to_nothing(measures[first..index + 1]) }
+spec fn ends_empty_run(measures: [Fingerprint], index: Int) -> Bool {
+  0 <= index < measures.size and any first in 0..index + 1 { measures[first..index + 1].sum() == 0 }
 }
 
 // How many of the outlines that this one would undo haven't been undone by one like it.
-spec fn left_to_undo(earlier: [Moments], filled: Moments) -> Int {
-  earlier.count(other => other.undoes(filled)) - earlier.count(other => other == filled)
+spec fn left_to_undo(earlier: [Fingerprint], filled: Fingerprint) -> Int {
+  earlier.count(other => other == -filled) - earlier.count(other => other == filled)
 }
 
 // What it means for an icon's outline to collapse to nothing.
 pub spec fn has_collapsed(outlines: [Outline], index: Int) -> Bool {
   opaque
-  measures = outlines.map(moments.of_outline)
+  measures = outlines.map(fingerprint.of_outline)
   0 <= index < outlines.size
     and (is_thin(outlines[index])
       or ends_empty_run(measures, index)
       or left_to_undo(measures[..index], measures[index]) > 0)
 }
 
-fn by_itself(outline: Outline, filled: Moments) -> Collapse? {
-  claim (result is not none) == (is_thin(outline) or filled == Moments.zero())
+fn by_itself(outline: Outline, filled: Fingerprint) -> Collapse? {
+  claim (result is not none) == (is_thin(outline) or filled == 0)
 
   if outline.points.all(point => point == outline.points[0]) { return :point }
   if geometry.is_flat(geometry.snapped(outline.points)) { return :line }
-  if filled == Moments.zero() { :no_area } else { none }
+  if filled == 0 { :no_area } else { none }
 }
 
 // For each outline, the earlier one that it undoes. None is in two pairs.
-fn partners(measures: [Moments]) -> List<Size?> {
+fn partners(measures: [Fingerprint]) -> List<Size?> {
   claim result.size == measures.size
   claim every i, filled in measures {
-    if filled != Moments.zero() {
+    if filled != 0 {
       (result[i] is not none) == (left_to_undo(measures[..i], filled) > 0)
     }
   }
 
-  var found = List<Size?>(), unpaired = Map<Moments, List<Size>>()
+  var found = List<Size?>(), unpaired = Map<Fingerprint, List<Size>>()
   for index, filled in measures {
     invariant found.size == index
     invariant every i in 0..index {
-      if measures[i] != Moments.zero() {
+      if measures[i] != 0 {
         (found[i] is not none) == (left_to_undo(measures[..i], measures[i]) > 0)
       }
     }
 
-    invariant every key: Moments {
-      if key != Moments.zero() {
+    invariant every key: Fingerprint {
+      if key != 0 {
         (unpaired.get(key)?.size else 0) == max(0, -left_to_undo(measures[..index], key))
       }
     }
 
-    opposite = filled.negated()
-    proof swaps_sides(measures[..index], filled, opposite)
-    if edit unpaired.get(opposite) is some(opposites) and opposites.pop() is some(other) {
+    if edit unpaired.get(-filled) is some(opposites) and opposites.pop() is some(other) {
       found.push(other)
     } else {
       unpaired.get_or_insert(filled, []).push(index)
@@ -90,37 +87,31 @@ fn partners(measures: [Moments]) -> List<Size?> {
 }
 
 // For each outline, where the shortest run that ends with it and fills nothing starts.
-fn run_starts(measures: [Moments]) -> List<Size?> {
+fn run_starts(measures: [Fingerprint]) -> List<Size?> {
   claim result.size == measures.size
   claim every i, start in result { (start is not none) == ends_empty_run(measures, i) }
 
-  var found = List<Size?>(), total = Moments.zero()
-  var index_after_total = Map<Moments, Size>()  // For each earlier total, the next outline.
+  var found = List<Size?>(), total: Fingerprint = 0
+  var index_after_total = Map<Fingerprint, Size>()  // For each earlier total, the next outline.
   for index, filled in measures {
-    invariant found.size == index and is_total(total, measures[..index])
+    invariant found.size == index and total == measures[..index].sum()
     invariant every i, start in found { (start is not none) == ends_empty_run(measures, i) }
     invariant every key, first in index_after_total {
-      first < index and is_total(key, measures[..first])
+      first < index and key == measures[..first].sum()
     }
 
     invariant every first in 0..index {
-      every key: Moments {
-        if is_total(key, measures[..first]) { index_after_total.has(key) }
+      every key: Fingerprint {
+        if key == measures[..first].sum() { index_after_total.has(key) }
       }
     }
 
     index_after_total[total] = index
-    total.add(filled)
+    total += filled
     found.push(index_after_total.get(total))
   }
 
   found
-}
-
-spec fn is_total(total: Moments, measures: [Moments]) -> Bool {
-  every k in 0..6 {
-    total.values[k] == measures.sum(measure => measure.values[k])
-  }
 }
 
 // Returns how each of an icon's outlines has collapsed, or none for one that hasn't.
@@ -128,7 +119,7 @@ pub fn of_outlines(outlines: [Outline]) -> List<Collapse?> {
   claim result.size == outlines.size
   claim every i, how in result { (how is not none) == has_collapsed(outlines, i) }
 
-  measures = outlines.map(moments.of_outline)
+  measures = outlines.map(fingerprint.of_outline)
   (undone, starts) = (partners(measures), run_starts(measures))
   List.filled_by(outlines.size, i => {
     if by_itself(outlines[i], measures[i]) is some(how) { return how }
@@ -140,16 +131,16 @@ pub fn of_outlines(outlines: [Outline]) -> List<Collapse?> {
 // A ring whose hole has grown to its rim is never missed, whatever else the icon has: either the
 // first of the two has collapsed, or a later outline that undoes it has.
 pub proof fn no_ring_is_missed(outlines: [Outline], rim: Size, hole: Size) {
-  require every outline in outlines { moments.of_outline(outline) returns _ }
+  require every outline in outlines { fingerprint.of_outline(outline) returns _ }
   require rim < hole < outlines.size
-  require moments.of_outline(outlines[hole]).undoes(moments.of_outline(outlines[rim]))
+  require fingerprint.of_outline(outlines[hole]) == -fingerprint.of_outline(outlines[rim])
   claim has_collapsed(outlines, rim) or any later in rim + 1..hole + 1 {
-    moments.of_outline(outlines[later]).undoes(moments.of_outline(outlines[rim]))
+    fingerprint.of_outline(outlines[later]) == -fingerprint.of_outline(outlines[rim])
       and has_collapsed(outlines, later)
   }
 
-  measures = outlines.map(moments.of_outline)
-  if measures[rim + 1..hole + 1].find_where(other => other.undoes(measures[rim])) is some(gap) {
+  measures = outlines.map(fingerprint.of_outline)
+  if measures[rim + 1..hole + 1].find_where(other => other == -measures[rim]) is some(gap) {
     first_opposite_is_paired(measures, rim, rim + 1 + gap)
   }
 }

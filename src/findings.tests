@@ -99,7 +99,7 @@ test "symmetry about a grid line is never lost" (line: u8, half: List<(Tenths, T
   expect not lost_from(path).any(finding => finding.contains("left and right"))
 }
 
-// Flipping an outline reverses its winding, and these two have the same area, middle and spread.
+// These wind opposite ways, and have the same area, middle and spread.
 test "a star made of a triangle and its flipped copy hasn't collapsed" {
   expect lost_from("M12 2L21 17H3z M12 22L21 7H3z").is_empty()
 }
