@@ -103,3 +103,18 @@ test "symmetry about a grid line is never lost" (line: u8, half: List<(Tenths, T
 test "a star made of a triangle and its flipped copy hasn't collapsed" {
   expect lost_from("M12 2L21 17H3z M12 22L21 7H3z").is_empty()
 }
+
+test "a thin wall or gap is reported when it closes, though no points merge" {
+  path = each(
+    "M2 2H22V22H2z M2.3 6V18H18V6z",
+    "M2 2H10V22H2z M10.3 6H18V18H10.3z",
+    "M2 2Q8 8 14 2V0H20V20H14V2Q8 8.3 2 2z",
+    "M2 10Q10 0 18 10Q10 20 2 10z M20 20h2v2z M2 10H18Q10 .3 2 10z M2 10Q10 19.7 18 10z",
+  )
+
+  expect not lost_from(path).is_empty()
+}
+
+test "a shared edge is reported when it opens" {
+  expect not lost_from("M0 0L9 3H0z M0 0H4.5V1.5z M20 20h2v1z").is_empty()
+}
