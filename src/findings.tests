@@ -118,3 +118,43 @@ test "a thin wall or gap is reported when it closes, though no points merge" {
 test "a shared edge is reported when it opens" {
   expect not lost_from("M0 0L9 3H0z M0 0H4.5V1.5z M20 20h2v1z").is_empty()
 }
+
+type Corner = (Int, Int)
+
+// Whether two lines have a stretch in common, and not just a point.
+fn run_together(a: Corner, b: Corner, c: Corner, d: Corner) -> Bool {
+  (dx, dy) = (b.0 - a.0, b.1 - a.1)
+  along = [c, d].map(((x, y)) => (x - a.0) * dx + (y - a.1) * dy).sorted()
+  [c, d].all(((x, y)) => (x - a.0) * dy == (y - a.1) * dx)
+    and max(along[0], 0) < min(along[1], dx * dx + dy * dy)
+}
+
+// For each side of one triangle and each of the other, whether they run together.
+fn contacts(one: [Corner], other: [Corner]) -> List<Bool> {
+  List.filled_by(9, n => {
+    run_together(one[n / 3], one[(n / 3 + 1) % 3], other[n % 3], other[(n + 1) % 3])
+  })
+}
+
+type Reach = Int where -9 <= it <= 9
+type Quarter = Int where -2 <= it <= 6
+type Nudge = Int where -1 <= it <= 1
+
+// Lengths are in quarters of a cell. The second triangle stands on the first's side, or nearly so.
+test "with no finding, edges run together on the grid just where they did in the design" (
+  x: Reach,
+  y: Reach,
+  from: Quarter,
+  to: Quarter,
+  nudge: Nudge,
+) {
+  one: List<Corner> = [(0, 0), (4 * x, 4 * y), (-60, 52)]
+  other: List<Corner> = [(from * x + nudge, from * y), (to * x + nudge, to * y), (68, -44)]
+  paths = [one, other].map(corners => corners.map(((a, b)) => "{25 * a}e-2 {25 * b}e-2").join(" "))
+  icon = source.read_icons("icon a 24 M{paths[0]} M{paths[1]}")[0]
+  snapped = snap.snap_icon(icon, 24)
+  after: List<List<Corner>> =
+    snapped.outlines.map(outline => outline.points.map(point => (point.x, point.y)))
+  expect not of_icon(icon, snapped).is_empty()
+    or contacts(one, other) == contacts(after[0], after[1])
+}
