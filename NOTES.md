@@ -6,6 +6,13 @@
   line, which includes the icon's two center lines, and about the icon's two diagonals. An outline
   that is symmetric about a horizontal or vertical line between grid lines may come out uneven, and
   is then reported. Symmetry about any other slanted line may be lost with no report.
+- **Must an edge stay shared if only one side has the point?** Edges are shared through their
+  points. A point partway along another outline's slanted edge or curve snaps by itself, and may
+  leave it by a fraction of a cell. That's reported where two straight edges ran together, and not
+  otherwise. To keep such an edge shut, the program would have to add the point to the other outline.
+- **Which details count as collapsed?** Those listed under "Other rules". A gap that closes only at a
+  tip, or between curves whose snapped points differ, isn't found, so "Nothing collapsed." doesn't
+  rule it out. Finding those would mean comparing drawn shapes, with a limit on what's too thin.
 - **Are outlines filled or stroked?** They're taken as closed and filled, by the nonzero rule. So an
   outline "collapses to nothing" when it encloses no area on the grid.
 - **Should a collapse stop the run?** It doesn't. The outline is written as it snapped, it's
@@ -16,7 +23,8 @@
 ## Rules that must always hold
 1. The application draws exactly the snapped points, from the new encoding as from the old.
 2. No icon takes more bytes than the old writer gave it.
-3. Points that coincided still coincide, so a shared edge never opens.
+3. Points that coincided still coincide, so an edge that two outlines draw through the same points
+   never opens.
 4. Two points of an icon stay mirrored if their mirror is a horizontal or vertical grid line, or one
    of the two diagonals from corner to corner of the icon.
 5. No point moves by more than half a cell, across or down.
@@ -30,17 +38,19 @@
 - A number with more than 9 decimal places is refused and not rounded, since rounding could part
   points that coincide.
 - A point halfway between grid lines goes to the even one. So 1.5 and 2.5 both go to 2.
-- Edges are shared through their points. A point in the middle of another outline's slanted edge
-  snaps by itself, and may leave that edge by a fraction of a cell.
 - An outline that had no area in the design is reported as collapsed too.
 - Outlines that together fill nothing, such as a thin ring's rim and hole, are reported as collapsed
-  if they're any two, or a consecutive run. The line is about the last of them, and an outline is in
-  at most one pair. Other groups show only as merged points.
+  if they're any two, or a consecutive run. The line is about the last of them, even if it's also
+  drawn, as when a thin ring and the gap inside it vanish around a disc. Other groups show only as
+  lost details.
 - "Fills nothing" means that every stretch of edge is traveled as often one way as the other. That's
   found by 64-bit hashes, so a clash could add a false line to the report, but never lose one.
 - The details that are reported are: different points that land together (apart from control
-  points), a curve or a corner between two lines that goes flat, and lost symmetry of an outline or
-  a whole icon. They're left out for an outline that's reported as collapsed.
+  points), a curve or a corner between two lines that goes flat, edges that land on each other or
+  part, and lost symmetry of an outline or a whole icon. They're left out for an outline that's
+  reported as collapsed.
+- Edges are on each other if they're straight and have a stretch in common, or are curves with the
+  same points. Where three or more meet or part, not every pair has a line.
 - "Nothing collapsed." is printed only if no detail was lost either.
 - The report numbers outlines from 1, gives points in the design's units, and rounds savings down.
 - `--out` replaces an existing file, but is refused if it's the source.

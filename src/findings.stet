@@ -2,23 +2,35 @@
 
 import ./collapse { Collapse }
 import ./design { Point }
-import ./geometry { Mirror, is_flat, is_symmetric }
+import ./geometry { Mirror, Place, is_flat, is_symmetric }
+import ./overlaps { Stretch }
 import ./pack
 
 // Outlines are named by their indexes, and points by where the designer put them.
+pub data EdgeName { outline: Size, from: Point, to: Point }
+
 pub type Finding =
   | collapsed(outline: Size, Collapse)
   | merged(outline: Size, point: Point, other_outline: Size, other: Point)
   | flat_curve(outline: Size, from: Point, to: Point)
   | flat_corner(outline: Size, corner: Point)
+  | edges_meet(EdgeName, other: EdgeName)
+  | edges_part(EdgeName, other: EdgeName)
   | uneven(outline: Size?, Mirror)  // With no outline, it's about the whole icon.
 
 // An outline before and after snapping. The two have the same segments.
 data Versions { index: Size, before: read design.Outline, after: read pack.Outline }
 
+fn Versions.designed(self, at: [Size]) -> List<Place> {
+  geometry.designed(at.map(i => @before.points[i]))
+}
+
+fn Versions.snapped(self, at: [Size]) -> List<Place> {
+  geometry.snapped(at.map(i => @after.points[i]))
+}
+
 fn Versions.has_flattened(self, at: [Size]) -> Bool {
-  is_flat(geometry.snapped(at.map(i => @after.points[i])))
-    and not is_flat(geometry.designed(at.map(i => @before.points[i])))
+  is_flat(@snapped(at)) and not is_flat(@designed(at))
 }
 
 // The points that the outline passes through, which leaves out the control points.
@@ -41,16 +53,12 @@ fn add_merged(edit found: List<Finding>, outlines: [Versions]) {
   }
 }
 
-fn add_flat_curves(edit found: List<Finding>, outline: Versions) {
-  points = outline.before.points
-  for span in pack.spans(outline.after.kinds) {
-    if outline.has_flattened(List.filled_by(span.last - span.first + 1, i => span.first + i)) {
-      found.push(:flat_curve(outline.index, points[span.first], points[span.last]))
-    }
-  }
-}
-
 data Edge { from: Size, to: Size, is_line: Bool }
+
+// Where its ends and control points are among the outline's points.
+fn Edge.indexes(self) -> List<Size> {
+  if @is_line { [@from, @to] } else { List.filled_by(@to - @from + 1, i => @from + i) }
+}
 
 // The edges all the way round, without lines that had no length in the design.
 fn Versions.edges(self) -> List<Edge> {
@@ -61,6 +69,15 @@ fn Versions.edges(self) -> List<Edge> {
 
   closing = Edge { from: points.size - 1, to: 0, is_line: true }
   (drawn + [closing]).filter(edge => not edge.is_line or points[edge.from] != points[edge.to])
+}
+
+fn add_flat_curves(edit found: List<Finding>, outline: Versions) {
+  points = outline.before.points
+  for edge in outline.edges() {
+    if outline.has_flattened(edge.indexes()) {
+      found.push(:flat_curve(outline.index, points[edge.from], points[edge.to]))
+    }
+  }
 }
 
 // A corner that has landed on its neighbor is left to add_merged.
@@ -75,6 +92,31 @@ fn add_flat_corners(edit found: List<Finding>, outline: Versions) {
     if is_apart and outline.has_flattened([from, corner, to]) {
       found.push(:flat_corner(outline.index, outline.before.points[corner]))
     }
+  }
+}
+
+// Two edges that run together in only one version have closed a gap or a wall, or opened a crack.
+// An edge that has lost its length is left to add_merged and add_flat_curves.
+fn add_changed_overlaps(edit found: List<Finding>, outlines: [Versions]) {
+  var names = List<EdgeName>(), before = List<Stretch>(), after = List<Stretch>()
+  for outline in outlines {
+    points = outline.before.points
+    for edge in outline.edges() {
+      at = edge.indexes()
+      designed = overlaps.stretch(outline.designed(at)) else continue
+      snapped = overlaps.stretch(outline.snapped(at)) else continue
+      names.push(EdgeName { outline: outline.index, from: points[edge.from], to: points[edge.to] })
+      before.push(designed)
+      after.push(snapped)
+    }
+  }
+
+  for (a, b) in overlaps.links(after) {
+    if before[a].track != before[b].track { found.push(:edges_meet(names[a], names[b])) }
+  }
+
+  for (a, b) in overlaps.links(before) {
+    if after[a].track != after[b].track { found.push(:edges_part(names[a], names[b])) }
   }
 }
 
@@ -96,6 +138,7 @@ fn lost_details(outlines: [Versions]) -> List<Finding> {
     for mirror in lost_mirrors([outline]) { found.push(:uneven(outline.index, mirror)) }
   }
 
+  add_changed_overlaps(edit found, outlines)
   if outlines.size > 1 {
     for mirror in lost_mirrors(outlines) { found.push(:uneven(none, mirror)) }
   }

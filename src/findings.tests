@@ -105,18 +105,38 @@ test "a star made of a triangle and its flipped copy hasn't collapsed" {
 }
 
 test "a thin wall or gap is reported when it closes, though no points merge" {
-  path = each(
-    "M2 2H22V22H2z M2.3 6V18H18V6z",
-    "M2 2H10V22H2z M10.3 6H18V18H10.3z",
-    "M2 2Q8 8 14 2V0H20V20H14V2Q8 8.3 2 2z",
-    "M2 10Q10 0 18 10Q10 20 2 10z M20 20h2v2z M2 10H18Q10 .3 2 10z M2 10Q10 19.7 18 10z",
-  )
+  lands = "lands on the edge from"
+  expect lost_from("M2 2H22V22H2z M2.3 6V18H18V6z")
+    == ["outline 2: the edge from (2.3, 6) to (2.3, 18) {lands} (2, 22) to (2, 2) of outline 1"]
+  expect lost_from("M2 2H10V22H2z M10.3 6H18V18H10.3z")
+    == ["outline 2: the edge from (10.3, 18) to (10.3, 6) {lands} (10, 2) to (10, 22) of outline 1"]
+  expect lost_from("M2 2Q8 8 14 2V0H20V20H14V2Q8 8.3 2 2z")
+    == ["outline 1: the edge from (14, 2) to (2, 2) {lands} (2, 2) to (14, 2)"]
 
-  expect not lost_from(path).is_empty()
+  lens = "M2 10Q10 0 18 10Q10 20 2 10z"
+  expect lost_from("{lens} M20 20h2v2z M2 10H18Q10 .3 2 10z M2 10Q10 19.7 18 10z") == [
+    "outline 3: the edge from (18, 10) to (2, 10) {lands} (2, 10) to (18, 10) of outline 1",
+    "outline 4: the edge from (2, 10) to (18, 10) {lands} (18, 10) to (2, 10) of outline 1",
+  ]
 }
 
 test "a shared edge is reported when it opens" {
-  expect not lost_from("M0 0L9 3H0z M0 0H4.5V1.5z M20 20h2v1z").is_empty()
+  expect lost_from("M0 0L9 3H0z M0 0H4.5V1.5z M20 20h2v1z") == [
+    "outline 2: the edge from (4.5, 1.5) to (0, 0) parts from the edge from (0, 0) to (9, 3) of "
+      + "outline 1",
+  ]
+}
+
+test "an edge that stays shared isn't reported, whether it's whole or in part" {
+  path = each(
+    "M0 0H4.4V9H0z M4.4 2.2H9V5H4.4z",
+    "M0 0L9.2 3.1H0z M9.2 3.1L0 0H9.2z",
+    "M0 0L9 3H0z M0 0H6V2z",
+    "M0 0Q5.3 -4 9 0.2V9z M9 0.2Q5.3 -4 0 0V-8z",
+    "M0 0C1.5 .5 4.5 1.5 9 3H0z M9 3C4.5 1.5 1.5 .5 0 0H9z",
+  )
+
+  expect lost_from(path).is_empty()
 }
 
 type Corner = (Int, Int)

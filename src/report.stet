@@ -4,7 +4,7 @@ import unicode
 import ./comparison { Compared, Sizes }
 import ./collapse { Collapse }
 import ./design
-import ./findings { Finding }
+import ./findings { EdgeName, Finding }
 import ./pack { Pack }
 
 fn size_row(name: Str, sizes: Sizes) -> List<Text> {
@@ -28,6 +28,20 @@ fn length_text(length: design.Length) -> Text {
 fn point_text(point: design.Point) -> Text { "({length_text(point.x)}, {length_text(point.y)})" }
 fn outline_text(index: Size) -> Text { "outline {index + 1}" }
 
+// Names the other outline that a finding is about, unless it's the same one.
+fn owner_text(outline: Size, other: Size) -> Text {
+  if other == outline { "" } else { " of {outline_text(other)}" }
+}
+
+fn edge_text(edge: EdgeName) -> Text {
+  "the edge from {point_text(edge.from)} to {point_text(edge.to)}"
+}
+
+fn edges_text(edge: EdgeName, verb: Str, other: EdgeName) -> Text {
+  owner = owner_text(edge.outline, other.outline)
+  "{outline_text(edge.outline)}: {edge_text(edge)} {verb} {edge_text(other)}{owner}"
+}
+
 fn collapse_text(how: Collapse) -> Text {
   match how {
     :point => "it's a single point"
@@ -47,13 +61,15 @@ pub fn finding_text(finding: Finding) -> Text {
   match finding {
     :collapsed(outline, how) => "{outline_text(outline)} collapses to nothing: {collapse_text(how)}"
     :merged(outline, point, other_outline, other) => {
-      owner = if other_outline == outline { "" } else { " of {outline_text(other_outline)}" }
+      owner = owner_text(outline, other_outline)
       "{outline_text(outline)}: {point_text(point)} merges with {point_text(other)}{owner}"
     }
     :flat_curve(outline, from, to) =>
       "{outline_text(outline)}: the curve from {point_text(from)} to {point_text(to)} goes flat"
     :flat_corner(outline, corner) =>
       "{outline_text(outline)}: the corner at {point_text(corner)} goes flat"
+    :edges_meet(edge, other) => edges_text(edge, "lands on", other)
+    :edges_part(edge, other) => edges_text(edge, "parts from", other)
     :uneven(outline, mirror) => {
       subject = outline.map(outline_text) else "the whole icon"
       "{subject}: {mirror.halves} no longer match, as its middle is between grid lines"
