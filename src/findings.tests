@@ -178,3 +178,8 @@ test "with no finding, edges run together on the grid just where they did in the
   expect not of_icon(icon, snapped).is_empty()
     or contacts(one, other) == contacts(after[0], after[1])
 }
+
+test "lost symmetry is reported even if the snapped points, as a set, are still symmetric" {
+  expect lost_from("M1.25 9C-4.9 5 .6 0 0 0H2.5C1.9 0 7.4 5 1.25 9z")
+    == ["outline 1: left and right no longer match, as its middle is between grid lines"]
+}
