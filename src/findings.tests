@@ -183,3 +183,22 @@ test "lost symmetry is reported even if the snapped points, as a set, are still 
   expect lost_from("M1.25 9C-4.9 5 .6 0 0 0H2.5C1.9 0 7.4 5 1.25 9z")
     == ["outline 1: left and right no longer match, as its middle is between grid lines"]
 }
+
+// The outline is a pair of cubics that mirror each other, about a line at `sum` twentieths.
+test "a symmetric outline is reported just when its snapped sides don't match" {
+  is_upright = each(true, false)
+  for code in 0..6 * 8 * 8 {
+    (sum, end, control) = (20 + 3 * (code % 6), 2 * (code / 6 % 8), 2 * (code / 48) + 1)
+    left: List<Corner> = [(end, 0), (control, 0), (-49, 50), (-20, 90)]
+    corners = left + left.reversed().map(((x, y)) => (sum - x, y))
+    points = corners.map(((x, y)) => if is_upright { "{x}e-1 {y}e-1" } else { "{y}e-1 {x}e-1" })
+    path = "M{points[0]} C{points[1..4].join(" ")} L{points[4]} C{points[5..].join(" ")}"
+
+    icon = source.read_icons("icon a 24 {path}")[0]
+    snapped = snap.snap_icon(icon, 24)
+    across = snapped.outlines[0].points.map(point => if is_upright { point.x } else { point.y })
+    sides_match = [1, 2, 3].all(i => across[i] + across[7 - i] == across[0] + across[7])
+    mirror: Mirror = if is_upright { :vertical } else { :horizontal }
+    expect of_icon(icon, snapped).has(:uneven(0, mirror)) == not sides_match
+  }
+}
