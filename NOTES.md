@@ -3,9 +3,11 @@
 ## Open questions about the spec
 - **Mirrored about which line?** Any two points at one height are mirrored about some line, and a
   grid can't keep them all. The program keeps symmetry about every horizontal and vertical grid
-  line, which includes the icon's two center lines, and about the icon's two diagonals. An outline
-  that is symmetric about a horizontal or vertical line between grid lines may come out uneven, and
-  is then reported. Symmetry about any other slanted line may be lost with no report.
+  line, which includes the icon's two center lines, and about the icon's two diagonals. Symmetry about
+  a horizontal or vertical line between grid lines may be lost. That's reported if every point of an
+  outline, or of the icon, had a mirror image. It isn't for a pair of eyes in a lopsided face, or an
+  outline with a spare point on one side. Symmetry about any other slanted line may be lost with no
+  report. Keeping more would mean moving some points by over half a cell.
 - **Must an edge stay shared if only one side has the point?** Edges are shared through their
   points. A point partway along another outline's slanted edge or curve snaps by itself, and may
   leave it by a fraction of a cell. That's reported where two straight edges ran together, and not

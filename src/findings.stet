@@ -2,7 +2,7 @@
 
 import ./collapse { Collapse }
 import ./design { Point }
-import ./geometry { Mirror, Place, is_flat, is_symmetric }
+import ./geometry { Mirror, Place, is_flat }
 import ./overlaps { Stretch }
 import ./pack
 
@@ -124,7 +124,9 @@ fn add_changed_overlaps(edit found: List<Finding>, outlines: [Versions]) {
 fn lost_mirrors(outlines: [Versions]) -> List<Mirror> {
   before = outlines.flat_map(outline => geometry.designed(outline.before.points))
   after = outlines.flat_map(outline => geometry.snapped(outline.after.points))
-  Mirror.all.filter(mirror => is_symmetric(before, mirror) and not is_symmetric(after, mirror))
+  Mirror.all.filter(
+    mirror => mirror.images(before) is some(images) and not mirror.pairs_up(after, images)
+  )
 }
 
 fn lost_details(outlines: [Versions]) -> List<Finding> {

@@ -63,12 +63,40 @@ pub table Mirror | halves: Str {
   horizontal     | "top and bottom"
 }
 
-// Returns whether the places are their own image in a mirror through their middle.
-pub fn is_symmetric(places: [Place], mirror: Mirror) -> Bool {
-  pairs =
-    places.map(place => if mirror is :vertical { (place.x, place.y) } else { (place.y, place.x) })
-  (low, _) = pairs.min() else return true
-  (high, _) = pairs.max() else return true
-  present = Set.of(pairs)
-  pairs.all(((across, along)) => present.has((Length(high - (across - low)), along)))
+fn Mirror.across(self, place: Place) -> Length {
+  if self is :vertical { place.x } else { place.y }
+}
+
+fn Mirror.along(self, place: Place) -> Length {
+  if self is :vertical { place.y } else { place.x }
+}
+
+// For each place, the index of its image in a mirror through their middle. Returns none if one of
+// them has no image.
+pub fn Mirror.images(self, places: [Place]) -> List<Size>? {
+  low = places.map(place => @across(place)).min() else return []
+  high = places.map(place => @across(place)).max() else return []
+  var index_at = Map<(Int, Int), Size>()
+  for i, place in places { index_at[(@across(place), @along(place))] = i }
+
+  var found = List<Size>()
+  for place in places {
+    found.push(try index_at.get((low + high - @across(place), @along(place))))
+  }
+
+  found
+}
+
+// Returns whether one mirror takes each place to the one that `images` gives for it.
+pub fn Mirror.pairs_up(self, places: [Place], images: [Size]) -> Bool {
+  require images.size == places.size
+
+  for i, place in places {
+    image = places[images[i]]
+    is_level = @along(place) == @along(image)
+    is_centered = @across(place) + @across(image) == @across(places[0]) + @across(places[images[0]])
+    if not is_level or not is_centered { return false }
+  }
+
+  true
 }
