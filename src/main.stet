@@ -17,13 +17,13 @@ import ./source
 
 // Nothing is saved until it has passed the comparison, and the report on it has been printed.
 // That report is on the same designs, points and sizes.
-claim before save(_, saved) {
+claim before io.save(_, bytes, _) {
   any comparison.compare(snapped, _) returned passed {
-    passed == saved and any report.text(designs, reported, sizes) returned text {
+    passed.bytes == bytes and any report.text(designs, reported, sizes) returned text {
       source.read_icons returned designs
         and reported == snapped
-        and sizes == saved
-        and print(text) returned _
+        and sizes == passed
+        and io.write_stdout(text) returned _
     }
   }
 }
