@@ -202,3 +202,8 @@ test "a symmetric outline is reported just when its snapped sides don't match" {
     expect of_icon(icon, snapped).has(:uneven(0, mirror)) == not sides_match
   }
 }
+
+// On the grid its third point is on the other side of its long edge, so it winds as the box does.
+test "a thin hole is reported when it turns inside out, and so is filled in" {
+  expect not lost_from("M-5 -5H20V20H-5z M0 0L10 3.4L5.6 1.6z").is_empty()
+}
