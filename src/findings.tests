@@ -207,3 +207,24 @@ test "a symmetric outline is reported just when its snapped sides don't match" {
 test "a thin hole is reported when it turns inside out, and so is filled in" {
   expect not lost_from("M-5 -5H20V20H-5z M0 0L10 3.4L5.6 1.6z").is_empty()
 }
+
+// The sign says which way the triangle winds.
+fn turn(a: Corner, b: Corner, c: Corner) -> Int {
+  ((b.0 - a.0) * (c.1 - a.1) - (b.1 - a.1) * (c.0 - a.0)).sign()
+}
+
+// Lengths are in tenths. The hole's third point is near its long edge, as a corner or a control.
+test "with no finding, a hole is still a hole" (x: Reach, y: Reach, wobble: (Reach, Reach)) {
+  end: Corner = (13 * x, 13 * y)
+  for share in 1..13 {
+    middle: Corner = (share * x + wobble.0 / 3, share * y + wobble.1 / 3)
+    (near, far) = ("{middle.0}e-1 {middle.1}e-1", "{end.0}e-1 {end.1}e-1")
+    for path in ["M0 0L{near} {far}", "M0 0Q{near} {far}", "M0 0C{near} {near} {far}"] {
+      icon = source.read_icons("icon a 24 M-15 -15H15V16H-15z {path}")[0]
+      snapped = snap.snap_icon(icon, 24)
+      after: List<Corner> = snapped.outlines[1].points.map(point => (point.x, point.y))
+      is_hole = turn(after[0], after[1], after[after.size - 1]) < 0
+      expect turn((0, 0), middle, end) >= 0 or is_hole or not of_icon(icon, snapped).is_empty()
+    }
+  }
+}
