@@ -13,8 +13,9 @@
   leave it by a fraction of a cell. That's reported where two straight edges ran together, and not
   otherwise. To keep such an edge shut, the program would have to add the point to the other outline.
 - **Which details count as collapsed?** Those listed under "Other rules". A gap that closes only at a
-  tip, or between curves whose snapped points differ, isn't found, so "Nothing collapsed." doesn't
-  rule it out. Finding those would mean comparing drawn shapes, with a limit on what's too thin.
+  tip, or where edges come to cross, or between curves whose snapped points differ, isn't found. So
+  "Nothing collapsed." doesn't rule it out. Finding those would mean comparing drawn shapes, with a
+  limit on what's too thin.
 - **Are outlines filled or stroked?** They're taken as closed and filled, by the nonzero rule. So an
   outline "collapses to nothing" when it encloses no area on the grid.
 - **Should a collapse stop the run?** It doesn't. The outline is written as it snapped, it's
@@ -48,9 +49,9 @@
 - "Fills nothing" means that every stretch of edge is traveled as often one way as the other. That's
   found by 64-bit hashes, so a clash could add a false line to the report, but never lose one.
 - The details that are reported are: different points that land together (apart from control
-  points), a curve or a corner between two lines that goes flat, edges that land on each other or
-  part, and lost symmetry of an outline or a whole icon. They're left out for an outline that's
-  reported as collapsed.
+  points), a curve or a corner between two lines that goes flat, an outline whose net area changes
+  sign ("turns inside out"), edges that land on each other or part, and lost symmetry of an outline
+  or a whole icon. They're left out for an outline that's reported as collapsed.
 - Edges are on each other if they're straight and have a stretch in common, or are curves with the
   same points. Where three or more meet or part, not every pair has a line.
 - "Nothing collapsed." is printed only if no detail was lost either.

@@ -14,6 +14,7 @@ pub type Finding =
   | merged(outline: Size, point: Point, other_outline: Size, other: Point)
   | flat_curve(outline: Size, from: Point, to: Point)
   | flat_corner(outline: Size, corner: Point)
+  | inside_out(outline: Size)
   | edges_meet(EdgeName, other: EdgeName)
   | edges_part(EdgeName, other: EdgeName)
   | uneven(outline: Size?, Mirror)  // With no outline, it's about the whole icon.
@@ -95,6 +96,17 @@ fn add_flat_corners(edit found: List<Finding>, outline: Versions) {
   }
 }
 
+// By the nonzero rule, a hole that comes to wind the other way is filled in.
+fn Versions.is_inside_out(self) -> Bool {
+  var before: i128 = 0, after: i128 = 0
+  for edge in @edges() {
+    before += geometry.swept_area(@designed(edge.indexes()))
+    after += geometry.swept_area(@snapped(edge.indexes()))
+  }
+
+  before.sign() * after.sign() < 0
+}
+
 // Two edges that run together in only one version have closed a gap or a wall, or opened a crack.
 // An edge that has lost its length is left to add_merged and add_flat_curves.
 fn add_changed_overlaps(edit found: List<Finding>, outlines: [Versions]) {
@@ -137,6 +149,7 @@ fn lost_details(outlines: [Versions]) -> List<Finding> {
   for outline in outlines {
     add_flat_curves(edit found, outline)
     add_flat_corners(edit found, outline)
+    if outline.is_inside_out() { found.push(:inside_out(outline.index)) }
     for mirror in lost_mirrors([outline]) { found.push(:uneven(outline.index, mirror)) }
   }
 

@@ -205,7 +205,8 @@ test "a symmetric outline is reported just when its snapped sides don't match" {
 
 // On the grid its third point is on the other side of its long edge, so it winds as the box does.
 test "a thin hole is reported when it turns inside out, and so is filled in" {
-  expect not lost_from("M-5 -5H20V20H-5z M0 0L10 3.4L5.6 1.6z").is_empty()
+  expect lost_from("M-5 -5H20V20H-5z M0 0L10 3.4L5.6 1.6z")
+    == ["outline 2: it turns inside out, which may fill in a hole"]
 }
 
 // The sign says which way the triangle winds.

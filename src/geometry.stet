@@ -100,3 +100,19 @@ pub fn Mirror.pairs_up(self, places: [Place], images: [Size]) -> Bool {
 
   true
 }
+
+fn cross(a: Place, b: Place) -> i128 { i128(a.x) * b.y - i128(a.y) * b.x }
+
+// Returns 60 times the area that an edge sweeps, as seen from (0, 0). Summed round an outline,
+// that's above 0 if it winds clockwise on the screen, and below if it winds the other way.
+pub fn swept_area(edge: [Place]) -> i128 {
+  match edge {
+    [a, b] => 30 * cross(a, b)
+    [a, b, c] => 20 * (cross(a, b) + cross(b, c)) + 10 * cross(a, c)
+    [a, b, c, d] => {
+      at_ends = 18 * (cross(a, b) + cross(c, d)) + 3 * cross(a, d)
+      at_ends + 9 * (cross(a, c) + cross(b, c) + cross(b, d))
+    }
+    else => panic("an edge has two to four points")
+  }
+}

@@ -68,6 +68,7 @@ pub fn finding_text(finding: Finding) -> Text {
       "{outline_text(outline)}: the curve from {point_text(from)} to {point_text(to)} goes flat"
     :flat_corner(outline, corner) =>
       "{outline_text(outline)}: the corner at {point_text(corner)} goes flat"
+    :inside_out(outline) => "{outline_text(outline)}: it turns inside out, which may fill in a hole"
     :edges_meet(edge, other) => edges_text(edge, "lands on", other)
     :edges_part(edge, other) => edges_text(edge, "parts from", other)
     :uneven(outline, mirror) => {
