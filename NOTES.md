@@ -18,6 +18,10 @@
   limit on what's too thin.
 - **Are outlines filled or stroked?** They're taken as closed and filled, by the nonzero rule. So an
   outline "collapses to nothing" when it encloses no area on the grid.
+- **Do outlines that cancel each other count as collapsed?** Any two do, such as a thin ring's rim
+  and hole, and so does a consecutive run. The line is about the last of them, even if that shape is
+  still drawn, as when a thin ring and the gap inside it vanish around a disc. Three or more that
+  aren't consecutive show only as lost details. Finding every such group would be a search of subsets.
 - **Should a collapse stop the run?** It doesn't. The outline is written as it snapped, it's
   reported, and the exit code is 0.
 - **What are the two formats?** The spec gives neither. The designers' input is SVG path data
@@ -42,11 +46,7 @@
   points that coincide.
 - A point halfway between grid lines goes to the even one. So 1.5 and 2.5 both go to 2.
 - An outline that had no area in the design is reported as collapsed too.
-- Outlines that together fill nothing, such as a thin ring's rim and hole, are reported as collapsed
-  if they're any two, or a consecutive run. The line is about the last of them, even if it's also
-  drawn, as when a thin ring and the gap inside it vanish around a disc. Other groups show only as
-  lost details.
-- "Fills nothing" means that every stretch of edge is traveled as often one way as the other. That's
+- Outlines fill nothing if every stretch of edge is traveled as often one way as the other. That's
   found by 64-bit hashes, so a clash could add a false line to the report, but never lose one.
 - The details that are reported are: different points that land together (apart from control
   points), a curve or a corner between two lines that goes flat, an outline whose net area changes

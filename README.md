@@ -36,19 +36,20 @@ be written, and 4 if the comparison failed. A run that fails never leaves part o
 end at what the C decoder reads from the saved bytes. The reading and the decoder are only tested.
 - It has all of the source's icons, outlines and segments, in order, on the grid that was asked for.
 - No point has moved by more than half a cell, across or down.
-- Two points of an icon that coincided still coincide.
+- Two points of an icon that coincided still coincide. A point partway along an edge may leave it.
 - Two points of an icon stay mirrored if their mirror is a horizontal or vertical grid line, such as
   a center line, or one of the icon's two diagonals. No other mirror is promised.
 - It's saved to `--out`, only after the comparison below has passed and the report has been printed,
   and only if `--out` was found not to be the source. The exit code is 0 just when saving succeeds.
 
-**Proved, of the report.** These rest on the measure of what an outline fills, which is only tested.
+**Proved, of the report.** These rest on a hash of what an outline fills, which is only tested.
 - An outline is listed as collapsed just when it's a point or a straight line, or is measured as
   filling nothing: alone, as the last of a consecutive run, or with an earlier outline that no other
   has cancelled. So of a rim and a hole that cancel out, the first or one that undoes it is listed.
 - Each such outline of the saved pack has a line with its icon's name and its number. The reason
   that the line gives is only tested.
-- Every other finding has its line too. Finding and wording those lost details is only tested.
+- Every other finding has its line too. Finding and wording those lost details is only tested, and
+  NOTES.md says which kinds are looked for.
 - The report ends with "Nothing collapsed." just when there's no finding at all.
 
 **Also proved**
