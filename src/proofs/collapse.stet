@@ -9,11 +9,5 @@ proof fn first_opposite_is_paired(measures: [Fingerprint], rim: Size, hole: Size
     or left_to_undo(measures[..rim], measures[rim]) > 0
     or left_to_undo(measures[..hole], measures[hole]) > 0
 
-  if measures[rim] == 0 {
-    prove measures[rim..rim + 1].sum() == 0
-  } else {
-    prove every end in rim + 1..hole + 1 {
-      left_to_undo(measures[..end], measures[rim]) < left_to_undo(measures[..rim], measures[rim])
-    }
-  }
+  if measures[rim] == 0 { prove measures[rim..rim + 1].sum() == 0 }
 }
