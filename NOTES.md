@@ -1,33 +1,11 @@
 # Notes
 
 ## Open questions about the spec
-- **Mirrored about which line?** Any two points at one height are mirrored about some line, and a
-  grid can't keep them all. The program keeps symmetry about every horizontal and vertical grid
-  line, which includes the icon's two center lines, and about the icon's two diagonals. Symmetry
-  about a horizontal or vertical line between grid lines may be lost. That's reported if every point
-  of an outline, or of the icon, had a mirror image. It isn't for a pair of eyes in a lopsided face,
-  or an outline with a spare point on one side. Symmetry about any other slanted line may be lost
-  with no report. Keeping more would mean moving some points by over half a cell.
 - **Must an edge stay shared if only one side has the point?** Edges are shared through their
   points. A point partway along another outline's slanted edge or curve snaps by itself, and may
   leave it by a fraction of a cell. That's reported where two straight edges ran together, and not
   otherwise. To keep such an edge shut, the program would have to add the point to the other
   outline.
-- **Which details count as collapsed?** Those listed under "Other rules". A gap that closes only at
-  a tip, or where edges come to cross, or between curves whose snapped points differ, isn't found.
-  So "Nothing collapsed." doesn't rule it out. Finding those would mean comparing drawn shapes, with
-  a limit on what's too thin.
-- **Are outlines filled or stroked?** They're taken as closed and filled, by the nonzero rule. So an
-  outline "collapses to nothing" when it encloses no area on the grid.
-- **Do outlines that cancel each other count as collapsed?** Any two do, such as a thin ring's rim
-  and hole, and so does a consecutive run. The line is about the last of them, even if that shape is
-  still drawn, as when a thin ring and the gap inside it vanish around a disc. Three or more that
-  aren't consecutive show only as lost details. Finding every such group would be a search of
-  subsets.
-- **Should a collapse stop the run?** It doesn't. The outline is written as it snapped, it's
-  reported, and the exit code is 0.
-- **What are the two formats?** The spec gives neither. The designers' input is SVG path data
-  (README.md), and the byte format is in FORMAT.md.
 
 ## Rules that must always hold
 1. The application draws exactly the snapped points, from the new encoding as from the old.
@@ -40,6 +18,9 @@
 6. An outline that collapses to nothing is always reported.
 
 ## Other rules
+- The designers' input is SVG path data (README.md), and the byte format is FORMAT.md's.
+- Outlines are closed, and filled by the nonzero rule. So an outline "collapses to nothing" when it
+  encloses no area on the grid. It's written as it snapped, it's reported, and the exit code is 0.
 - An icon's name is unique in its file, and capitals count. An icon may have no outlines.
 - A path may have one comma after any number, and a comment between any two of its parts.
 - A line of the source, and so a comment, ends at LF, CR LF or CR.
@@ -50,10 +31,17 @@
 - An outline that had no area in the design is reported as collapsed too.
 - Outlines fill nothing if every stretch of edge is traveled as often one way as the other. That's
   found by 64-bit hashes, so a clash could report a false collapse, but never hide a real one.
+- Any two outlines that cancel each other count as collapsed, such as a thin ring's rim and hole,
+  and so does a consecutive run. The line is about the last of them, even if that shape is still
+  drawn. Three or more that aren't consecutive show only as lost details.
 - The details that are reported are: different points that land together (apart from control
   points), a curve or a corner between two lines that goes flat, an outline whose net area changes
   sign ("turns inside out"), edges that land on each other or part, and lost symmetry of an outline
   or a whole icon. They're left out for an outline that's reported as collapsed.
+- Symmetry about a horizontal or vertical line between grid lines may be lost. That's reported if
+  every point of an outline, or of the icon, had a mirror image. The "whole icon" line is about the
+  outlines that haven't collapsed. Symmetry about a slanted line, other than the two diagonals, may
+  be lost with no report.
 - Edges are on each other if they're straight and have a stretch in common, or are curves with the
   same points. Where three or more meet or part, not every pair has a line.
 - "Nothing collapsed." is printed only if no detail was lost either.

@@ -27,6 +27,14 @@ starts a comment. Numbers are read exactly, with up to 9 decimal places and from
     icon stairs 24
     M2 22 v-4 h4 v-4 h4 V22 Z
 
+"Nothing collapsed." means that no loss that NOTES.md lists was found. It doesn't rule out:
+- a gap that closes only at a tip, where edges come to cross, or between curves whose snapped points
+  differ
+- a crack where an edge ran along only part of a bent curve, or where a tip only touched an edge
+- three or more outlines that cancel each other, but aren't consecutive
+- lost symmetry in only part of an outline or an icon, such as two eyes in a lopsided face, or about
+  a slanted line other than the icon's diagonals
+
 The exit code is 0 if the pack was written, even if something collapsed. It's 1 for a mistake in the
 input, 2 for a wrong command line or a file that can't be read, 3 if the report or the pack couldn't
 be written, and 4 if the comparison failed. A run that fails never leaves part of a pack.
