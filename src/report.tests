@@ -45,3 +45,15 @@ test "a source with no icons has a report too" {
 
     """
 }
+
+test "a name of more than 60 characters pushes only its own row's numbers to the right" {
+  (long, longest_padded) = ("a".repeat(61), "b".repeat(60))
+  icons = [long, "box", longest_padded].map(name => "icon {name} 240 M20 20h40v40h-40z").join("\n")
+  expect report_on(icons).lines().first_items(5) == [
+    "{"icon".pad_end(60)}  old bytes  new bytes  saved",
+    "{long}         75         72     4%",
+    "{"box".pad_end(60)}         17         14    17%",
+    "{longest_padded}         74         71     4%",
+    "{"whole file".pad_end(60)}        172        163     5%",
+  ]
+}
