@@ -57,3 +57,18 @@ test "a name of more than 60 characters pushes only its own row's numbers to the
     "{"whole file".pad_end(60)}        172        163     5%",
   ]
 }
+
+type NameSize = Int where 1 <= it <= 120
+
+test "each row has its whole name, and no other name takes it past column 60" (
+  sizes: List<NameSize>,
+) {
+  names = List.filled_by(sizes.size, i => "{i}".pad_end(sizes[i], '_'))
+  rows = report_on(names.map(name => "icon {name} 24").join("\n")).lines()
+  width = (["whole file"] + names).map(name => name.size).filter(size => size <= 60).max() else 0
+  expect rows[0] == "{"icon".pad_end(width)}  old bytes  new bytes  saved"
+  for i, name in names {
+    bytes = "{name.size + 2}".pad_start(9)
+    expect rows[i + 1] == "{name.pad_end(width)}  {bytes}  {bytes}     0%"
+  }
+}
