@@ -18,6 +18,8 @@ Build it with `stet build`, which needs a C compiler. Keep tmp/main.foreign besi
     tag: outline 2 collapses to nothing: it's a straight line
     tag: outline 1: (3, 3.03) merges with (3, 3)
 
+A name of more than 60 characters is printed whole, and pushes only its own row's numbers right.
+
 `--grid 96` sets the number of cells across each icon. It's even, from 2 to 32766, and 240 by
 default. `tmp/main show tmp/icons.pack` prints the snapped points that the old decoder reads.
 

@@ -7,16 +7,28 @@ import ./design
 import ./findings { EdgeName, Finding }
 import ./pack { Pack }
 
-fn size_row(name: Str, sizes: Sizes) -> List<Text> {
+// A longer name doesn't count toward the width of the table's first column.
+const max_aligned_name = 60
+
+fn size_row(sizes: Sizes) -> List<Text> {
   saved_percent = 100 * (sizes.old_bytes - sizes.new_bytes) / sizes.old_bytes
-  [name, "{sizes.old_bytes}", "{sizes.new_bytes}", "{saved_percent}%"]
+  ["{sizes.old_bytes}", "{sizes.new_bytes}", "{saved_percent}%"]
 }
 
 fn size_table(snapped: Pack, compared: Compared) -> Text {
-  var rows: List<List<Text>> = [["icon", "old bytes", "new bytes", "saved"]]
-  for i, icon in snapped.icons { rows.push(size_row(icon.name, compared.icons[i])) }
-  rows.push(size_row("whole file", compared.whole_file))
-  unicode.format_table(rows, [:left, :right, :right, :right])
+  names: List<Text> = ["icon"] + snapped.icons.map(icon => icon.name) + ["whole file"]
+  width = names.map(name => name.size).filter(size => size <= max_aligned_name).max()
+    else panic("the heading is short")
+
+  var rows: List<List<Text>> = [["old bytes", "new bytes", "saved"]]
+  for sizes in compared.icons + [compared.whole_file] { rows.push(size_row(sizes)) }
+
+  var lines = ""
+  for i, numbers in unicode.format_table(rows, [:right, :right, :right]).lines() {
+    lines.add("{names[i].pad_end(width)}  {numbers}\n")
+  }
+
+  lines
 }
 
 type Billionths = Decimal(9)
