@@ -81,6 +81,23 @@ test "a comment hides no icons in a source whose lines end with CR" with scenari
   })
 }
 
+test "a slanted edge that's shared in part stays shut" with scenarios {
+  with_tool(() => {
+    write_file("in", "icon roof 24\nM2 2L22 9V2z M2 2L7 3.75V12H2z\n")
+    stdout = """
+      icon        old bytes  new bytes  saved
+      roof               38         28    26%
+      whole file         45         35    22%
+
+      Nothing collapsed.
+
+      """
+    expect run_command("write in -o out") == CommandResult { stdout }
+    expect run_command("show out").stdout
+      == "icon roof 240\nM20 20 L70 38 L220 90 L220 20 Z\nM20 20 L70 38 L70 120 L20 120 Z\n"
+  })
+}
+
 type Width = Int where 1 <= it <= 6
 type SmallGrid = Int where 2 <= it <= 12 and it % 2 == 0
 type Drawings = List<(Width, Commands)> where it.size <= 3
