@@ -126,6 +126,69 @@ test "any source is accepted, and its pack has the points that a plain model giv
   })
 }
 
+type Slope = Int where -12 <= it <= 12
+type Step = Int where 0 <= it <= 7
+data Side { from: Step, to: Step, is_closing: Bool }
+type Sides = List<Side> where 2 <= it.size <= 5
+type Spot = (Int, Int)
+
+fn is_in_box(p: Spot, a: Spot, b: Spot) -> Bool {
+  (p.0 - a.0) * (p.0 - b.0) <= 0 and (p.1 - a.1) * (p.1 - b.1) <= 0
+}
+
+fn passes_through(path: [Spot], p: Spot) -> Bool {
+  any i in 1..path.size {
+    (a, b) = (path[i - 1], path[i])
+    is_in_box(p, a, b) and (b.0 - a.0) * (p.1 - a.1) == (b.1 - a.1) * (p.0 - a.0)
+  }
+}
+
+// Each triangle has a side on one slant. Lengths are in quarters of a cell.
+test "lines that shared a stretch are drawn through the same places along it" (
+  start: drawing_model.Pair,
+  across: Slope,
+  down: Slope,
+  sides: Sides,
+) with scenarios {
+  if across == 0 and down == 0 { return }
+  spots = List.filled_by(8, step => (start.0 + step * across, start.1 + step * down))
+  spelled = (spots + [(start.0 - 9 * down, start.1 + 9 * across)]).map(((x, y)) => {
+    "{25 * x}e-2 {25 * y}e-2"
+  })
+
+  paths = sides.map(side => {
+    (from, to, apex) = (spelled[side.from], spelled[side.to], spelled[8])
+    if side.is_closing { "M{to} {apex} {from}z" } else { "M{apex} {from} {to}z" }
+  })
+
+  with_tool(() => {
+    write_file("in", "icon a 24 {paths.join(" ")}")
+    expect run_command("write in -o out -g 24").exit_code == 0
+    saved = read_file_bytes("out") else panic("the pack is missing")
+    outlines = Legacy.decode(saved).pack.icons[0].outlines
+    drawn: List<List<Spot>> = List.filled_by(sides.size, i => {
+      points: List<Spot> = outlines[i].points.map(point => (point.x, point.y))
+      if sides[i].is_closing { points[2..] + [points[0]] } else { copy points[1..] }
+    })
+
+    snapped = spots.map(((x, y)) => {
+      (drawing_model.nearest_line(x, 24, 24), drawing_model.nearest_line(y, 24, 24))
+    })
+
+    for a, one in sides {
+      for b, other in sides {
+        first = max(min(one.from, one.to), min(other.from, other.to))
+        last = min(max(one.from, one.to), max(other.from, other.to))
+        if first >= last { continue }
+        (low, high) = (snapped[first], snapped[last])
+        for spot in [low, high] + drawn[a].filter(spot => is_in_box(spot, low, high)) {
+          expect passes_through(drawn[b], spot)
+        }
+      }
+    }
+  })
+}
+
 test "show refuses what isn't a whole pack" with scenarios {
   with_tool(() => {
     expect run_command("show in") == refusal(1, "in: it isn't an icon pack (after 0 bytes)")
