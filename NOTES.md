@@ -1,11 +1,7 @@
 # Notes
 
 ## Open questions about the spec
-- **Must an edge stay shared if only one side has the point?** Edges are shared through their
-  points. A point partway along another outline's slanted edge or curve snaps by itself, and may
-  leave it by a fraction of a cell. That's reported where two straight edges ran together, and not
-  otherwise. To keep such an edge shut, the program would have to add the point to the other
-  outline.
+None.
 
 ## Rules that must always hold
 1. The application draws exactly the snapped points, from the new encoding as from the old.
@@ -16,6 +12,22 @@
    of the two diagonals from corner to corner of the icon.
 5. No point moves by more than half a cell, across or down.
 6. An outline that collapses to nothing is always reported.
+7. Two lines that shared a stretch in the design are drawn through the very same places along it, so
+   no crack opens between them.
+8. Every point that the designer drew is written, in order, at its nearest grid lines. No point is
+   added but the corners below.
+9. An icon that gains no corner is written with the same bytes as if corners were never added.
+
+## Added corners
+- Only an icon's lines take part: closing lines too, in one outline or several. Curves don't, even
+  straight ones.
+- Two lines share a stretch if, as designed, they have a part of some length in common. Lines linked
+  by shared stretches, directly or through others, form a group.
+- If all the ends of a group's lines snap onto one straight line, the group stays as it is.
+- Otherwise each of its lines gains a corner at each of the group's ends that's strictly inside it,
+  as designed: once each, in the order that it passes them. A closing line's come last in its
+  outline. They snap like any point, even if that bends just one side of a symmetric shape.
+- Both encodings have these corners, and both sizes count them.
 
 ## Other rules
 - The designers' input is SVG path data (README.md), and the byte format is FORMAT.md's.

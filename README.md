@@ -37,6 +37,10 @@ starts a comment. Numbers are read exactly, with up to 9 decimal places and from
 - lost symmetry in only part of an outline or an icon, such as two eyes in a lopsided face, or about
   a slanted line other than the icon's diagonals
 
+Where slanted lines share only part of their length, and snapping would open a crack between them,
+each gains a corner at the others' ends. So beside `M2 2L7 3.75V12H2z`, the outline `M2 2L22 9V2z`
+is written as `M20 20 L70 38 L220 90 L220 20 Z`. Curves take no part. NOTES.md has the exact rule.
+
 The exit code is 0 if the pack was written, even if something collapsed. It's 1 for a mistake in the
 input, 2 for a wrong command line or a file that can't be read, 3 if the report or the pack couldn't
 be written, and 4 if the comparison failed. A run that fails never leaves part of a pack.
@@ -77,5 +81,5 @@ is also run on damaged packs under the C compiler's sanitizers.
 
 ## Where things are
 legacy/ is the old C library, which src/legacy.c calls in a sandbox. In src/, an icon goes through
-source, snap, encoder, comparison, findings and report, in that order. promises.stet states the
-rules about points, and the claims at the top of main.stet apply them to the saved file.
+source, corners, snap, encoder, comparison, findings and report, in that order. promises.stet states
+the rules about points, and the claims at the top of main.stet apply them to the saved file.

@@ -12,6 +12,19 @@ pub type Width = Int where 0 < it <= max_length
 
 pub data Point { x: Length, y: Length }
 
+// By x and then y, so the points of a straight line sort in the order that it passes them.
+Point is Ordered
+
+pub data Line { from: Point, to: Point }
+
+pub fn Line.low(self) -> Point {
+  if @from < @to { @from } else { @to }
+}
+
+pub fn Line.high(self) -> Point {
+  if @from < @to { @to } else { @from }
+}
+
 // `points` has the start, and then each segment's control points and end.
 pub data Outline { kinds: List<Kind>, points: List<Point> }
   where points.size == 1 + kinds.sum(kind => kind.point_count)

@@ -104,3 +104,72 @@ pub fn nearest_line(quarters: Int, width: Int, grid: Int) -> Int {
   lines.min_by(line => ((4 * width * line - quarters * grid).abs(), line % 2 != 0))
     else panic("there are three lines")
 }
+
+type Spot = (Int, Int)
+type Line = (Spot, Spot)
+
+fn are_in_line(a: Spot, b: Spot, c: Spot) -> Bool {
+  (b.0 - a.0) * (c.1 - a.1) == (b.1 - a.1) * (c.0 - a.0)
+}
+
+// How far along the line a spot is: 0 at its start, and more toward its end.
+fn progress(line: Line, spot: Spot) -> Int {
+  (from, to) = line
+  (spot.0 - from.0) * (to.0 - from.0) + (spot.1 - from.1) * (to.1 - from.1)
+}
+
+fn share_a_stretch(one: Line, other: Line) -> Bool {
+  (a, b) = (progress(one, other.0), progress(one, other.1))
+  are_in_line(one.0, one.1, other.0)
+    and are_in_line(one.0, one.1, other.1)
+    and max(min(a, b), 0) < min(max(a, b), progress(one, one.1))
+}
+
+// Each segment's points from its start to its end, and then the closing line's.
+fn segments(drawn: Drawn) -> List<List<Spot>> {
+  var found = List<List<Spot>>(), rest = drawn.points + [drawn.points[0]]
+  for kind in drawn.kinds + [Kind.line] {
+    found.push(copy rest[..kind.point_count + 1])
+    rest.remove_range(0, kind.point_count)
+  }
+
+  found
+}
+
+fn corners_for(line: Line, lines: [Line], width: Int, grid: Int) -> List<Spot> {
+  var group: List<Line> = [line]
+  while lines.first_where(new => not group.has(new) and group.any(had => share_a_stretch(had, new)))
+      is some(linked) {
+    group.push(linked)
+  }
+
+  ends: List<Spot> = Set.of(group.map(each => each.0) + group.map(each => each.1)).keys()
+  snapped = ends.map(((x, y)) => (nearest_line(x, width, grid), nearest_line(y, width, grid)))
+  if snapped.all(a => snapped.all(b => snapped.all(c => are_in_line(a, b, c)))) { return [] }
+  ends
+    .filter(end => 0 < progress(line, end) < progress(line, line.1))
+    .sorted_by(end => progress(line, end))
+}
+
+// Adds the corners that keep shared edges shut, by comparing every line with every other.
+pub fn with_corners(icon: [Drawn], width: Int, grid: Int) -> List<Drawn> {
+  lines: List<Line> = icon.flat_map(segments).filter(s => s.size == 2).map(s => (s[0], s[1]))
+  icon.map(drawn => {
+    var kinds = List<Kind>(), points: List<Spot> = [drawn.points[0]]
+    for i, segment in segments(drawn) {
+      if segment.size == 2 {
+        for corner in corners_for((segment[0], segment[1]), lines, width, grid) {
+          kinds.push(:line)
+          points.push(corner)
+        }
+      }
+
+      if i < drawn.kinds.size {
+        kinds.push(drawn.kinds[i])
+        points.extend(segment[1..])
+      }
+    }
+
+    Drawn { kinds, points }
+  })
+}

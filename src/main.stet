@@ -5,6 +5,7 @@ import cli
 import io
 import system
 import ./comparison { Compared }
+import ./corners
 import ./design
 import ./encoder
 import ./legacy { Legacy }
@@ -125,7 +126,8 @@ fn write(options: Write) {
     fail failure(:cannot_start, "--out would overwrite the source")
   }
 
-  snapped = snap.snap_pack(designs, options.grid) catch e {
+  cornered = corners.add_to_all(designs, options.grid)
+  snapped = snap.snap_pack(cornered, options.grid) catch e {
     fail failure(:bad_input, "{e.icon}: a point is outside -32768 to 32767 cells on this grid")
   }
 
@@ -134,7 +136,7 @@ fn write(options: Write) {
   }
 
   // The report comes first, so that no pack is written whose report was lost.
-  print(report.text(designs, snapped, compared))
+  print(report.text(cornered, snapped, compared))
   save(options.out.path(), compared)
 }
 

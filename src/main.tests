@@ -109,7 +109,8 @@ test "any source is accepted, and its pack has the points that a plain model giv
   var written = "", icons = List<pack.Icon>()
   for n, (width, commands) in drawings {
     written.add("icon i{n} {width}\n{drawing_model.path_data(commands)}\n")
-    outlines = drawing_model.outlines(commands).map(drawn => {
+    cornered = drawing_model.with_corners(drawing_model.outlines(commands), width, grid)
+    outlines = cornered.map(drawn => {
       samples.outline(drawn.kinds, drawn.points.map(((x, y)) => {
         (drawing_model.nearest_line(x, width, grid), drawing_model.nearest_line(y, width, grid))
       }))
