@@ -28,6 +28,8 @@ None.
   as designed: once each, in the order that it passes them. A closing line's come last in its
   outline. They snap like any point, even if that bends just one side of a symmetric shape.
 - Both encodings have these corners, and both sizes count them.
+- The report treats them as if the designer had drawn them, and doesn't announce them. But lost
+  symmetry is judged on the designer's own points.
 
 ## Other rules
 - The designers' input is SVG path data (README.md), and the byte format is FORMAT.md's.

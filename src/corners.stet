@@ -87,9 +87,11 @@ fn corners_by_line(icon: Icon, scale: Scale) -> Map<Line, List<Point>> {
 
 // `gains` has the corners for each segment, and then those for the closing line.
 fn with_corners(outline: Outline, gains: [List<Point>]) -> Outline {
-  var kinds = List<Kind>(), points: List<Point> = [outline.points[0]], at = 0
+  var kinds = List<Kind>(), points: List<Point> = [outline.points[0]]
+  var added = List<Size>(), at = 0
   for i, corners in gains {
     kinds.append(corners.map(_ => Kind.line))
+    added.append(List.filled_by(corners.size, n => points.size + n))
     points.extend(corners)
     if outline.kinds.get(i) is some(kind) {
       kinds.push(kind)
@@ -98,7 +100,7 @@ fn with_corners(outline: Outline, gains: [List<Point>]) -> Outline {
     }
   }
 
-  Outline { kinds, points }
+  Outline { kinds, points, added }
 }
 
 pub fn add_to_icon(icon: Icon, grid: Grid) -> Icon {

@@ -91,6 +91,14 @@ test "an icon gains the corners that a plain model gives" (
 ) {
   drawn = drawing(stops, across, down)
   for grid in [6, 24, 48] {
-    expect add_to_icon(icon_of(drawn), grid) == icon_of(drawing_model.with_corners(drawn, 24, grid))
+    cornered = add_to_icon(icon_of(drawn), grid).outlines
+    expect cornered.size == drawn.size
+    for i, expected in icon_of(drawing_model.with_corners(drawn, 24, grid)).outlines {
+      expect Outline { ..cornered[i], added: [] } == expected
+
+      var own = copy cornered[i].points
+      for at in reverse cornered[i].added { own.remove(at) }
+      expect own == icon_of(drawn).outlines[i].points
+    }
   }
 }

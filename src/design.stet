@@ -25,8 +25,9 @@ pub fn Line.high(self) -> Point {
   if @from < @to { @to } else { @from }
 }
 
-// `points` has the start, and then each segment's control points and end.
-pub data Outline { kinds: List<Kind>, points: List<Point> }
+// `points` has the start, and then each segment's control points and end. `added` has the indexes
+// of those that aren't the designer's own, but corners that keep a shared edge shut.
+pub data Outline { kinds: List<Kind>, points: List<Point>, added: List<Size> = [] }
   where points.size == 1 + kinds.sum(kind => kind.point_count)
 
 // An icon is a square, from 0 to `width` on both axes.

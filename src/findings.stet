@@ -132,10 +132,16 @@ fn add_changed_overlaps(edit found: List<Finding>, outlines: [Versions]) {
   }
 }
 
+// The points that the designer drew, which leaves out the added corners.
+fn Versions.own(self) -> List<Size> {
+  added = Set.of(@before.added)
+  List.filled_by(@before.points.size, i => Size(i)).filter(i => not added.has(i))
+}
+
 // Snapping keeps every mirror that's on a grid line, so these can only be between grid lines.
 fn lost_mirrors(outlines: [Versions]) -> List<Mirror> {
-  before = outlines.flat_map(outline => geometry.designed(outline.before.points))
-  after = outlines.flat_map(outline => geometry.snapped(outline.after.points))
+  before = outlines.flat_map(outline => outline.designed(outline.own()))
+  after = outlines.flat_map(outline => outline.snapped(outline.own()))
   Mirror.all.filter(
     mirror => mirror.images(before) is some(images) and not mirror.pairs_up(after, images)
   )

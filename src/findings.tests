@@ -1,10 +1,11 @@
+import ./corners
 import ./report
 import ./snap
 import ./source
 
 // The findings for a path, with one cell to each unit.
 fn lost_from(path: Str) -> List<Text> {
-  icon = source.read_icons("icon a 24 {path}")[0]
+  icon = corners.add_to_icon(source.read_icons("icon a 24 {path}")[0], 24)
   of_icon(icon, snap.snap_icon(icon, 24)).map(report.finding_text)
 }
 
@@ -120,8 +121,8 @@ test "a thin wall or gap is reported when it closes, though no points merge" {
   ]
 }
 
-test "a shared edge is reported when it opens" {
-  expect lost_from("M0 0L9 3H0z M0 0H4.5V1.5z M20 20h2v1z") == [
+test "an edge that's shared with a straight curve is reported when it opens" {
+  expect lost_from("M0 0L9 3H0z M0 0H4.5V1.5Q3 1 0 0z M20 20h2v1z") == [
     "outline 2: the edge from (4.5, 1.5) to (0, 0) parts from the edge from (0, 0) to (9, 3) of "
       + "outline 1",
   ]
@@ -132,11 +133,35 @@ test "an edge that stays shared isn't reported, whether it's whole or in part" {
     "M0 0H4.4V9H0z M4.4 2.2H9V5H4.4z",
     "M0 0L9.2 3.1H0z M9.2 3.1L0 0H9.2z",
     "M0 0L9 3H0z M0 0H6V2z",
+    "M0 0L9 3H0z M0 0H4.5V1.5z M20 20h2v1z",
     "M0 0Q5.3 -4 9 0.2V9z M9 0.2Q5.3 -4 0 0V-8z",
     "M0 0C1.5 .5 4.5 1.5 9 3H0z M9 3C4.5 1.5 1.5 .5 0 0H9z",
   )
 
   expect lost_from(path).is_empty()
+}
+
+test "an added corner is reported on as if the designer had drawn it" {
+  neighbor = "M4.5 1.5L8.7 2.9V9z"
+  found = lost_from("M0 0L9 3V0z {neighbor}")
+  expect found == ["outline 1: (9, 3) merges with (8.7, 2.9)"]
+  expect found == lost_from("M0 0L4.5 1.5L8.7 2.9L9 3V0z {neighbor}")
+}
+
+test "an outline with no area is still reported once it has gained a corner" {
+  expect lost_from("M0 0L5 1.7L10 3.4z") == ["outline 1 collapses to nothing: it encloses no area"]
+}
+
+test "lost symmetry is judged on the designer's own points" {
+  lost = "left and right no longer match, as its middle is between grid lines"
+
+  // The corner on one side neither hides the loss, nor is one.
+  expect lost_from("M7.5 0l3 9h-6z M8.5 3L9.5 6H15V3z") == ["outline 1: {lost}"]
+  expect lost_from("M8 0l3 9h-6z M8.5 1.5L9.5 4.5H15V1.5z").is_empty()
+
+  // The second outline has collapsed, so the whole icon is the other two, less the added corners.
+  expect lost_from("M0 0L2.4 7.2H0z M1 3L1.5 4.5z M6.6 0L4.2 7.2H6.6z")
+    == ["outline 2 collapses to nothing: it's a straight line", "the whole icon: {lost}"]
 }
 
 type Corner = (Int, Int)

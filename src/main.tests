@@ -98,6 +98,31 @@ test "a slanted edge that's shared in part stays shut" with scenarios {
   })
 }
 
+test "a corner hides no lost symmetry, and a straight curve still parts" with scenarios {
+  with_tool(() => {
+    icons = """
+      icon tent 24
+      M7.43 5.1l1.23 3h-2.46z M7.84 6.1L8.25 7.1H10V6.1z
+      icon curved 24
+      M2 2L22 9V2z M2 2Q4 2.7 7 3.75V12H2z
+      """
+    write_file("in", icons)
+    expect run_command("write in -o out").stdout.lines() == [
+      "icon        old bytes  new bytes  saved",
+      "tent               46         28    39%",
+      "curved             38         32    15%",
+      "whole file         91         67    26%",
+      "",
+      "tent: outline 1: left and right no longer match, as its middle is between grid lines",
+      "curved: outline 2: the edge from (2, 2) to (7, 3.75) parts from the edge from (2, 2) to "
+        + "(22, 9) of outline 1",
+    ]
+    expect run_command("show out").stdout.starts_with(
+      "icon tent 240\nM74 51 L78 61 L82 71 L87 81 L62 81 Z\nM78 61 L82 71 L100 71 L100 61 Z\n"
+    )
+  })
+}
+
 type Width = Int where 1 <= it <= 6
 type SmallGrid = Int where 2 <= it <= 12 and it % 2 == 0
 type Drawings = List<(Width, Commands)> where it.size <= 3

@@ -1,10 +1,11 @@
+import ./corners
 import ./encoder
 import ./snap
 import ./source
 
 // The report on a source, with 24 cells across each icon.
 fn report_on(icons: Str) -> Text {
-  designs = source.read_icons(icons)
+  designs = corners.add_to_all(source.read_icons(icons), 24)
   snapped = snap.snap_pack(designs, 24)
   text(designs, snapped, comparison.compare(snapped, encoder.encode(snapped)))
 }
