@@ -40,6 +40,7 @@ starts a comment. Numbers are read exactly, with up to 9 decimal places and from
 Where slanted lines share only part of their length, and snapping would open a crack between them,
 each gains a corner at the others' ends. So beside `M2 2L7 3.75V12H2z`, the outline `M2 2L22 9V2z`
 is written as `M20 20 L70 38 L220 90 L220 20 Z`. Curves take no part. NOTES.md has the exact rule.
+An icon that would gain more than 100,000 corners is refused, as a mistake in the input.
 
 The exit code is 0 if the pack was written, even if something collapsed. It's 1 for a mistake in the
 input, 2 for a wrong command line or a file that can't be read, 3 if the report or the pack couldn't

@@ -6,6 +6,11 @@ import ./overlaps
 import ./pack { Grid, Kind }
 import ./snap { Scale }
 
+// The most that one icon may gain. Lines that all overlap gain about the square of their number.
+pub const max_corners = 100_000
+
+pub data TooMany { icon: Text }
+
 // Each of the outline's segments, or none for a curve, and then its closing line.
 fn lines_of(outline: Outline) -> List<Line?> {
   points = outline.points
@@ -72,13 +77,18 @@ fn corners_in(line: Line, ends: [Point]) -> List<Point> {
 
 // Lines with the same two ends gain the same corners. One that isn't listed gains none.
 fn corners_by_line(icon: Icon, scale: Scale) -> Map<Line, List<Point>> {
-  var found = Map<Line, List<Point>>()
+  var found = Map<Line, List<Point>>(), gained = 0
   for _, lines in slanted_lines(icon).group_by(track_of) {
     if lines.size == 1 { continue }
     for group in groups_along(lines) {
       ends = ends_of(group)
       if not is_bent(ends, scale) { continue }
-      for line in group { found[line] = corners_in(line, ends) }
+      for line in group {
+        corners = corners_in(line, ends)
+        gained += corners.size
+        if gained > max_corners { fail TooMany { icon: icon.name } }
+        found[line] = corners
+      }
     }
   }
 

@@ -49,6 +49,26 @@ test "the longest lines don't overflow, even far outside the format's range" {
   expect add_to_icon(icon, 32766) == icon
 }
 
+// There are `copies` of one line, each of which gains both ends of 100 short ones. Then comes
+// `rest`.
+fn crowded(copies: Size, rest: Str) -> Icon {
+  short = List.filled_by(100, i => "M{20 * i + 10}e-2 {7 * i + 3}.5e-2l.1 .035V9z")
+  source.read_icons("icon a 24 {"M0 0L21 7.35V0z".repeat(copies)} {short.join(" ")} {rest}")[0]
+}
+
+test "an icon may gain 100,000 corners, and no more" {
+  at_limit = add_to_icon(crowded(500, ""), 240)
+  expect at_limit.outlines.sum(outline => outline.added.size) == 100_000
+  expect add_to_icon(crowded(500, "M2 2L22 9V2z M2 2L7 3.75V12H2z"), 240) fails TooMany {
+    icon: "a",
+  }
+}
+
+test "the limit is for each icon, and leaves out groups that stay as they are" {
+  expect add_to_all([crowded(300, ""), crowded(300, "")], 240) succeeds
+  expect add_to_icon(crowded(501, ""), 4800) == crowded(501, "")
+}
+
 // A point is some steps along one of two slants that run side by side.
 type Step = Int where 0 <= it <= 9
 type Slope = Int where -5 <= it <= 5

@@ -126,7 +126,11 @@ fn write(options: Write) {
     fail failure(:cannot_start, "--out would overwrite the source")
   }
 
-  cornered = corners.add_to_all(designs, options.grid)
+  cornered = corners.add_to_all(designs, options.grid) catch e {
+    limit = corners.max_corners.with_commas()
+    fail failure(:bad_input, "{e.icon}: keeping its shared edges shut takes over {limit} corners")
+  }
+
   snapped = snap.snap_pack(cornered, options.grid) catch e {
     fail failure(:bad_input, "{e.icon}: a point is outside -32768 to 32767 cells on this grid")
   }

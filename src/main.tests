@@ -236,6 +236,19 @@ test "a mistake in the source leaves the earlier pack alone" with scenarios {
   })
 }
 
+test "an icon that would gain too many corners is refused by name" with scenarios {
+  fan = List.filled_by(
+    317,
+    i => "M{2 * i}e-2 {1000 + 7 * i}e-3L{2000 - 2 * i}e-2 {8000 - 7 * i}e-3V0z",
+  )
+  with_tool(() => {
+    write_file("in", "{stairs}icon fan 24\n{fan.join("\n")}")
+    expect run_command("write in -o out")
+      == refusal(1, "fan: keeping its shared edges shut takes over 100,000 corners")
+    expect read_file("out") == "earlier"
+  })
+}
+
 test "a wrong command line is refused" with scenarios {
   with_tool(() => {
     expect run_command("write x -o out") == refusal(2, "x: no such file or folder")
