@@ -49,9 +49,13 @@ be written, and 4 if the comparison failed. A run that fails never leaves part o
 ## How far it's checked
 **Proved, of the pack that `write` saves.** These start at the icons that were read from SOURCE, and
 end at what the C decoder reads from the saved bytes. The reading and the decoder are only tested.
-- It has all of the source's icons, outlines and segments, in order, on the grid that was asked for.
+- It has all of the source's icons, outlines, segments and points, in order, on the grid that was
+  asked for, and nothing else but added corners.
+- A corner is added only strictly inside a line, at an end in that line's group, and only if the
+  group's ends don't snap onto one straight line. A line's corners come once each, in the order that
+  it passes them. That none is missed, and so that no crack opens, is only tested.
 - No point has moved by more than half a cell, across or down.
-- Two points of an icon that coincided still coincide. A point partway along an edge may leave it.
+- Two points of an icon that coincided still coincide. That goes for added corners too.
 - Two points of an icon stay mirrored if their mirror is a horizontal or vertical grid line, such as
   a center line, or one of the icon's two diagonals. No other mirror is promised.
 - It's saved to `--out`, only after the comparison below has passed and the report has been printed,
@@ -76,11 +80,12 @@ new one is no larger than the C writer's, for each icon and for the whole file. 
 the encoder's bytes pass this comparison. If they didn't, nothing would be saved.
 
 **Only tested,** besides what's named above: that a valid source is accepted and passes the
-comparison, that no spelling is shorter, the table of sizes, `show`, and all of the C code. The
-whole command and the encoder are each compared with a plain model on generated icons. The decoder
-is also run on damaged packs under the C compiler's sanitizers.
+comparison, the limit on corners, that no spelling is shorter, the table of sizes, `show`, and all
+of the C code. The whole command, the corners and the encoder are each compared with a plain model
+on generated icons. The decoder is also run on damaged packs under the C compiler's sanitizers.
 
 ## Where things are
 legacy/ is the old C library, which src/legacy.c calls in a sandbox. In src/, an icon goes through
 source, corners, snap, encoder, comparison, findings and report, in that order. promises.stet states
-the rules about points, and the claims at the top of main.stet apply them to the saved file.
+the rules about points, and corner_rules.stet those about added corners. The claims at the top of
+main.stet apply them to the saved file.

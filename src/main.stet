@@ -5,6 +5,7 @@ import cli
 import io
 import system
 import ./comparison { Compared }
+import ./corner_rules
 import ./corners
 import ./design
 import ./encoder
@@ -17,11 +18,11 @@ import ./snap
 import ./source
 
 // Nothing is saved until it has passed the comparison, and the report on it has been printed.
-// That report is on the same designs, points and sizes.
+// That report is on the same designs, with their corners, and the same points and sizes.
 claim before io.save(_, bytes, _) {
   any comparison.compare(snapped, _) returned passed {
-    passed.bytes == bytes and any report.text(designs, reported, sizes) returned text {
-      source.read_icons returned designs
+    passed.bytes == bytes and any report.text(cornered, reported, sizes) returned text {
+      any source.read_icons(_) returned designs { corners.add_to_all(designs, _) returned cornered }
         and reported == snapped
         and sizes == passed
         and io.write_stdout(text) returned _
@@ -31,6 +32,7 @@ claim before io.save(_, bytes, _) {
 
 // What's saved goes where the command line said. It decodes to the icons of the source that was
 // named there, all of them and in order, on the grid that was asked for, with every promise kept.
+// Nothing has been added to them but the corners that corner_rules.stet allows.
 claim before io.save(path, bytes, _) {
   any cli.read<Options>(_, _, _, _, _) returned options {
     options.command is :write(asked)
@@ -39,7 +41,10 @@ claim before io.save(path, bytes, _) {
         from == asked.source.path() and any source.read_icons(text) returned designs {
           text.bytes == contents
             and any Legacy.decode(given) returned decoded {
-              given == bytes and promises.hold_for_pack(designs, decoded.pack, asked.grid)
+              given == bytes and any corners.add_to_all(_, _) returned cornered {
+                corner_rules.hold_for_all(designs, cornered, asked.grid)
+                  and promises.hold_for_pack(cornered, decoded.pack, asked.grid)
+              }
             }
         }
       }

@@ -7,6 +7,21 @@ type Pair = (Int, Int)
 // A whole straight line, or a curve with just these points. Each has one spelling.
 pub type Track = straight(direction: Pair, offset: i128) | curved(List<Pair>)
 
+pub spec fn Track.runs_through(self, x: Int, y: Int) -> Bool {
+  self is :straight((across, down), offset)
+    and (across != 0 or down != 0)
+    and across * y - down * x == offset
+}
+
+// The line through two different points, the first of which sorts lower.
+pub fn straight_track(low: Pair, high: Pair) -> Track {
+  claim result.runs_through(low.0, low.1) and result.runs_through(high.0, high.1)
+
+  common = (high.0 - low.0).gcd(high.1 - low.1)
+  (across, down) = ((high.0 - low.0) / common, (high.1 - low.1) / common)
+  :straight((across, down), i128(across) * low.1 - i128(down) * low.0)
+}
+
 // The part of its track that an edge covers. Along a line, pairs sort in the order they're passed.
 pub data Stretch { track: Track, low: Pair, high: Pair }
 
@@ -23,10 +38,7 @@ pub fn stretch(places: [Place]) -> Stretch? {
   (start, end) = (pairs[0], pairs[pairs.size - 1])
   if start == end { return none }
   (low, high) = if start < end { (start, end) } else { (end, start) }
-  common = (high.0 - low.0).gcd(high.1 - low.1)
-  (across, down) = ((high.0 - low.0) / common, (high.1 - low.1) / common)
-  offset = i128(across) * low.1 - i128(down) * low.0
-  Stretch { track: :straight((across, down), offset), low, high }
+  Stretch { track: straight_track(low, high), low, high }
 }
 
 // Returns the indexes of stretches that overlap, with the later one first. To stay short, it has
