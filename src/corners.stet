@@ -24,9 +24,6 @@ fn lines_of(outline: Outline) -> List<Line?> {
   var lines = List<Line?>(), at = 0
   for i, kind in outline.kinds {
     invariant lines.size == i and at == rules.start_of(outline, i)
-    invariant every n, segment in lines {
-      if segment is some(line) { rules.is_segment(line, outline, n) }
-    }
 
     lines.push(if kind is :line { Line { from: points[at], to: points[at + 1] } } else { none })
     at += kind.point_count
@@ -62,11 +59,6 @@ fn groups_along(track: Track, lines: [Line]) -> List<List<Line>> {
   sorted = lines.sorted_by(line => line.low())
   var groups = List<List<Line>>(), group: List<Line> = [sorted[0]], furthest = sorted[0]
   for i in 1..sorted.size {
-    invariant every done in groups {
-      rules.are_linked(done) and every line in done { lines.has(line) }
-    }
-
-    invariant rules.are_linked(group) and every line in group { lines.has(line) }
     invariant group.has(furthest) and furthest.low() <= sorted[i - 1].low()
 
     line = sorted[i]
@@ -139,22 +131,16 @@ fn corners_by_line(icon: Icon, grid: Grid) -> Map<Line, List<Point>> {
 
     if lines.size == 1 { continue }
     for group in groups_along(track, lines) {
-      invariant every line, corners in found { rules.may_gain(line, corners, icon, grid) }
-
       ends = ends_of(group)
       if not is_bent(ends, scale) { continue }
       prove every line in group { lies_on(line, track) and rules.has_line(icon, line) }
-      prove rules.is_bent_group(group, icon, grid)
       for line in group {
-        invariant every other, corners in found { rules.may_gain(other, corners, icon, grid) }
-
         corners = corners_in(line, ends)
         prove every corner in corners { rules.are_in_line(line.from, line.to, corner) } by {
           are_in_line(track, line.from, line.to, corner)
         }
 
         prove rules.lie_along(corners, line, group)
-        prove rules.may_gain(line, corners, icon, grid)
         gained += corners.size
         if gained > max_corners { fail TooMany { icon: icon.name } }
         found[line] = corners

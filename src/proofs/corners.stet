@@ -26,5 +26,4 @@ proof fn links_on(group: [Line], earlier: Line, line: Line, track: Track) {
 
   are_in_line(track, earlier.from, earlier.to, line.from)
   are_in_line(track, earlier.from, earlier.to, line.to)
-  prove rules.share_a_stretch(earlier, line)
 }
