@@ -1,13 +1,16 @@
 # Notes
 
 ## Open questions about the spec
-None.
+- **Should a straight curve follow a line that gains a corner?** Curves take no part, so it doesn't.
+  If a line and a straight curve have the same two ends, and a third line bends the first, a crack
+  opens between those two. It's reported as an edge that parts. Keeping it shut would mean writing
+  the curve as lines.
 
 ## Rules that must always hold
 1. The application draws exactly the snapped points, from the new encoding as from the old.
 2. No icon takes more bytes than the old writer gave it.
-3. Points that coincided still coincide, so an edge that two outlines draw through the same points
-   never opens.
+3. Points that coincided still coincide, so an edge that two outlines both draw as a line, or both
+   as a curve, through the same points never opens.
 4. Two points of an icon stay mirrored if their mirror is a horizontal or vertical grid line, or one
    of the two diagonals from corner to corner of the icon.
 5. No point moves by more than half a cell, across or down.
@@ -42,7 +45,7 @@ None.
 - A number with more than 9 decimal places is refused and not rounded, since rounding could part
   points that coincide.
 - A point halfway between grid lines goes to the even one. So 1.5 and 2.5 both go to 2.
-- An outline that had no area in the design is reported as collapsed too.
+- An outline that has no area on the grid is reported as collapsed, even if it never had any.
 - Outlines fill nothing if every stretch of edge is traveled as often one way as the other. That's
   found by 64-bit hashes, so a clash could report a false collapse, but never hide a real one.
 - Any two outlines that cancel each other count as collapsed, such as a thin ring's rim and hole,

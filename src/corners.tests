@@ -31,6 +31,11 @@ test "a group is bent by an end that only a third line has" {
     == "M0 0 L4 2 L8 4 L8 0 Z M4 2 L8 4 L10 5 L12 6 L12 9 Z M10 5 L12 6 L15 8 L15 0 Z"
 }
 
+test "a group that only touches a bent one stays as it is" {
+  expect written("M0 0L8 4V0z M4 2L8 4V9z M8 4L16 8V0z M8 4L11 5.5V9z")
+    == "M0 0 L8 4 L8 0 Z M4 2 L8 4 L8 9 Z M8 4 L11 6 L16 8 L16 0 Z M8 4 L11 6 L11 9 Z"
+}
+
 test "touching at one point isn't sharing" {
   expect written("M2 2L22 9V2z M7 3.75L9 12H4z") == "M2 2 L22 9 L22 2 Z M7 4 L9 12 L4 12 Z"
   expect written("M2 2L7 3.75V1z M7 3.75L22 9V14H7z")

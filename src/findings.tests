@@ -128,6 +128,12 @@ test "an edge that's shared with a straight curve is reported when it opens" {
   ]
 }
 
+test "a line that gains a corner is reported when it leaves a straight curve with its ends" {
+  expect lost_from("M0 0L9 3V0z M0 0C0 0 9 3 9 3H0z").is_empty()
+  expect lost_from("M0 0L9 3V0z M0 0C0 0 9 3 9 3H0z M0 0L4.5 1.5V-5z")
+    .any(finding => finding.starts_with("outline 2: the edge from (0, 0) to (9, 3) parts from"))
+}
+
 test "an edge that stays shared isn't reported, whether it's whole or in part" {
   path = each(
     "M0 0H4.4V9H0z M4.4 2.2H9V5H4.4z",
