@@ -1,5 +1,6 @@
 #!/bin/sh
 # Writes a large set and one very long icon, and checks that the pack's listing gives the same pack.
+# Then it tries the most corners that an icon may gain, and a very long name.
 set -eu
 
 awk 'function n() { return sprintf("%.3f", 24 * rand()) }
@@ -29,3 +30,42 @@ test "$landed" -le 90000
 "$PROGRAM" show pack > listing
 "$PROGRAM" write listing --out again > report
 cmp pack again
+
+# Each line of a chain overlaps the next, and that gives both of them a corner.
+chain() {
+  awk -v lines="$1" 'BEGIN {
+    print "icon chain 24"
+    for (i = 0; i < lines; i++) print "M" 40 * i "e-5", 14 * i "e-5l60e-5 21e-5V20z"
+  }'
+}
+
+chain 50001 > in
+"$PROGRAM" write in --out pack > report
+test "$("$PROGRAM" show pack | tr -cd L | wc -c)" -eq $((2 * 50001 + 100000))
+
+expect_refusal() {
+  code=0
+  "$PROGRAM" write in --out pack > report 2> err || code=$?
+  test "$code" -eq 1
+  grep -q "$1: .* over 100,000 corners" err
+}
+
+chain 50002 > in
+expect_refusal chain
+
+# Lines that all overlap would gain 90 billion corners, which mustn't be made before they're counted.
+awk 'BEGIN {
+  print "icon fan 24"
+  for (i = 0; i < 300000; i++) {
+    print "M" 20 * i "e-6", 7 * i "e-6L" 20 * (1000000 - i) "e-6", 7 * (1000000 - i) "e-6V0z"
+  }
+}' > in
+expect_refusal fan
+
+# One name of 20 KB among 20,000 doesn't widen their rows.
+awk 'BEGIN {
+  for (i = 0; i < 20000; i++) { name = name "n"; print "icon box" i, 24, "M2 2h4v4h-4z" }
+  print "icon", name, 24
+}' > in
+"$PROGRAM" write in --out pack > report
+test "$(wc -c < report)" -le 1000000
