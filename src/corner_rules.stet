@@ -30,10 +30,8 @@ pub spec fn is_strictly_inside(line: Line, point: Point) -> Bool {
 pub spec fn share_a_stretch(one: Line, other: Line) -> Bool {
   are_in_line(one.from, one.to, other.from)
     and are_in_line(one.from, one.to, other.to)
-    and one.low() < one.high()
-    and one.low() < other.high()
-    and other.low() < one.high()
-    and other.low() < other.high()
+    and max(min(one.from, one.to), min(other.from, other.to))
+      < min(max(one.from, one.to), max(other.from, other.to))
 }
 
 // Where a segment starts among its outline's points. The one after the last is the closing line.
