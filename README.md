@@ -29,7 +29,8 @@ starts a comment. Numbers are read exactly, with up to 9 decimal places and from
     icon stairs 24
     M2 22 v-4 h4 v-4 h4 V22 Z
 
-"Nothing collapsed." means that no loss that NOTES.md lists was found. It doesn't rule out:
+"Nothing collapsed." means that none of the reported kinds of loss (NOTES.md) was found. It doesn't
+rule out:
 - a gap that closes only at a tip, where edges come to cross, or between curves whose snapped points
   differ
 - a crack where an edge ran along only part of a bent curve, or where a tip only touched an edge
