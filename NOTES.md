@@ -1,10 +1,16 @@
 # Notes
 
 ## Open questions about the spec
-- **Should a straight curve follow a line that gains a corner?** Curves take no part, so it doesn't.
-  If a line and a straight curve have the same two ends, and a third line bends the first, a crack
-  opens between those two. It's reported as an edge that parts. Keeping it shut would mean writing
-  the curve as lines.
+- **Should a path with `visibility` `hidden` be skipped?** The ticket skips only `display` `none`,
+  so it's written like any other path, with no finding.
+- **Is a stroke that can't be seen a stroke?** Any `stroke` but `none` is refused, even with a
+  `stroke-width` or a `stroke-opacity` of 0.
+- **Should a DOCTYPE's own entities be read?** Some old exporters write `xmlns="&ns_svg;"`. A file
+  that uses such an entity is refused as bad XML.
+- **May an arc's new point have a tenth decimal place?** One that's level with the middle of the
+  arc's ends can fall halfway between two billionths. It goes to the even one, so it can be a
+  billionth from its image in a mirror that itself needs a tenth place, or in a diagonal that's an
+  odd number of billionths from (0, 0). That's the one case where rounding outranks rule 11.
 
 ## Rules that must always hold
 1. The application draws exactly the snapped points, from the new encoding as from the old.
@@ -20,10 +26,18 @@
 8. Every point that the designer drew is written, in order, at its nearest grid lines. No point is
    added but the corners below.
 9. An icon that gains no corner is written with the same bytes as if corners were never added.
+10. Arcs that ran the same course between the same ends, in either direction, get the very same
+    points.
+11. Mirrored arcs stay mirrored about every line that points do.
+12. No shape that an SVG file draws is silently left out.
+13. A text source without arcs gives the same pack and report as before arcs and SVG files were read.
+
+The outlines that are read from arcs and SVG files, as below, count as what the designer drew.
 
 ## Added corners
 - Only an icon's lines take part: closing lines too, in one outline or several. Curves don't, even
-  straight ones.
+  straight ones. So a straight curve stays a curve, even beside a line that gains a corner, and the
+  crack is reported as an edge that parts.
 - Two lines share a stretch if, as designed, they have a part of some length in common. Lines linked
   by shared stretches, directly or through others, form a group.
 - If all the ends of a group's lines snap onto one straight line, the group stays as it is.
@@ -34,14 +48,58 @@
 - The report treats them as if the designer had drawn them, and doesn't announce them. But lost
   symmetry is judged on the designer's own points.
 
+## Sources
+- `write` packs the icons of one or more sources, in that order. An icon's name is unique across
+  them, and capitals count. It's the later source that has the mistake.
+- Every source with a mistake gets one line on standard error, with its file and its first mistake.
+  That includes too many corners, and a point that's out of range. The exit code is 1, or 2 if some
+  source couldn't be read, and nothing is written.
+- `--out` replaces an existing file, but is refused if it's any of the sources.
+
+## Arcs
+- `A` and `a` are as in SVG. Flags may run together, radii that are too small grow, a radius's sign
+  is ignored, a zero radius gives a line, and an arc to its own start is left out. An `S` or `T`
+  after any of these reflects nothing.
+- An arc becomes the fewest cubic curves of equal angle, at most 95 degrees each, measured on the
+  circle that its ellipse is stretched from. On that circle, control points lie along the tangents,
+  4/3 × tan(angle/4) radii from their ends.
+- New points are rounded to 9 decimal places, and must be from -100000 to 100000 like any other. A
+  tie goes away from the middle of the arc's ends.
+
+## SVG files
+- A source ending in `.svg`, in lower case, is one icon. Its name is the file's, without folder or
+  ending, under the same rule as any name.
+- Its frame is the `viewBox`, or else the attributes `width` and `height`, plain or in `px`. The icon
+  is the smallest square around the frame, with the same center.
+- Its outlines are those of its `path` elements, in order, including those in `g` groups. Each path
+  starts afresh at (0, 0). A subpath that's only a move, closed or not, is no outline.
+- Numbers and path data are read as in a text source, but have no comments.
+- Properties come from attributes or `style`, and from groups and the `svg` element, as in SVG.
+- These are skipped, with all that's in them: `title`, `desc`, `metadata`, `defs`, other namespaces'
+  elements, whatever has `display` `none`, and unstroked paths with `fill` `none`. If the `svg`
+  element has no namespace, elements with none count as SVG's.
+- The first path whose net area, as designed, isn't zero sets the direction. Each path whose net
+  area has the opposite sign is reversed: its outlines keep their order, and each runs from its last
+  point to its first.
+- Colors are ignored. A path with `fill-opacity` below 1, with `opacity` below 1 on it or on any
+  group around it, or with `fill-rule` `evenodd`, is written like any other. Its icon's findings then
+  begin with `NAME: opacity is lost` or `NAME: even-odd fill is lost`, once each, in that order.
+- Refused anywhere: bad XML, a missing or empty frame, and a `style` element. By rule 12, so are a
+  linked stylesheet and a DOCTYPE that gives attributes defaults.
+- Refused outside what's skipped: bad path data, any other element, a path's stroke, and any
+  `transform`, `clip-path`, `mask` or `filter` but `none`. CSS's `translate`, `rotate`, `scale` and
+  `mask-image` count among those. By rule 12, so are a path's markers and a `d` in its `style`, even
+  if it has no fill.
+
 ## Other rules
 - The designers' input is SVG path data (README.md), and the byte format is FORMAT.md's.
 - Outlines are closed, and filled by the nonzero rule. So an outline "collapses to nothing" when it
   encloses no area on the grid. It's written as it snapped, it's reported, and the exit code is 0.
-- An icon's name is unique in its file, and capitals count. An icon may have no outlines.
+- An icon may have no outlines.
 - A path may have one comma after any number, and a comment between any two of its parts.
-- A line of the source, and so a comment, ends at LF, CR LF or CR.
-- A subpath that's only a move is an outline too, so it's written, and reported as collapsed.
+- A line of a text source, and so a comment, ends at LF, CR LF or CR.
+- In a text source, a subpath that's only a move is an outline too, so it's written, and reported as
+  collapsed.
 - A number with more than 9 decimal places is refused and not rounded, since rounding could part
   points that coincide.
 - A point halfway between grid lines goes to the even one. So 1.5 and 2.5 both go to 2.
@@ -62,5 +120,5 @@
 - Edges are on each other if they're straight and have a stretch in common, or are curves with the
   same points. Where three or more meet or part, not every pair has a line.
 - "Nothing collapsed." is printed only if no detail was lost either.
-- The report numbers outlines from 1, gives points in the design's units, and rounds savings down.
-- `--out` replaces an existing file, but is refused if it's the source.
+- The report numbers an icon's outlines from 1, gives points in the source's own coordinates, and
+  rounds savings down.
