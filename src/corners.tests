@@ -1,10 +1,10 @@
 import ./drawing_model { Drawn }
 import ./listing
-import ./source
+import ./samples
 
 // The path as `show` would print it.
 fn written(path: Str, grid: Grid = 24) -> Text {
-  snapped = snap.snap_pack(add_to_all(source.read_icons("icon a 24 {path}"), grid), grid)
+  snapped = snap.snap_pack(add_to_all(samples.designs("icon a 24 {path}"), grid), grid)
   listing.text(snapped).lines()[1..].join(" ")
 }
 
@@ -50,7 +50,7 @@ test "a straight curve takes no part" {
 }
 
 test "the longest lines don't overflow, even far outside the format's range" {
-  icon = source.read_icons("icon a 1e-9 M-1e5 -1e5L1e5 1e5L1 1z M-1e5 1e5L1e5 -1e5L1 -1z")[0]
+  icon = samples.designs("icon a 1e-9 M-1e5 -1e5L1e5 1e5L1 1z M-1e5 1e5L1e5 -1e5L1 -1z")[0]
   expect add_to_icon(icon, 32766) == icon
 }
 
@@ -58,7 +58,7 @@ test "the longest lines don't overflow, even far outside the format's range" {
 // `rest`.
 fn crowded(copies: Size, rest: Str) -> Icon {
   short = List.filled_by(100, i => "M{20 * i + 10}e-2 {7 * i + 3}.5e-2l.1 .035V9z")
-  source.read_icons("icon a 24 {"M0 0L21 7.35V0z".repeat(copies)} {short.join(" ")} {rest}")[0]
+  samples.designs("icon a 24 {"M0 0L21 7.35V0z".repeat(copies)} {short.join(" ")} {rest}")[0]
 }
 
 test "an icon may gain 100,000 corners, and no more" {

@@ -1,11 +1,11 @@
 import ./corners
 import ./report
+import ./samples
 import ./snap
-import ./source
 
 // The findings for a path, with one cell to each unit.
 fn lost_from(path: Str) -> List<Text> {
-  icon = corners.add_to_icon(source.read_icons("icon a 24 {path}")[0], 24)
+  icon = corners.add_to_icon(samples.designs("icon a 24 {path}")[0], 24)
   of_icon(icon, snap.snap_icon(icon, 24)).map(report.finding_text)
 }
 
@@ -202,7 +202,7 @@ test "with no finding, edges run together on the grid just where they did in the
   one: List<Corner> = [(0, 0), (4 * x, 4 * y), (-60, 52)]
   other: List<Corner> = [(from * x + nudge, from * y), (to * x + nudge, to * y), (68, -44)]
   paths = [one, other].map(corners => corners.map(((a, b)) => "{25 * a}e-2 {25 * b}e-2").join(" "))
-  icon = source.read_icons("icon a 24 M{paths[0]} M{paths[1]}")[0]
+  icon = samples.designs("icon a 24 M{paths[0]} M{paths[1]}")[0]
   snapped = snap.snap_icon(icon, 24)
   after: List<List<Corner>> =
     snapped.outlines.map(outline => outline.points.map(point => (point.x, point.y)))
@@ -225,7 +225,7 @@ test "a symmetric outline is reported just when its snapped sides don't match" {
     points = corners.map(((x, y)) => if is_upright { "{x}e-1 {y}e-1" } else { "{y}e-1 {x}e-1" })
     path = "M{points[0]} C{points[1..4].join(" ")} L{points[4]} C{points[5..].join(" ")}"
 
-    icon = source.read_icons("icon a 24 {path}")[0]
+    icon = samples.designs("icon a 24 {path}")[0]
     snapped = snap.snap_icon(icon, 24)
     across = snapped.outlines[0].points.map(point => if is_upright { point.x } else { point.y })
     sides_match = [1, 2, 3].all(i => across[i] + across[7 - i] == across[0] + across[7])
@@ -252,7 +252,7 @@ test "with no finding, a hole is still a hole" (x: Reach, y: Reach, wobble: (Rea
     middle: Corner = (share * x + wobble.0 / 3, share * y + wobble.1 / 3)
     (near, far) = ("{middle.0}e-1 {middle.1}e-1", "{end.0}e-1 {end.1}e-1")
     for path in ["M0 0L{near} {far}", "M0 0Q{near} {far}", "M0 0C{near} {near} {far}"] {
-      icon = source.read_icons("icon a 24 M-15 -15H15V16H-15z {path}")[0]
+      icon = samples.designs("icon a 24 M-15 -15H15V16H-15z {path}")[0]
       snapped = snap.snap_icon(icon, 24)
       after: List<Corner> = snapped.outlines[1].points.map(point => (point.x, point.y))
       is_hole = turn(after[0], after[1], after[after.size - 1]) < 0

@@ -1,4 +1,4 @@
-// iconpath write SOURCE --out PACK [--grid CELLS]
+// iconpath write SOURCE... --out PACK [--grid CELLS]
 // iconpath show PACK
 
 import cli
@@ -11,7 +11,7 @@ import ./design
 import ./encoder
 import ./legacy { Legacy }
 import ./listing
-import ./pack { Grid }
+import ./pack { Grid, Pack }
 import ./promises
 import ./report
 import ./snap
@@ -22,7 +22,7 @@ import ./source
 claim before io.save(_, bytes, _) {
   any comparison.compare(snapped, _) returned passed {
     passed.bytes == bytes and any report.text(cornered, reported, sizes) returned text {
-      any source.read_icons(_) returned designs { corners.add_to_all(designs, _) returned cornered }
+      any prepare_all(_, _) returned icons { icons.cornered == cornered }
         and reported == snapped
         and sizes == passed
         and io.write_stdout(text) returned _
@@ -30,24 +30,38 @@ claim before io.save(_, bytes, _) {
   }
 }
 
-// What's saved goes where the command line said. It decodes to the icons of the source that was
+// What's saved goes where the command line said. It decodes to the icons of the sources that were
 // named there, all of them and in order, on the grid that was asked for, with every promise kept.
 // Nothing has been added to them but the corners that corner_rules.stet allows.
 claim before io.save(path, bytes, _) {
   any cli.read<Options>(_, _, _, _, _) returned options {
     options.command is :write(asked)
       and path == asked.out.path()
-      and any io.read(from, _) returned contents {
-        from == asked.source.path() and any source.read_icons(text) returned designs {
-          text.bytes == contents
-            and any Legacy.decode(given) returned decoded {
-              given == bytes and any corners.add_to_all(_, _) returned cornered {
-                corner_rules.hold_for_all(designs, cornered, asked.grid)
-                  and promises.hold_for_pack(cornered, decoded.pack, asked.grid)
-              }
-            }
-        }
+      and any prepare_all(_, _) returned icons {
+        were_read_from(asked.sources, icons.designs)
+          and any Legacy.decode(given) returned decoded {
+            given == bytes
+              and corner_rules.hold_for_all(icons.designs, icons.cornered, asked.grid)
+              and promises.hold_for_pack(icons.cornered, decoded.pack, asked.grid)
+          }
       }
+  }
+}
+
+spec fn was_read_from(file: cli.File, designs: [design.Icon]) -> Bool {
+  any io.read(from, _) returned contents {
+    from == file.path() and any source.read_icons(text, _) returned icons {
+      text.bytes == contents and icons == designs
+    }
+  }
+}
+
+// The designs are those of the first file, then those of the second, and so on.
+spec fn were_read_from(files: [cli.File], designs: [design.Icon]) -> Bool {
+  any parts: List<List<design.Icon>> {
+    parts.size == files.size
+      and designs == parts.flat_map(part => part)
+      and every i, file in files { was_read_from(file, parts[i]) }
   }
 }
 
@@ -60,7 +74,7 @@ claim before io.save(_, bytes, _) {
   }
 }
 
-// The pack never replaces its own source.
+// The pack never replaces one of its own sources.
 claim before io.save(path, _, _) {
   every io.read(from, _) returned _ { io.is_same_file(from, path) returned false }
 }
@@ -74,8 +88,10 @@ type Command =
   | write(Write)          // snap and encode icons, and report on them
   | show(pack: cli.File)  // print what the old decoder reads from a pack
 
+type Sources = List<cli.File> where it.size > 0
+
 data Write {
-  source: cli.File,  // the designers' icons
+  sources: Sources,  // the designers' icons
   out: cli.File,     // the pack to write
   grid: Grid = 240,  // cells across each icon, an even number
 }
@@ -83,7 +99,7 @@ data Write {
 Options is cli.Cli { command as "COMMAND" }
 
 Write is cli.Cli {
-  source as "SOURCE", out as "-o --out PACK", grid as "-g --grid CELLS"
+  sources as "SOURCE", out as "-o --out PACK", grid as "-g --grid CELLS"
 }
 
 table Trouble  | exit_code: u8 {
@@ -93,19 +109,71 @@ table Trouble  | exit_code: u8 {
   mismatch     | 4
 }
 
-type Failure { trouble: Trouble, message: Text }
+// Each message is a line of standard error.
+type Failure { trouble: Trouble, messages: List<Text> }
 
-fn failure(trouble: Trouble, message: Str) -> Failure { Failure { trouble, message } }
+fn failure(trouble: Trouble, message: Str) -> Failure { Failure { trouble, messages: [message] } }
 
 fn read_input(file: cli.File) -> List<u8> {
   io.read(file.path()) catch e { fail failure(:cannot_start, e.unquoted()) }
 }
 
-fn read_designs(file: cli.File) -> List<design.Icon> {
+fn read_designs(file: cli.File, edit names: Set<Text>) -> List<design.Icon> {
   bytes = read_input(file)
   text = bytes.utf8() else fail failure(:bad_input, "{file}: it isn't UTF-8 text")
-  source.read_icons(text) catch e {
+  source.read_icons(text, edit names) catch e {
     fail failure(:bad_input, "{file}:{e.line}:{e.column}: {e.message}")
+  }
+}
+
+// The same icons as they were read, with their corners, and on the grid.
+data Icons { designs: List<design.Icon>, cornered: List<design.Icon>, snapped: List<pack.Icon> }
+
+// Takes a source through every step that can find a mistake in it.
+fn prepare(file: cli.File, grid: Grid, edit names: Set<Text>) -> Icons {
+  designs = read_designs(file, edit names)
+  cornered = corners.add_to_all(designs, grid) catch e {
+    reason = "keeping its shared edges shut takes over {corners.max_corners.with_commas()} corners"
+    fail failure(:bad_input, "{file}: {e.icon}: {reason}")
+  }
+
+  snapped = snap.snap_pack(cornered, grid) catch e {
+    reason = "a point is outside -32768 to 32767 cells on this grid"
+    fail failure(:bad_input, "{file}: {e.icon}: {reason}")
+  }
+
+  Icons { designs, cornered, snapped: snapped.icons }
+}
+
+// It carries on past a source that fails, so that each of those gets its line.
+fn prepare_all(files: [cli.File], grid: Grid) -> Icons {
+  var all = Icons { designs: [], cornered: [], snapped: [] }, names = Set<Text>()
+  var trouble = Trouble.bad_input, messages = List<Text>()
+  for file in files {
+    icons = prepare(file, grid, edit names) catch e {
+      if e.trouble is :cannot_start { trouble = :cannot_start }
+      messages.append(e.messages)
+      continue
+    }
+
+    all.designs.append(icons.designs)
+    all.cornered.append(icons.cornered)
+    all.snapped.append(icons.snapped)
+  }
+
+  if not messages.is_empty() { fail Failure { trouble, messages } }
+  all
+}
+
+fn refuse_to_overwrite(sources: [cli.File], out: Path) {
+  for file in sources {
+    is_same = io.is_same_file(file.path(), out) catch e {
+      fail failure(:cannot_write, e.unquoted())
+    }
+
+    if is_same {
+      fail failure(:cannot_start, "--out would overwrite the source")
+    }
   }
 }
 
@@ -122,30 +190,16 @@ fn save(out: Path, compared: Compared) {
 }
 
 fn write(options: Write) {
-  designs = read_designs(options.source)
-  is_same = io.is_same_file(options.source.path(), options.out.path()) catch e {
-    fail failure(:cannot_write, e.unquoted())
-  }
+  icons = prepare_all(options.sources, options.grid)
+  refuse_to_overwrite(options.sources, options.out.path())
 
-  if is_same {
-    fail failure(:cannot_start, "--out would overwrite the source")
-  }
-
-  cornered = corners.add_to_all(designs, options.grid) catch e {
-    limit = corners.max_corners.with_commas()
-    fail failure(:bad_input, "{e.icon}: keeping its shared edges shut takes over {limit} corners")
-  }
-
-  snapped = snap.snap_pack(cornered, options.grid) catch e {
-    fail failure(:bad_input, "{e.icon}: a point is outside -32768 to 32767 cells on this grid")
-  }
-
+  snapped = Pack { grid: options.grid, icons: icons.snapped }
   compared = comparison.compare(snapped, encoder.encode(snapped)) catch e {
     fail failure(:mismatch, "{e.message}, so nothing was written")
   }
 
   // The report comes first, so that no pack is written whose report was lost.
-  print(report.text(cornered, snapped, compared))
+  print(report.text(icons.cornered, snapped, compared))
   save(options.out.path(), compared)
 }
 
@@ -174,7 +228,8 @@ fn main() -> u8 {
 
   options = cli.read<Options>("iconpath") catch e { return cli.report(e) }
   run(options.command) catch e {
-    return io.report(e.trouble.exit_code, "iconpath: {system.unquoted_line(e.message)}")
+    for message in e.messages { Log.line("iconpath: {system.unquoted_line(message)}") }
+    return e.trouble.exit_code
   }
 
   0

@@ -229,7 +229,7 @@ test "a mistake in the source leaves the earlier pack alone" with scenarios {
     expect run_command("write in -o out") == refusal(1, "in:2:8: expected a number")
     write_file("in", "icon a 24\nM0 0 H4000")
     expect run_command("write in -o out")
-      == refusal(1, "a: a point is outside -32768 to 32767 cells on this grid")
+      == refusal(1, "in: a: a point is outside -32768 to 32767 cells on this grid")
     write_file("in", [0xff])
     expect run_command("write in -o out") == refusal(1, "in: it isn't UTF-8 text")
     expect read_file("out") == "earlier"
@@ -244,13 +244,64 @@ test "an icon that would gain too many corners is refused by name" with scenario
   with_tool(() => {
     write_file("in", "{stairs}icon fan 24\n{fan.join("\n")}")
     expect run_command("write in -o out")
-      == refusal(1, "fan: keeping its shared edges shut takes over 100,000 corners")
+      == refusal(1, "in: fan: keeping its shared edges shut takes over 100,000 corners")
     expect read_file("out") == "earlier"
+  })
+}
+
+test "several sources give the pack and the report of one that has their icons in order"
+    with scenarios {
+  with_tool(() => {
+    (first, last) = ("icon z 24 M2 2L22 9V2z M2 2L7 3.75V12H2z\n", "icon y 9 M1 1 icon b 9 M2 2\n")
+    write_file("first", first)
+    write_file("empty", "")
+    write_file("last", last)
+    write_file("joined", first + stairs + last)
+    together = run_command("write joined -o expected")
+    expect together.exit_code == 0
+    expect run_command("write first in -o out empty last") == together
+    expect read_file_bytes("out") == read_file_bytes("expected")
+  })
+}
+
+test "every source with a mistake has its line, whichever step finds it" with scenarios {
+  with_tool(() => {
+    write_file("far", "icon far 24 M0 0H4000")
+    write_file("cut", "icon cut 24 M0")
+    write_file("again", "icon b 24\nicon a 24")
+    write_file("recut", "icon cut 24")
+    stderr = """
+      iconpath: far: far: a point is outside -32768 to 32767 cells on this grid
+      iconpath: cut:1:15: expected a number
+      iconpath: again:2:6: there's already an icon named a
+      iconpath: recut:1:6: there's already an icon named cut
+
+      """
+    expect run_command("write far cut in again recut -o out")
+      == CommandResult { exit_code: 1, stderr }
+    expect run_command("write x far cut in again recut -o out")
+      == CommandResult { exit_code: 2, stderr: "iconpath: x: no such file or folder\n{stderr}" }
+    expect run_command("write in in -o out")
+      == refusal(1, "in:1:6: there's already an icon named a")
+    expect read_file("out") == "earlier"
+  })
+}
+
+test "the pack replaces none of its sources" with scenarios {
+  with_tool(() => {
+    write_file("b", "icon b 24")
+    write_file("c", "icon c 24")
+    for out in ["in", "b", "c"] {
+      before = read_file(out)
+      expect run_command("write in b c -o {out}") == refusal(2, "--out would overwrite the source")
+      expect read_file(out) == before
+    }
   })
 }
 
 test "a wrong command line is refused" with scenarios {
   with_tool(() => {
+    expect run_command("write -o out").exit_code == 2
     expect run_command("write x -o out") == refusal(2, "x: no such file or folder")
     expect run_command("write in -o in") == refusal(2, "--out would overwrite the source")
     for grid in [0, 15, 32768] {

@@ -1,11 +1,11 @@
 import ./corners
 import ./encoder
+import ./samples
 import ./snap
-import ./source
 
 // The report on a source, with 24 cells across each icon.
 fn report_on(icons: Str) -> Text {
-  designs = corners.add_to_all(source.read_icons(icons), 24)
+  designs = corners.add_to_all(samples.designs(icons), 24)
   snapped = snap.snap_pack(designs, 24)
   text(designs, snapped, comparison.compare(snapped, encoder.encode(snapped)))
 }

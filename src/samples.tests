@@ -1,6 +1,14 @@
 // Short ways for tests to write icons and bytes.
 import codec
+import ./design
 import ./pack { Icon, Kind, Outline, Pack, Point }
+import ./source
+
+// The icons of a text source that's the only one.
+pub fn designs(text: Str) -> List<design.Icon> {
+  var names = Set<Text>()
+  source.read_icons(text, edit names)
+}
 
 pub fn outline(kinds: [Kind], points: [(Int, Int)]) -> Outline {
   Outline { kinds: copy kinds, points: points.map(((x, y)) => Point { x, y }) }

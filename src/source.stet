@@ -29,11 +29,12 @@ fn read_width(edit scanner: Scanner) -> Width {
     else fail scanner.error_at(start, "an icon's width must be above 0")
 }
 
-pub fn read_icons(text: Str) -> List<Icon> {
+// `names` has the names that are taken, in this source or an earlier one.
+pub fn read_icons(text: Str, edit names: Set<Text>) -> List<Icon> {
   // The scanner takes only LF as the end of a line, and so of a comment.
   plain = text.trim_prefix("\u{feff}").replace("\r\n", "\n").replace("\r", "\n")
   var scanner = scan.new(plain, scan.Comments { line: "#" })
-  var icons = List<Icon>(), names = Set<Text>()
+  var icons = List<Icon>()
   while scanner.skip_to_token() is not none {
     if not scanner.eat_keyword("icon", name_bytes) {
       fail scanner.error(

@@ -1,20 +1,20 @@
 import ./design { unit }
 import ./legacy { Damaged, Legacy }
 import ./pack { Pack }
+import ./samples { designs }
 
 fn problem_in(text: Str) -> Text {
-  _ = read_icons(text) catch e { return "{e.line}:{e.column}: {e.message}" }
+  _ = designs(text) catch e { return "{e.line}:{e.column}: {e.message}" }
   "none"
 }
 
 test "a file has icons, comments and paths over several lines" {
-  icons = read_icons(
-    "\u{feff}# A set\r\nicon blank 16\r\nicon two-dots 2.5 # small\nM1 1 # left\nh1z\nM2 2"
-  )
+  icons =
+    designs("\u{feff}# A set\r\nicon blank 16\r\nicon two-dots 2.5 # small\nM1 1 # left\nh1z\nM2 2")
 
   expect icons.map(icon => (icon.name, icon.width, icon.outlines.size))
     == [("blank", 16 * unit, 0), ("two-dots", 5 * unit / 2, 2)]
-  expect read_icons(" # nothing\n").is_empty()
+  expect designs(" # nothing\n").is_empty()
 }
 
 test "a mistake is named, with its line and column" {
@@ -45,7 +45,7 @@ test "the source and the decoder allow the same bytes in a name" {
 }
 
 test "capitals count in a name" {
-  expect read_icons("icon up 24 icon Up 24 icon UP 24").map(icon => icon.name) == ["up", "Up", "UP"]
+  expect designs("icon up 24 icon Up 24 icon UP 24").map(icon => icon.name) == ["up", "Up", "UP"]
 }
 
 test "a damaged file is read or refused" (position: u8, new_byte: u8?) {
@@ -75,8 +75,8 @@ fn laid_out(lines: [Str; 6], endings: [Ending; 6]) -> Text {
 }
 
 test "comments and line breaks change no icon, and no mistake's place" (endings: [Ending; 6]) {
-  expect read_icons(laid_out(["", "icon a", "24 M1", "2 h3", "icon b 9", "M4 5"], endings))
-    == read_icons("icon a 24 M1 2 h3 icon b 9 M4 5")
+  expect designs(laid_out(["", "icon a", "24 M1", "2 h3", "icon b 9", "M4 5"], endings))
+    == designs("icon a 24 M1 2 h3 icon b 9 M4 5")
   expect problem_in(laid_out(["", "icon a", "24 M1", "2 h3", "icon a 9", "M4 5"], endings))
     == "5:6: there's already an icon named a"
 }
