@@ -18,6 +18,7 @@ pub type Action =
   | smooth_quadratic(Pair)
   | cubic(Pair, Pair, Pair)
   | smooth_cubic(Pair, Pair)
+  | flat_arc(Pair)  // Its radius is 0. arcs.tests has a model of the others.
   | close
 
 fn letter_and_numbers(action: Action) -> (Text, List<Int>) {
@@ -30,6 +31,7 @@ fn letter_and_numbers(action: Action) -> (Text, List<Int>) {
     :smooth_quadratic(a) => ("T", [a.0, a.1])
     :cubic(a, b, c) => ("C", [a.0, a.1, b.0, b.1, c.0, c.1])
     :smooth_cubic(a, b) => ("S", [a.0, a.1, b.0, b.1])
+    :flat_arc(a) => ("A", [a.0, a.1])
     :close => ("Z", [])
   }
 }
@@ -40,6 +42,7 @@ pub fn path_data(commands: [Command]) -> Text {
     (capital, numbers) = letter_and_numbers(command.action)
     letter = if command.is_relative { capital.lower_ascii() } else { capital }
     if command.repeats_letter or letter != implied or numbers.is_empty() { path.add(" {letter}") }
+    if command.action is :flat_arc(_) { path.add(" 0 1 0 01") }
     path.add(" {numbers.map(n => "{25 * n}e-2").join(",")}")
     implied = letter.replace("M", "L").replace("m", "l")
   }
@@ -57,7 +60,7 @@ fn Pen.reflection(self, kind: Kind) -> (Int, Int) {
   if @after == kind { (2 * @at.0 - @control.0, 2 * @at.1 - @control.1) } else { @at }
 }
 
-// Returns a kind of none for a move or a close.
+// Returns a kind of none for a move, a close or an arc that's left out.
 fn Pen.segment(self, command: Command) -> (Kind?, List<(Int, Int)>) {
   (x, y) = if command.is_relative { @at } else { (0, 0) }
   match command.action {
@@ -69,6 +72,8 @@ fn Pen.segment(self, command: Command) -> (Kind?, List<(Int, Int)>) {
     :smooth_quadratic(a) => (:quadratic, [@reflection(:quadratic), (x + a.0, y + a.1)])
     :cubic(a, b, c) => (:cubic, [(x + a.0, y + a.1), (x + b.0, y + b.1), (x + c.0, y + c.1)])
     :smooth_cubic(a, b) => (:cubic, [@reflection(:cubic), (x + a.0, y + a.1), (x + b.0, y + b.1)])
+    :flat_arc(a) if (x + a.0, y + a.1) == @at => (none, [@at])
+    :flat_arc(a) => (:line, [(x + a.0, y + a.1)])
     :close => (none, [@start])
   }
 }
@@ -91,7 +96,9 @@ pub fn outlines(commands: [Command]) -> List<Drawn> {
     pen.at = points[points.size - 1]
     pen.control = points[max(points.size - 2, 0)]
     pen.after = kind
-    pen.is_closed = command.action is :close
+    if kind is not none or command.action is not :flat_arc(_) {
+      pen.is_closed = command.action is :close
+    }
   }
 
   drawn

@@ -123,6 +123,54 @@ test "a corner hides no lost symmetry, and a straight curve still parts" with sc
   })
 }
 
+test "arcs are written as curves" with scenarios {
+  with_tool(() => {
+    icons = """
+      icon disc 24
+      M2 12a10 10 0 1020 0a1 1 0 10-20 0z
+      icon pie 24
+      M12 12V4A8 8 0 1 1 4 12z
+      icon just_one 24
+      M4.7 12A10 10 0 0 1 19.3 12z
+      icon just_two 24
+      M4.5 12A10 10 0 0 1 19.5 12z
+      icon tilted 24
+      M4 14A9 5 30 0 1 18 10z
+      icon odd 24
+      M2 2A0 5 0 0 1 10 2a3 3 0 1 1 0 0a4 4 0 0 1 4 4S12 14 2 12z
+      """
+    write_file("in", icons)
+    expect run_command("write in -o out").stdout.lines() == [
+      "icon        old bytes  new bytes  saved",
+      "disc               56         21    62%",
+      "pie                50         24    52%",
+      "just_one           27         22    18%",
+      "just_two           40         23    42%",
+      "tilted             31         25    19%",
+      "odd                33         26    21%",
+      "whole file        244        148    39%",
+      "",
+      "Nothing collapsed.",
+    ]
+    stdout = """
+      icon disc 240
+      M20 120 C20 175 65 220 120 220 C175 220 220 175 220 120 C220 65 175 20 120 20 C65 20 20 65 20 120 Z
+      icon pie 240
+      M120 120 L120 40 C164 40 200 76 200 120 C200 164 164 200 120 200 C76 200 40 164 40 120 Z
+      icon just_one 240
+      M47 120 C87 78 153 78 193 120 Z
+      icon just_two 240
+      M45 120 C64 98 91 86 120 86 C149 86 176 98 195 120 Z
+      icon tilted 240
+      M40 140 C3 101 4 60 43 49 C81 38 143 61 180 100 Z
+      icon odd 240
+      M20 20 L100 20 C122 20 140 38 140 60 C140 60 120 140 20 120 Z
+
+      """
+    expect run_command("show out") == CommandResult { stdout }
+  })
+}
+
 type Width = Int where 1 <= it <= 6
 type SmallGrid = Int where 2 <= it <= 12 and it % 2 == 0
 type Drawings = List<(Width, Commands)> where it.size <= 3

@@ -1,6 +1,7 @@
-// Reads SVG path data, apart from arcs, with no rounding.
+// Reads SVG path data. Nothing is rounded but the new points that an arc takes.
 
 import scan { Scanner }
+import ./arcs { Arc }
 import ./design { Length, Outline, Point }
 import ./pack { Kind }
 
@@ -58,6 +59,7 @@ type Pen {
   kinds: List<Kind> = [],
   points: List<Point> = [],
   finished: List<Outline> = [],
+  is_after_arc: Bool = false,
 }
 
 fn Pen.close(edit self) {
@@ -83,7 +85,7 @@ fn Pen.draw(edit self, kind: Kind, points: [Point]) {
 
 // Returns the first control point of an S or a T, or none if it's out of range.
 fn Pen.reflected_control(self, kind: Kind) -> Point? {
-  if @kinds.last() != kind { return @at }
+  if @is_after_arc or @kinds.last() != kind { return @at }
   control = @points[@points.size - 2]
   Point { x: try Length.of(2 * @at.x - control.x), y: try Length.of(2 * @at.y - control.y) }
 }
@@ -106,6 +108,37 @@ fn read_points(edit scanner: Scanner, origin: Point, count: Size) -> List<Point>
   points
 }
 
+fn read_flag(edit scanner: Scanner) -> Bool {
+  is_set = scanner.eat_token("1")
+  if not is_set and not scanner.eat("0") { fail scanner.error("expected a flag, 0 or 1") }
+  _ = scanner.eat_token(",")
+  is_set
+}
+
+fn read_arc(edit scanner: Scanner, from: Point, origin: Point) -> Arc {
+  x_radius = read_position(edit scanner, 0).abs()
+  y_radius = read_position(edit scanner, 0).abs()
+  rotation = read_position(edit scanner, 0)
+  is_large = read_flag(edit scanner)
+  is_clockwise = read_flag(edit scanner)
+  to = read_points(edit scanner, origin, 1)[0]
+  Arc { from, to, x_radius, y_radius, rotation, is_large, is_clockwise }
+}
+
+fn Pen.follow_arc(edit self, edit scanner: Scanner, origin: Point) {
+  _ = scanner.skip_to_token()
+  start = scanner.offset()
+  arc = read_arc(edit scanner, @at, origin)
+  if arc.to == arc.from { return }
+  if arc.x_radius == 0 or arc.y_radius == 0 {
+    @draw(:line, [arc.to])
+    return
+  }
+
+  points = arc.curve_points() else fail scanner.error_at(start, too_large)
+  for curve in points.chunks(3) { @draw(:cubic, curve) }
+}
+
 // Reads one set of a command's numbers, and carries it out.
 fn Pen.follow(edit self, edit scanner: Scanner, command: u8, origin: Point) {
   match command {
@@ -120,8 +153,11 @@ fn Pen.follow(edit self, edit scanner: Scanner, command: u8, origin: Point) {
       control = @reflected_control(kind) else fail scanner.error(too_large)
       @draw(kind, [control] + read_points(edit scanner, origin, kind.point_count - 1))
     }
+    'a' => @follow_arc(edit scanner, origin)
     else => panic("read_outlines passes only the commands that take numbers")
   }
+
+  @is_after_arc = command == 'a'
 }
 
 // Reads commands for as long as they follow.
@@ -134,10 +170,6 @@ pub fn read_outlines(edit scanner: Scanner) -> List<Outline> {
   while scanner.skip_to_token() is some(letter) and commands.has(letter) {
     var command = letter.lower_ascii()
     is_relative = letter == command
-    if command == 'a' {
-      fail scanner.error("arcs aren't supported, so convert them to curves")
-    }
-
     _ = scanner.next()
 
     if command == 'z' {

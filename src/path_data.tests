@@ -56,9 +56,29 @@ test "each shorthand means the same as its long form" {
   expect outlines_of(short) == outlines_of(long)
 }
 
+test "an arc means what SVG says" {
+  quarter = "M1 0C1 .552284750 .552284750 1 0 1"
+  (arc, plain) = each(
+    ("M1 0A1 1 0 0 1 0 1", quarter),
+    ("M1 0a1,1,0,0,1,-1,1", quarter),
+    ("M1 0A-1-1 7 010 1", quarter),
+    ("M1 0a1 1 0 01-1 1 1 1 0 00 1-1", "{quarter} C.552284750 1 1 .552284750 1 0"),
+    ("M1 0A.1.1 0 11-1 0", "{quarter} C-.552284750 1 -1 .552284750 -1 0"),
+    ("M1 0A0 5 0 1 1 4 4a5 0 0 0 0 1 1", "M1 0L4 4L5 5"),
+    ("M1 0h1a3 3 0 1 1 0 0A0 0 0 0 0 2 0v1za1 1 0 0 0 0 0", "M1 0h1v1z"),
+    ("M1 0A1 1 0 0 1 0 1S2 2 3 3S4 4 5 5", "{quarter} C0 1 2 2 3 3 C4 4 4 4 5 5"),
+    ("M0 0C1 1 2 1 3 0a1 1 0 0 0 0 0S4 4 5 5", "M0 0C1 1 2 1 3 0C3 0 4 4 5 5"),
+    ("M0 0Q1 1 3 0a1 1 0 0 0 0 0T5 5", "M0 0Q1 1 3 0Q3 0 5 5"),
+  )
+
+  expect outlines_of(arc) == outlines_of(plain)
+}
+
 test "a mistake is named, with its place" {
   expect problem_in("L1 1") == "1: a path must start with M"
-  expect problem_in("M1 1 a1 1 0 0 0 2 2") == "6: arcs aren't supported, so convert them to curves"
+  expect problem_in(each("M1 1a1 1 0 2 0 2 2", "M1 1a1 1 0 -0 0 2 2", "M1 1a1 1 0 "))
+    == "12: expected a flag, 0 or 1"
+  expect problem_in("M1 1a60000 60000 0 1 0 2 2") == "6: {too_large}"
   expect problem_in(each("M1 ", "M1 Z", "M1 -", "M1 .", "M1,,2")) == "4: expected a number"
   expect problem_in(each("M1e 1", "M1e99999999999999999999"))
     == "4: an exponent is missing or too large"

@@ -49,7 +49,7 @@ test "capitals count in a name" {
 }
 
 test "a damaged file is read or refused" (position: u8, new_byte: u8?) {
-  var bytes = copy "icon a 24 M1,2l.5-1e1H3v4Q1 2 3 4t5 6C1 2 3 4 5 6s1 2 3 4z # c\nicon b 1".bytes
+  var bytes = copy "icon a 24 M1,2l.5-1e1H3v4Q1 2 3 4t5 6C1 2 3 4 5 6s1 2 3 4a1 2 3 014 5z # c\nicon b 1".bytes
   index = Int(position) % bytes.size
   if new_byte is some(byte) { bytes[index] = byte } else { bytes.truncate(index) }
   _ = problem_in(bytes.utf8_lossy())
