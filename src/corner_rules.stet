@@ -10,9 +10,8 @@ pub spec fn are_in_line(a: Point, b: Point, c: Point) -> Bool {
 }
 
 pub spec fn snap_in_line(a: Point, b: Point, c: Point, scale: Scale) -> Bool {
-  (x, y) = (scale.nearest_line(a.x), scale.nearest_line(a.y))
-  (scale.nearest_line(b.x) - x) * (scale.nearest_line(c.y) - y)
-    == (scale.nearest_line(b.y) - y) * (scale.nearest_line(c.x) - x)
+  (x, y) = (scale.column(a.x), scale.row(a.y))
+  (scale.column(b.x) - x) * (scale.row(c.y) - y) == (scale.row(b.y) - y) * (scale.column(c.x) - x)
 }
 
 // Of two points on this line, it passes `a` first.
@@ -71,7 +70,7 @@ pub spec fn ends(lines: [Line]) -> [Point] {
 pub spec fn is_bent_group(group: [Line], icon: Icon, grid: Grid) -> Bool {
   are_linked(group) and every line in group { has_line(icon, line) } and any a in ends(group) {
     any b in ends(group) {
-      any c in ends(group) { not snap_in_line(a, b, c, Scale { width: icon.width, grid }) }
+      any c in ends(group) { not snap_in_line(a, b, c, Scale { frame: icon.frame, grid }) }
     }
   }
 }
@@ -128,7 +127,7 @@ pub spec fn hold_for_outline(before: Outline, after: Outline, icon: Icon, grid: 
 
 pub spec fn hold_for_icon(before: Icon, after: Icon, grid: Grid) -> Bool {
   after.name == before.name
-    and after.width == before.width
+    and after.frame == before.frame
     and after.outlines.size == before.outlines.size
     and every i, outline in before.outlines {
       hold_for_outline(outline, after.outlines[i], before, grid)

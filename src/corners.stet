@@ -97,7 +97,7 @@ fn is_bent(ends: [Point], scale: Scale) -> Bool {
     }
   }
 
-  snapped = ends.map(end => (scale.nearest_line(end.x), scale.nearest_line(end.y)))
+  snapped = ends.map(end => (scale.column(end.x), scale.row(end.y)))
   (first, last) = (snapped[0], snapped[snapped.size - 1])
   snapped.any(((x, y)) => {
     i128(last.0 - first.0) * (y - first.1) != i128(last.1 - first.1) * (x - first.0)
@@ -124,7 +124,7 @@ fn corners_by_line(icon: Icon, grid: Grid) -> Map<Line, List<Point>> {
     every line, corners in result { rules.may_gain(line, corners, icon, grid) }
   }
 
-  scale = Scale { width: icon.width, grid }
+  scale = Scale { frame: icon.frame, grid }
   var found = Map<Line, List<Point>>(), gained = 0
   for track, lines in slanted_lines(icon).group_by(track_of) {
     invariant every line, corners in found { rules.may_gain(line, corners, icon, grid) }
@@ -190,7 +190,7 @@ pub fn add_to_icon(icon: Icon, grid: Grid) -> Icon {
     with_corners(outline, gains)
   })
 
-  Icon { name: icon.name, width: icon.width, outlines }
+  Icon { name: icon.name, frame: icon.frame, outlines }
 }
 
 pub fn add_to_all(designs: [Icon], grid: Grid) -> List<Icon> {

@@ -106,7 +106,7 @@ fn icon_of(drawn: [Drawn]) -> Icon {
     Outline { kinds: outline.kinds, points }
   })
 
-  Icon { name: "a", width: 24 * design.unit, outlines }
+  Icon { name: "a", frame: design.Frame.square(24 * design.unit), outlines }
 }
 
 test "an icon gains the corners that a plain model gives" (

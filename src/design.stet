@@ -30,5 +30,11 @@ pub fn Line.high(self) -> Point {
 pub data Outline { kinds: List<Kind>, points: List<Point>, added: List<Size> = [] }
   where points.size == 1 + kinds.sum(kind => kind.point_count)
 
-// An icon is a square, from 0 to `width` on both axes.
-pub data Icon { name: Text, width: Width, outlines: List<Outline> }
+// The icon is the smallest square around its frame, with the same center.
+pub data Frame { left: Length = 0, top: Length = 0, width: Width, height: Width }
+
+pub fn Frame.square(width: Width) -> Frame { Frame { width, height: width } }
+pub fn Frame.side(self) -> Width { max(@width, @height) }
+
+// The frame and the points are in the source's own coordinates.
+pub data Icon { name: Text, frame: Frame, outlines: List<Outline> }

@@ -4,45 +4,55 @@
 // A tie goes to the even grid line. Mirroring about a grid line keeps even lines even, so this rule
 // treats both sides of every grid line alike, which rounding up or away from the center wouldn't.
 
-import ./design { Length, Width }
+import ./design { Frame, Length, max_length }
 import ./pack { Coordinate, Grid, Pack }
 import ./promises { Axis }
 
 // A point of this icon is too far outside it for the format.
 pub data OutOfRange { icon: Text }
 
-pub data Scale { width: Width, grid: Grid }
+pub data Scale { frame: Frame, grid: Grid }
 
-pub fn Scale.nearest_line(self, length: Length) -> Int {
-  // It moves by at most half a cell.
-  claim 2 * (result * @width - length * @grid).abs() <= @width
+// A distance from the icon's left side or top. It's in halves of a billionth, as the margin beside
+// a frame that isn't square may need them.
+type Halves = Int where -4 * max_length <= it <= 5 * max_length
 
-  scaled = length * @grid
-  below = scaled.floor_div(@width)
-  twice_past = 2 * scaled.floor_mod(@width)
-  is_nearer_above = twice_past > @width or (twice_past == @width and below % 2 != 0)
+fn Scale.across(self, x: Length) -> Halves { 2 * (x - @frame.left) + @frame.side() - @frame.width }
+fn Scale.down(self, y: Length) -> Halves { 2 * (y - @frame.top) + @frame.side() - @frame.height }
+
+fn Scale.nearest_line(self, distance: Halves) -> Int {
+  claim promises.is_near(result, distance, @frame.side(), @grid)
+
+  side = @frame.side()
+  scaled = distance * (@grid / 2)
+  below = scaled.floor_div(side)
+  twice_past = 2 * scaled.floor_mod(side)
+  is_nearer_above = twice_past > side or (twice_past == side and below % 2 != 0)
   if is_nearer_above { below + 1 } else { below }
 }
 
-// Two lengths that are mirrored about a grid line are still mirrored about it.
-pub proof fn keeps_mirrors(scale: Scale, a: Length, b: Length, line: Int) {
-  require (a + b) * scale.grid == 2 * line * scale.width
+pub fn Scale.column(self, x: Length) -> Int { @nearest_line(@across(x)) }
+pub fn Scale.row(self, y: Length) -> Int { @nearest_line(@down(y)) }
+
+// Two distances that are mirrored about a grid line are still mirrored about it.
+proof fn keeps_mirrors(scale: Scale, a: Halves, b: Halves, line: Int) {
+  require (a + b) * scale.grid == 4 * line * scale.frame.side()
   claim scale.nearest_line(a) + scale.nearest_line(b) == 2 * line
 }
 
 // That holds for the icon's center, on any grid.
-pub proof fn keeps_center_mirror(scale: Scale, a: Length, b: Length) {
-  require a + b == scale.width
+proof fn keeps_center_mirror(scale: Scale, a: Halves, b: Halves) {
+  require a + b == 2 * scale.frame.side()
   claim scale.nearest_line(a) + scale.nearest_line(b) == scale.grid
 
   keeps_mirrors(scale, a, b, scale.grid / 2)
 }
 
 pub spec fn Scale.takes_point(self, from: design.Point, to: pack.Point) -> Bool {
-  to.x == @nearest_line(from.x) and to.y == @nearest_line(from.y)
+  to.x == @column(from.x) and to.y == @row(from.y)
 }
 
-// A mirror of points is a mirror of their lengths. The rising diagonal mirrors each point's x to
+// A mirror of points is a mirror of their distances. The rising diagonal mirrors each point's x to
 // the other's y, about the center.
 proof fn keeps_mirrored_points(
   scale: Scale,
@@ -53,16 +63,16 @@ proof fn keeps_mirrored_points(
   q_snapped: pack.Point,
 ) {
   require scale.takes_point(p, p_snapped) and scale.takes_point(q, q_snapped)
-  require axis.mirrors_in_design(p, q, scale.width, scale.grid)
+  require axis.mirrors_in_design(p, q, scale.frame, scale.grid)
   claim axis.mirrors_on_grid(p_snapped, q_snapped, scale.grid)
 
   match axis {
-    :vertical(line) => keeps_mirrors(scale, p.x, q.x, line)
-    :horizontal(line) => keeps_mirrors(scale, p.y, q.y, line)
+    :vertical(line) => keeps_mirrors(scale, scale.across(p.x), scale.across(q.x), line)
+    :horizontal(line) => keeps_mirrors(scale, scale.down(p.y), scale.down(q.y), line)
     :falling_diagonal => {}
     :rising_diagonal => {
-      keeps_center_mirror(scale, p.x, q.y)
-      keeps_center_mirror(scale, p.y, q.x)
+      keeps_center_mirror(scale, scale.across(p.x), scale.down(q.y))
+      keeps_center_mirror(scale, scale.down(p.y), scale.across(q.x))
     }
   }
 }
@@ -70,7 +80,7 @@ proof fn keeps_mirrored_points(
 // Two edges may meet, but they never change sides.
 pub proof fn keeps_order(scale: Scale, a: Length, b: Length) {
   require a <= b
-  claim scale.nearest_line(a) <= scale.nearest_line(b)
+  claim scale.column(a) <= scale.column(b) and scale.row(a) <= scale.row(b)
 }
 
 pub spec fn Scale.takes(self, from: design.Outline, to: pack.Outline) -> Bool {
@@ -81,7 +91,7 @@ pub spec fn Scale.takes(self, from: design.Outline, to: pack.Outline) -> Bool {
 
 pub spec fn Scale.fits(self, outline: design.Outline) -> Bool {
   every point in outline.points {
-    -32768 <= @nearest_line(point.x) <= 32767 and -32768 <= @nearest_line(point.y) <= 32767
+    -32768 <= @column(point.x) <= 32767 and -32768 <= @row(point.y) <= 32767
   }
 }
 
@@ -91,8 +101,8 @@ fn Scale.snap_outline(self, outline: design.Outline) -> pack.Outline? {
 
   var points = List<pack.Point>()
   for point in outline.points {
-    x = try Coordinate.of(@nearest_line(point.x))
-    y = try Coordinate.of(@nearest_line(point.y))
+    x = try Coordinate.of(@column(point.x))
+    y = try Coordinate.of(@row(point.y))
     points.push(pack.Point { x, y })
   }
 
@@ -103,18 +113,18 @@ pub spec fn takes_icon(from: design.Icon, to: pack.Icon, grid: Grid) -> Bool {
   to.name == from.name
     and to.outlines.size == from.outlines.size
     and every i, outline in from.outlines {
-      Scale { width: from.width, grid }.takes(outline, to.outlines[i])
+      Scale { frame: from.frame, grid }.takes(outline, to.outlines[i])
     }
 }
 
 pub fn snap_icon(icon: design.Icon, grid: Grid) -> pack.Icon {
   claim succeeds
-    == every outline in icon.outlines { Scale { width: icon.width, grid }.fits(outline) }
+    == every outline in icon.outlines { Scale { frame: icon.frame, grid }.fits(outline) }
 
   // Every point is kept, and goes to its nearest grid lines.
   claim if succeeds { takes_icon(icon, result, grid) }
 
-  scale = Scale { width: icon.width, grid }
+  scale = Scale { frame: icon.frame, grid }
   var outlines = List<pack.Outline>()
   for outline in icon.outlines {
     outlines.push(scale.snap_outline(outline) else fail OutOfRange { icon: icon.name })
@@ -128,13 +138,13 @@ pub proof fn keeps_promises(before: design.Icon, after: pack.Icon, grid: Grid) {
   require takes_icon(before, after, grid)
   claim promises.hold_for_icon(before, after, grid)
 
-  scale = Scale { width: before.width, grid }
+  scale = Scale { frame: before.frame, grid }
   prove every axis: Axis { promises.keeps_mirror(before, after, grid, axis) } by {
     prove every a, one in before.outlines {
       every b, other in before.outlines {
         every i, p in one.points {
           every j, q in other.points {
-            if axis.mirrors_in_design(p, q, before.width, grid) {
+            if axis.mirrors_in_design(p, q, before.frame, grid) {
               axis.mirrors_on_grid(after.outlines[a].points[i], after.outlines[b].points[j], grid)
             }
           }
@@ -155,7 +165,7 @@ pub proof fn keeps_promises(before: design.Icon, after: pack.Icon, grid: Grid) {
 
 pub fn snap_pack(designs: [design.Icon], grid: Grid) -> Pack {
   claim succeeds == every icon in designs {
-    every outline in icon.outlines { Scale { width: icon.width, grid }.fits(outline) }
+    every outline in icon.outlines { Scale { frame: icon.frame, grid }.fits(outline) }
   }
 
   claim if succeeds { promises.hold_for_pack(designs, result, grid) }

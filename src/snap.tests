@@ -1,21 +1,21 @@
-import ./design { max_length, unit }
+import ./design { unit }
 import ./samples { polygon }
 
 const half = unit / 2
 
-fn icon_of(points: [(Int, Int)]) -> design.Icon {
+fn icon_of(points: [(Int, Int)], frame: Frame = Frame.square(24 * unit)) -> design.Icon {
   outline = design.Outline {
     kinds: List.filled(points.size - 1, pack.Kind.line),
     points: points.map(((x, y)) => design.Point { x, y }),
   }
 
-  design.Icon { name: "a", width: 24 * unit, outlines: [outline] }
+  design.Icon { name: "a", frame, outlines: [outline] }
 }
 
 test "a tie goes to the even line, on both sides of zero" {
-  scale = Scale { width: 24 * unit, grid: 24 }
-  expect [-5, -3, -1, 1, 3, 5].map(n => scale.nearest_line(n * half)) == [-2, -2, 0, 0, 2, 2]
-  expect scale.nearest_line(half + 1) == 1 and scale.nearest_line(-half - 1) == -1
+  scale = Scale { frame: Frame.square(24 * unit), grid: 24 }
+  expect [-5, -3, -1, 1, 3, 5].map(n => scale.column(n * half)) == [-2, -2, 0, 0, 2, 2]
+  expect scale.column(half + 1) == 1 and scale.column(-half - 1) == -1
 }
 
 test "a shape that's all ties stays symmetric" {
@@ -43,6 +43,32 @@ test "a point and its images in the center lines and diagonals stay mirrored" (
   }
 }
 
+test "a frame is centered in the smallest square around it" {
+  wide = Frame { left: 10 * unit, top: -20 * unit, width: 24 * unit, height: 12 * unit }
+  expect snap_icon(icon_of([(10 * unit, -20 * unit), (34 * unit, -8 * unit)], wide), 24).outlines
+    == [polygon([(0, 6), (24, 18)])]
+
+  tall = Frame { ..wide, width: 6 * unit }
+  expect snap_icon(icon_of([(10 * unit, -20 * unit), (16 * unit, -8 * unit)], tall), 24).outlines
+    == [polygon([(6, 0), (18, 24)])]
+}
+
+type Extent = Int where 1 <= it <= 40
+
+// These frames are a few billionths across, so that half of one shows.
+test "a point and its image in a frame's center stay mirrored, whatever its margins" (
+  corner: (Quarters, Quarters),
+  size: (Extent, Extent),
+  x: Quarters,
+  y: Quarters,
+  grid: SmallGrid,
+) {
+  frame = Frame { left: corner.0, top: corner.1, width: size.0, height: size.1 }
+  image = (2 * frame.left + frame.width - x, 2 * frame.top + frame.height - y)
+  points = snap_icon(icon_of([(x, y), image], frame), grid).outlines[0].points
+  expect points[0].x + points[1].x == grid and points[0].y + points[1].y == grid
+}
+
 // NOTES.md promises neither of these.
 test "a mirror between grid lines, or on another slant, can be lost" {
   // These are mirrored about x = 2.5, where the image of (2, 0) is (3, 0).
@@ -55,8 +81,19 @@ test "a mirror between grid lines, or on another slant, can be lost" {
 }
 
 test "the largest lengths don't overflow" {
-  expect Scale { width: 1, grid: 32766 }.nearest_line(-max_length) == -max_length * 32766
-  expect Scale { width: max_length, grid: 32766 }.nearest_line(max_length) == 32766
+  expect Scale { frame: Frame.square(1), grid: 32766 }.column(-max_length) == -max_length * 32766
+  expect Scale { frame: Frame.square(max_length), grid: 32766 }.column(max_length) == 32766
+
+  far = Scale {
+    frame: Frame { left: -max_length, top: max_length, width: 1, height: 1 },
+    grid: 32766,
+  }
+
+  expect far.column(max_length) == 2 * max_length * 32766
+  expect far.row(-max_length) == -2 * max_length * 32766
+
+  thin = Frame { left: -max_length, width: 1, height: max_length }
+  expect Scale { frame: thin, grid: 32766 }.column(max_length) == 81915
 }
 
 test "a point may be outside the icon, as far as the format reaches" {

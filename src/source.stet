@@ -1,7 +1,7 @@
 // Reads the designers' file, in which each icon is `icon NAME WIDTH` and then its path data.
 
 import scan { Scanner }
-import ./design { Icon, Width }
+import ./design { Frame, Icon, Width }
 import ./path_data
 
 const name_bytes = ascii_set_where(c => c is 'a'..='z' | 'A'..='Z' | '0'..='9' | '-' | '_' | '.')
@@ -43,8 +43,8 @@ pub fn read_icons(text: Str, edit names: Set<Text>) -> List<Icon> {
     }
 
     name = read_name(edit scanner, edit names)
-    width = read_width(edit scanner)
-    icons.push(Icon { name, width, outlines: path_data.read_outlines(edit scanner) })
+    frame = Frame.square(read_width(edit scanner))
+    icons.push(Icon { name, frame, outlines: path_data.read_outlines(edit scanner) })
   }
 
   icons

@@ -12,8 +12,8 @@ test "a file has icons, comments and paths over several lines" {
   icons =
     designs("\u{feff}# A set\r\nicon blank 16\r\nicon two-dots 2.5 # small\nM1 1 # left\nh1z\nM2 2")
 
-  expect icons.map(icon => (icon.name, icon.width, icon.outlines.size))
-    == [("blank", 16 * unit, 0), ("two-dots", 5 * unit / 2, 2)]
+  expect icons.map(icon => (icon.name, icon.frame, icon.outlines.size))
+    == [("blank", Frame.square(16 * unit), 0), ("two-dots", Frame.square(5 * unit / 2), 2)]
   expect designs(" # nothing\n").is_empty()
 }
 
