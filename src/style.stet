@@ -1,0 +1,103 @@
+// Works out which properties an SVG element has, from its attributes, its `style` and its parent.
+
+import html/css_syntax
+
+// An element has a property if its value differs from SVG's initial one in a way that counts here.
+pub table Property | key: Str       | is_inherited: Bool | is_attribute: Bool {
+  hidden           | "display"      | false              | true
+  unfilled         | "fill"         | true               | true
+  even_odd         | "fill-rule"    | true               | true
+  translucent_fill | "fill-opacity" | true               | true
+  translucent      | "opacity"      | false              | true
+  stroke           | "stroke"       | true               | true
+  start_marker     | "marker-start" | true               | true
+  middle_marker    | "marker-mid"   | true               | true
+  end_marker       | "marker-end"   | true               | true
+  path_in_style    | "d"            | false              | false
+  transform        | "transform"    | false              | true
+  translate        | "translate"    | false              | false
+  rotate           | "rotate"       | false              | false
+  scale            | "scale"        | false              | false
+  clip_path        | "clip-path"    | false              | true
+  mask             | "mask"         | false              | true
+  mask_image       | "mask-image"   | false              | false
+  filter           | "filter"       | false              | true
+}
+
+// Both are in lower case.
+data Declaration { key: Text, value: Text, is_important: Bool }
+
+// Lists the declarations so that a later one outranks an earlier.
+fn declarations(style: Str) -> List<Declaration> {
+  plain = css_syntax.strip_comments(style).lower_ascii()
+  var found = List<Declaration>()
+  for part in css_syntax.split_outside(plain, ";") {
+    (key, some(rest)) = part.cut(':') else continue
+    (value, priority) = css_syntax.cut_outside(rest, "!")
+    if priority is some(word) and word.trim() != "important" { continue }
+    found.push(Declaration {
+      key: key.trim(),
+      value: value.trim(),
+      is_important: priority is not none,
+    })
+  }
+
+  found.sorted_by(declaration => declaration.is_important)
+}
+
+fn Property.is_set_by(self, key: Str) -> Bool {
+  key == @key or (key == "marker" and self is :start_marker | :middle_marker | :end_marker)
+}
+
+fn is_below_one(value: Str) -> Bool? {
+  (digits, whole) = if value.ends_with("%") {
+    (value[..value.size - 1], 100.0)
+  } else {
+    (value, 1.0)
+  }
+
+  (try digits.to_float()) < whole
+}
+
+// Returns whether this value gives an element the property, or none if it's invalid, and so
+// ignored.
+fn Property.is_given(self, value: Str, parent_has_it: Bool) -> Bool? {
+  match value {
+    "" => return none
+    "initial" => return false
+    "inherit" => return parent_has_it
+    "unset" | "revert" | "revert-layer" => return @is_inherited and parent_has_it
+    else => {}
+  }
+
+  match self {
+    :hidden | :unfilled => value == "none"
+    :even_odd => if value is "evenodd" | "nonzero" { value == "evenodd" } else { none }
+    :translucent | :translucent_fill => is_below_one(value)
+    else => value != "none"
+  }
+}
+
+// `attribute` looks up one of the element's attributes by name.
+pub fn of_element(parent: [Property], attribute: fn(Str) -> Text?) -> List<Property> {
+  declared = declarations(attribute("style") else "")
+  Property.all.filter(property => {
+    parent_has_it = parent.has(property)
+
+    // A group's opacity fades all that's in it, whatever their own is.
+    if property is :translucent and parent_has_it { return true }
+
+    var has_it = property.is_inherited and parent_has_it
+    if property.is_attribute and attribute(property.key) is some(value) {
+      has_it = property.is_given(value.trim().lower_ascii(), parent_has_it) else has_it
+    }
+
+    for declaration in declared {
+      if property.is_set_by(declaration.key) {
+        has_it = property.is_given(declaration.value, parent_has_it) else has_it
+      }
+    }
+
+    has_it
+  })
+}

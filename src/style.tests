@@ -1,0 +1,76 @@
+fn given(parent: [Property], attributes: [(Str, Str)]) -> List<Property> {
+  of_element(
+    parent,
+    name => attributes.first_where(pair => pair.0 == name).map(pair => Text(pair.1)),
+  )
+}
+
+fn styled(parent: [Property], style: Str) -> List<Property> { given(parent, [("style", style)]) }
+
+test "a property comes from an attribute or from the style, in any case" {
+  (key, on, off, property) = each(
+    ("display", "none", "inline", Property.hidden),
+    ("fill", "none", "url(#a) none", Property.unfilled),
+    ("fill-rule", "evenodd", "nonzero", Property.even_odd),
+    ("fill-opacity", ".999", "1.0", Property.translucent_fill),
+    ("opacity", "99%", "100%", Property.translucent),
+    ("opacity", "-1", "2", Property.translucent),
+    ("stroke", "#000", "none", Property.stroke),
+    ("marker-mid", "url(#a)", "none", Property.middle_marker),
+    ("transform", "scale(2)", "none", Property.transform),
+    ("clip-path", "url(#a)", "none", Property.clip_path),
+    ("mask", "url(#a)", "none", Property.mask),
+    ("filter", "blur(1px)", "none", Property.filter),
+  )
+
+  expect given([], [(key, on)]) == [property] and given([], [(key, off)]).is_empty()
+  expect given([], [(key, " {on.upper_ascii()} ")]) == [property]
+  expect styled([], " {key.upper_ascii()} : {on.upper_ascii()} ;") == [property]
+  expect given([], [("style", "{key}:{on}"), (key, off)]) == [property]
+  expect given([], [("style", "{key}:{off}"), (key, on)]).is_empty()
+}
+
+test "the last declaration wins, unless it's invalid or an earlier one is important" {
+  expect styled([], "fill:none;fill:red").is_empty()
+  expect styled([], "fill:red ! important;fill:none").is_empty()
+  expect styled([], "fill:red!important;fill:none!important") == [:unfilled]
+  expect styled([], each("fill:none;fill:", "fill:none;fill", "fill:none;fill:red!")) == [:unfilled]
+  expect styled([], "opacity:.5;opacity:half") == [:translucent]
+  expect given([:even_odd], [("fill-rule", "odd")]) == [:even_odd]
+}
+
+test "comments, strings and brackets hide what looks like a declaration" {
+  expect styled([], "/* fill:none; */font-family:'a;fill:none;';color:url(a;fill:none;)").is_empty()
+  expect styled([], "/* a */fill:/* ; */none") == [:unfilled]
+}
+
+test "an element inherits what SVG says it does, and can't undo a group's opacity" {
+  expect given(Property.all, []) == [
+    :unfilled,
+    :even_odd,
+    :translucent_fill,
+    :translucent,
+    :stroke,
+    :start_marker,
+    :middle_marker,
+    :end_marker,
+  ]
+
+  reset = "fill:red;fill-rule:nonzero;fill-opacity:1;opacity:1;stroke:none;marker:none"
+  expect styled(Property.all, reset) == [:translucent]
+}
+
+test "CSS's keywords give the parent's value or the initial one" {
+  expect given([:unfilled], [("fill", "red"), ("style", each("fill:inherit", "fill:unset"))])
+    == [:unfilled]
+  expect styled([:unfilled, :stroke], "fill:initial;stroke:initial").is_empty()
+  expect styled([], "stroke:inherit;filter:inherit;mask:unset").is_empty()
+}
+
+test "some properties are only CSS's" {
+  expect given([], [("d", "M0 0"), ("rotate", "9"), ("marker", "url(#a)")]).is_empty()
+  expect styled([], "d:path('M0 0');rotate:9deg;marker:url(#a)")
+    == [:start_marker, :middle_marker, :end_marker, :path_in_style, :rotate]
+}
+
+test "any style is read" (style: Text) { _ = styled([], "fill:{style}") }
