@@ -1,0 +1,189 @@
+// Reads an SVG file as one icon. What it can't read of the drawing is refused, and never left out.
+
+import scan
+import xml
+import ./design { Frame, Icon, Length, Outline, Width }
+import ./path_data
+import ./style { Property }
+
+const svg_namespace = "http://www.w3.org/2000/svg"
+const html_namespace = "http://www.w3.org/1999/xhtml"
+
+// The first of these two lists would change a shape. The second would draw more than a path's fill.
+const effects: List<Property> = [
+  :transform,
+  :translate,
+  :rotate,
+  :scale,
+  :clip_path,
+  :mask,
+  :mask_image,
+  :filter,
+]
+
+const additions: List<Property> = [
+  :stroke,
+  :start_marker,
+  :middle_marker,
+  :end_marker,
+  :path_in_style,
+]
+
+// What's wrong with the element that's being read.
+type Refusal { reason: Text }
+
+fn unsupported(what: Str) -> Refusal { Refusal { reason: "{what} isn't supported" } }
+
+// Reads a whole attribute as this many numbers.
+fn lengths(name: Str, value: Str, count: Size) -> List<Length> {
+  var scanner = scan.new(value), found = List<Length>()
+  {
+    for i in 0..count {
+      if i > 0 { _ = scanner.eat_token(",") }
+      found.push(path_data.read_length(edit scanner))
+    }
+
+    scanner.expect_end()
+  } catch e {
+    fail Refusal { reason: "bad `{name}`: {e.message}" }
+  }
+
+  found
+}
+
+fn extent(length: Length) -> Width {
+  Width.of(length) else fail Refusal { reason: "the frame is empty" }
+}
+
+fn pixels(root: xml.Reader, name: Str) -> Width {
+  value = root.attribute(name)
+    else fail Refusal { reason: "there's no frame: expected `viewBox`, or `width` and `height`" }
+
+  number = value.trim().trim_suffix("px")
+  if number.bytes.last() is not some('0'..='9' | '.') {
+    fail Refusal { reason: "with no `viewBox`, `{name}` must be a number, plain or in px" }
+  }
+
+  extent(lengths(name, number, 1)[0])
+}
+
+fn frame_of(root: xml.Reader) -> Frame {
+  view_box = root.attribute("viewBox")
+    else return Frame { width: pixels(root, "width"), height: pixels(root, "height") }
+
+  box = lengths("viewBox", view_box, 4)
+  Frame { left: box[0], top: box[1], width: extent(box[2]), height: extent(box[3]) }
+}
+
+fn outlines_of(data: Str) -> List<Outline> {
+  var scanner = scan.new(data)
+  {
+    outlines = path_data.read_outlines(edit scanner)
+    if scanner.skip_to_token() is not none { fail scanner.error("expected a path command") }
+    outlines.filter(outline => not outline.kinds.is_empty())
+  } catch e {
+    fail Refusal { reason: "bad path data at character {e.offset + 1}: {e.message}" }
+  }
+}
+
+// An element whose end tag is still to come.
+type Open = group(List<Property>) | path(List<Property>) | skipped
+
+// `namespace` is the root's, which is SVG's or none.
+type Drawing {
+  namespace: Text,
+  frame: Frame,
+  open: List<Open> = [],
+  paths: List<List<Outline>> = [],
+}
+
+fn Drawing.is_svg(self, element: xml.Reader) -> Bool {
+  element.uri == svg_namespace or element.uri == @namespace
+}
+
+// A stylesheet could show or fill what's skipped here.
+fn Drawing.is_stylesheet(self, element: xml.Reader) -> Bool {
+  if element.uri == html_namespace { return element.local_name is "style" | "link" }
+  @is_svg(element) and element.local_name == "style"
+}
+
+fn refuse_any(refused: [Property], properties: [Property]) {
+  if properties.first_where(property => refused.has(property)) is some(found) {
+    fail unsupported("the property `{found.key}`")
+  }
+}
+
+// Takes in the element whose start tag has just been read.
+fn Drawing.enter(edit self, element: xml.Reader) -> Open {
+  name = element.local_name
+  if @is_stylesheet(element) { fail unsupported("a `{name}` element") }
+  if not @is_svg(element) or name is "title" | "desc" | "metadata" | "defs" { return :skipped }
+
+  (inherited, is_allowed) = match @open.last() {
+    none => (List<Property>(), true)
+    some(:group(properties)) => (copy properties, name is "g" | "path")
+    some(:path(properties)) => (copy properties, false)
+    some(:skipped) => return :skipped
+  }
+
+  properties = style.of_element(inherited, key => element.attribute(key).map(value => Text(value)))
+  if properties.has(:hidden) { return :skipped }
+  if not is_allowed { fail unsupported("a `{name}` element here") }
+  if name == "path" {
+    refuse_any(additions, properties)
+    if properties.has(:unfilled) { return :skipped }
+  }
+
+  refuse_any(effects, properties)
+  if name != "path" { return :group(properties) }
+
+  @paths.push(outlines_of(element.attribute("d") else ""))
+  :path(properties)
+}
+
+fn Drawing.from_root(root: xml.Reader) -> Drawing {
+  if root.local_name != "svg" or (root.uri != svg_namespace and root.uri != "") {
+    fail Refusal { reason: "expected an `svg` element" }
+  }
+
+  // The reader passes over these, though they could change what's drawn.
+  for markup in root.skipped {
+    if markup.source.starts_with("<?xml-stylesheet") { fail unsupported("a linked stylesheet") }
+    if markup.source.starts_with("<!DOCTYPE") and markup.source.contains("<!ATTLIST") {
+      fail unsupported("a DOCTYPE that declares attributes")
+    }
+  }
+
+  Drawing { namespace: root.uri, frame: frame_of(root) }
+}
+
+fn read_drawing(edit reader: xml.Reader) -> Drawing {
+  _ = reader.next()
+  var drawing = Drawing.from_root(reader)
+  drawing.open.push(drawing.enter(reader))
+  while reader.next() is some(event) {
+    match event {
+      :open => drawing.open.push(drawing.enter(reader))
+      :close => _ = drawing.open.pop()
+      :text => {}
+    }
+  }
+
+  drawing
+}
+
+pub fn read_icon(name: Str, text: Str) -> Icon {
+  // No file is refused for its size, which bounds both of these.
+  limits = xml.Limits { max_depth: text.size, max_attributes: text.size, skip_doctype: true }
+  var reader = xml.new_reader(text, limits)
+  drawing = read_drawing(edit reader) catch e {
+    fail match e {
+      Refusal(refusal) => scan.new(text).error_at(reader.tag_offset(), refusal.reason)
+      xml.ParseError(bad) => {
+        scan.new(text).error_at(bad.offset else reader.tag_offset(), "bad XML: {bad.kind.message}")
+      }
+    }
+  }
+
+  Icon { name, frame: drawing.frame, outlines: drawing.paths.flat_map(path => path) }
+}

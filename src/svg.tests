@@ -1,0 +1,211 @@
+import ./design { unit }
+import ./samples
+
+fn file_with(attributes: Str, body: Str) -> Text {
+  "<svg xmlns='{svg_namespace}' xmlns:ed='urn:editor' {attributes}>\n{body}</svg>"
+}
+
+fn file_of(body: Str) -> Text { file_with("viewBox='0 0 24 24'", body) }
+fn drawn_by(body: Str) -> List<Outline> { read_icon("a", file_of(body)).outlines }
+fn outlines_in(path: Str) -> List<Outline> { samples.designs("icon a 24 {path}")[0].outlines }
+
+fn problem_in(text: Str) -> Text {
+  _ = read_icon("a", text) catch e { return "{e.line}:{e.column}: {e.message}" }
+  "none"
+}
+
+const triangle = "<path d='M1 1h2v2z'/>"
+
+test "the frame is the viewBox, or else the width and the height" {
+  box = each("-1.5 2 30 4", " -1.5,2 , 30,4 ", "-15e-1+2\n30.\t4")
+  expect read_icon("a", file_with("width='100%' height='1em' viewBox='{box}'", "")).frame
+    == Frame { left: -3 * unit / 2, top: 2 * unit, width: 30 * unit, height: 4 * unit }
+  expect read_icon("a", file_with("width='30' height=' 4.0px '", "")).frame
+    == Frame { width: 30 * unit, height: 4 * unit }
+}
+
+test "a frame that's missing, empty or misspelled is refused" {
+  missing = "there's no frame: expected `viewBox`, or `width` and `height`"
+  (attributes, reason) = each(
+    ("", missing),
+    ("width='24'", missing),
+    ("viewbox='0 0 24 24' ed:viewBox='0 0 24 24'", missing),
+    ("viewBox='0 0 0 24' width='24' height='24'", "the frame is empty"),
+    ("viewBox='0 0 24 -24'", "the frame is empty"),
+    ("width='24' height='0px'", "the frame is empty"),
+    ("viewBox='0 0 24'", "bad `viewBox`: expected a number"),
+    ("viewBox='0 0 24 1e-10'", "bad `viewBox`: a number has more than 9 decimal places"),
+    ("width='1em' height='24'", "with no `viewBox`, `width` must be a number, plain or in px"),
+    ("width='24' height='50%'", "with no `viewBox`, `height` must be a number, plain or in px"),
+  )
+
+  expect problem_in(file_with(attributes, "")) == "1:1: {reason}"
+  expect problem_in(file_with("viewBox='0 0 24 24 5'", "")).starts_with("1:1: bad `viewBox`")
+}
+
+test "paths come in order, each from (0, 0), without their bare moves" {
+  expect drawn_by("<path d='m1 1h2v2zm0 0'/><g><g><path d='m5 5z m1 1h1 M9 9'/></g><path/></g>")
+    == outlines_in("M1 1h2v2z M6 6h1")
+  expect drawn_by("<path d='m1 1&#10;h2\nv2a1 1 0 000 0z M4 4a1 1 0 000 0'><title/></path>")
+    == outlines_in("M1 1h2v2z")
+}
+
+test "what's skipped may have anything in it but a stylesheet" {
+  (start, end) = each(
+    ("<title>", "</title>"),
+    ("<desc>", "</desc>"),
+    ("<metadata>", "</metadata>"),
+    ("<defs>", "</defs>"),
+    ("<ed:path d='M0 0h9v9z'>", "</ed:path>"),
+    ("<g xmlns='urn:other'>", "</g>"),
+    ("<g display='none' transform='scale(2)' stroke='red'>", "</g>"),
+    ("<text style='display:none'>", "</text>"),
+    ("<path fill='none' transform='scale(2)' d='?'>", "</path>"),
+  )
+
+  inside = "<circle/><g><path display='inline' fill='red' stroke='red' d='?'/></g><ed:style/>"
+  expect drawn_by("{start}{inside}{end}{triangle}") == outlines_in("M1 1h2v2z")
+  expect problem_in(file_of("{start}<g>\n<style xmlns='{svg_namespace}'/></g>{end}"))
+    == "3:1: a `style` element isn't supported"
+}
+
+test "properties come from the groups around a path, and end with them" {
+  body = "<g fill='none'><path d='M0 0h9v9z'/><g stroke='red'>"
+    + "<path style='fill:red' stroke='none' d='M1 1h2v2z'/></g></g><path d='M2 2h2v2z'/>"
+  expect drawn_by(body) == outlines_in("M1 1h2v2z M2 2h2v2z")
+  expect read_icon("a", file_with("viewBox='0 0 9 9' display='none'", triangle)).outlines.is_empty()
+}
+
+test "any other element is refused" {
+  name = each("circle", "rect", "use", "text", "image", "a", "switch", "svg", "clipPath", "Path")
+  expect problem_in(file_of("<g><{name} fill='none'/></g>"))
+    == "2:4: a `{name}` element here isn't supported"
+  expect problem_in(file_of("<path>{triangle}</path>"))
+    == "2:7: a `path` element here isn't supported"
+}
+
+test "an effect is refused on a path, a group or the root, unless it's none" {
+  key = each("transform", "clip-path", "mask", "filter")
+  setting = each("{key}='url(#a)'", "style='{key}:url(#a)'")
+  reason = "the property `{key}` isn't supported"
+  expect problem_in(file_of(each("<path {setting}/>", "<g {setting}/>"))) == "2:1: {reason}"
+  expect problem_in(file_with("viewBox='0 0 9 9' {setting}", "")) == "1:1: {reason}"
+  expect problem_in(file_of("<path {setting.replace("url(#a)", "none")}/>")) == "none"
+}
+
+test "a path that draws more than its fill is refused, even if it has none" {
+  fill = each("none", "red")
+  key = each("stroke", "marker-start", "marker-mid", "marker-end")
+  expect problem_in(file_of("<g {key}='url(#a)'>\n<path fill='{fill}'/></g>"))
+    == "3:1: the property `{key}` isn't supported"
+  expect problem_in(file_of(`<path style='d:path("M0 0h9v9z")'/>`))
+    == "2:1: the property `d` isn't supported"
+}
+
+test "bad path data is refused, with its place" {
+  (data, reason) = each(
+    ("M1 1h", "6: expected a number"),
+    ("L1 1", "1: a path must start with M"),
+    ("M1 1h2 # v2", "8: expected a path command"),
+    ("M1 1h2z icon b 24", "9: expected a path command"),
+  )
+
+  expect problem_in(file_of("<path d='{data}'/>")) == "2:1: bad path data at character {reason}"
+}
+
+test "bad XML is refused, even where it's skipped or after the drawing" {
+  whole = file_of(triangle)
+  text = each(
+    "",
+    whole[..whole.size - 1],
+    whole + whole,
+    file_of("<defs><g></defs></g>"),
+    file_of("<path d='M0 0' d='M1 1'/>"),
+    file_of("<title>&nbsp;</title>"),
+    "<!DOCTYPE svg [<!ENTITY shape \"{triangle}\">]>{file_of("&shape;")}",
+  )
+
+  expect problem_in(text).contains(": bad XML: ")
+}
+
+test "the root is SVG's under any prefix, or has no namespace" {
+  prolog =
+    "<?xml version='1.0'?>\n<!-- a -->\n<!DOCTYPE svg PUBLIC '-//W3C//DTD SVG 1.1//EN' 'a'>\n"
+  text = each(
+    prolog + file_of(triangle),
+    "<svg viewBox='0 0 24 24'>{triangle}</svg>",
+    "<s:svg xmlns:s='{svg_namespace}' viewBox='0 0 24 24'><s:path d='M1 1h2v2z'/><rect/></s:svg>",
+  )
+
+  expect read_icon("a", text).outlines == outlines_in("M1 1h2v2z")
+  expect problem_in(each("<html/>", "<svg xmlns='urn:other' viewBox='0 0 9 9'/>"))
+    == "1:1: expected an `svg` element"
+}
+
+test "other ways to restyle the drawing are refused" {
+  expect problem_in("<?xml-stylesheet href='a.css'?>\n<!-- a -->\n{file_of("")}")
+    == "3:1: a linked stylesheet isn't supported"
+  expect problem_in("<!DOCTYPE svg [<!ATTLIST path d CDATA 'M0 0h9v9z'>]>\n{file_of("<path/>")}")
+    == "2:1: a DOCTYPE that declares attributes isn't supported"
+
+  name = each("style", "link")
+  expect problem_in(file_of("<{name} xmlns='{html_namespace}'/>"))
+    == "2:1: a `{name}` element isn't supported"
+}
+
+test "groups may be nested to any depth" {
+  expect drawn_by("<g>".repeat(2000) + triangle + "</g>".repeat(2000)) == outlines_in("M1 1h2v2z")
+}
+
+test "a damaged file is read or refused" (position: u8, new_byte: u8?) {
+  body = "<!-- é --><g style='fill:red;opacity:5%'><path d='M1 1a1 2 3 014 5z'/></g>&amp;"
+  var bytes = file_with("width='9px' height='9'", body).into_bytes()
+  index = Int(position) % bytes.size
+  if new_byte is some(byte) { bytes[index] = byte } else { bytes.truncate(index) }
+  _ = problem_in(bytes.utf8_lossy())
+}
+
+table Wrapper | start: Str              | end: Str {
+  group       | "<g>"                   | "</g>"
+  filled      | "<g fill='red'>"        | "</g>"
+  unfilled    | "<g style='fill:none'>" | "</g>"
+  stroked     | "<g stroke='red'>"      | "</g>"
+  unstroked   | "<g stroke='none'>"     | "</g>"
+  hidden      | "<g display='none'>"    | "</g>"
+  defs        | "<defs>"                | "</defs>"
+}
+
+type Part = open(Wrapper) | close | path | circle
+
+// The model looks at all that's around each shape, where the code passes properties down.
+test "each shape that a file draws is an outline, or the file is refused" (parts: List<Part>) {
+  var body = "", around = List<Wrapper>(), drawn = "", is_refused = false
+  for i, part in parts {
+    is_shown = not around.has(:hidden) and not around.has(:defs)
+    match part {
+      :open(wrapper) => {
+        body.add(wrapper.start)
+        around.push(wrapper)
+      }
+      :close => if around.pop() is some(wrapper) { body.add(wrapper.end) }
+      :circle => {
+        body.add("<circle r='1'/>")
+        if is_shown { is_refused = true }
+      }
+      :path => {
+        body.add("<path d='m{i} 1h1v1z'/>")
+        fill = around.last_where(wrapper => wrapper is :filled | :unfilled)
+        stroke = around.last_where(wrapper => wrapper is :stroked | :unstroked)
+        if is_shown and stroke is some(:stroked) { is_refused = true }
+        if is_shown and fill is not some(:unfilled) { drawn.add("M{i} 1h1v1z") }
+      }
+    }
+  }
+
+  for wrapper in reverse around { body.add(wrapper.end) }
+  if is_refused {
+    expect problem_in(file_of(body)).ends_with("isn't supported")
+  } else {
+    expect drawn_by(body) == outlines_in(drawn)
+  }
+}
