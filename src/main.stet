@@ -3,6 +3,7 @@
 
 import cli
 import io
+import scan
 import system
 import ./comparison { Compared }
 import ./corner_rules
@@ -50,8 +51,8 @@ claim before io.save(path, bytes, _) {
 
 spec fn was_read_from(file: cli.File, designs: [design.Icon]) -> Bool {
   any io.read(from, _) returned contents {
-    from == file.path() and any source.read_icons(text, _) returned icons {
-      text.bytes == contents and icons == designs
+    from == file.path() and any source.read_icons(name, text, _) returned icons {
+      name == file.text() and text.bytes == contents and icons == designs
     }
   }
 }
@@ -91,7 +92,7 @@ type Command =
 type Sources = List<cli.File> where it.size > 0
 
 data Write {
-  sources: Sources,  // the designers' icons
+  sources: Sources,  // the designers' icons, in SVG files or text
   out: cli.File,     // the pack to write
   grid: Grid = 240,  // cells across each icon, an even number
 }
@@ -121,8 +122,11 @@ fn read_input(file: cli.File) -> List<u8> {
 fn read_designs(file: cli.File, edit names: Set<Text>) -> List<design.Icon> {
   bytes = read_input(file)
   text = bytes.utf8() else fail failure(:bad_input, "{file}: it isn't UTF-8 text")
-  source.read_icons(text, edit names) catch e {
-    fail failure(:bad_input, "{file}:{e.line}:{e.column}: {e.message}")
+  source.read_icons(file.text(), text, edit names) catch e {
+    fail failure(:bad_input, match e {
+      scan.ParseError(at) => "{file}:{at.line}:{at.column}: {at.message}"
+      source.BadFileName(bad) => "{file}: {bad.message}"
+    })
   }
 }
 

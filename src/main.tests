@@ -175,6 +175,14 @@ type Width = Int where 1 <= it <= 6
 type SmallGrid = Int where 2 <= it <= 12 and it % 2 == 0
 type Drawings = List<(Width, Commands)> where it.size <= 3
 
+fn modeled(icon: [drawing_model.Drawn], width: Int, grid: Int) -> List<pack.Outline> {
+  drawing_model.with_corners(icon, width, grid).map(drawn => {
+    samples.outline(drawn.kinds, drawn.points.map(((x, y)) => {
+      (drawing_model.nearest_line(x, width, grid), drawing_model.nearest_line(y, width, grid))
+    }))
+  })
+}
+
 test "any source is accepted, and its pack has the points that a plain model gives" (
   drawings: Drawings,
   grid: SmallGrid,
@@ -182,13 +190,7 @@ test "any source is accepted, and its pack has the points that a plain model giv
   var written = "", icons = List<pack.Icon>()
   for n, (width, commands) in drawings {
     written.add("icon i{n} {width}\n{drawing_model.path_data(commands)}\n")
-    cornered = drawing_model.with_corners(drawing_model.outlines(commands), width, grid)
-    outlines = cornered.map(drawn => {
-      samples.outline(drawn.kinds, drawn.points.map(((x, y)) => {
-        (drawing_model.nearest_line(x, width, grid), drawing_model.nearest_line(y, width, grid))
-      }))
-    })
-
+    outlines = modeled(drawing_model.outlines(commands), width, grid)
     icons.push(pack.Icon { name: "i{n}", outlines })
   }
 
@@ -197,6 +199,39 @@ test "any source is accepted, and its pack has the points that a plain model giv
     expect run_command("write in -o out -g {grid}").exit_code == 0
     saved = read_file_bytes("out") else panic("the pack is missing")
     expect Legacy.decode(saved).pack == pack.Pack { grid, icons }
+  })
+}
+
+type Margin = Int where 0 <= it <= 5
+
+// The square has this corner and width, and the frame is narrower by a margin on two sides.
+test "an SVG file's points are a plain model's, in the square around its frame" (
+  commands: Commands,
+  corner: drawing_model.Pair,
+  width: Width,
+  wanted_margin: Margin,
+  is_tall: Bool,
+  grid: SmallGrid,
+) with scenarios {
+  margin = min(wanted_margin, 2 * width - 1)
+  (x, y) = if is_tall { (margin, 0) } else { (0, margin) }
+  box = [corner.0 + x, corner.1 + y, 4 * width - 2 * x, 4 * width - 2 * y]
+  view_box = box.map(quarters => "{25 * quarters}e-2").join(" ")
+
+  drawn = drawing_model.outlines(commands).filter(outline => not outline.kinds.is_empty())
+  moved = drawn.map(outline => {
+    drawing_model.Drawn {
+      ..outline,
+      points: outline.points.map(p => (p.0 - corner.0, p.1 - corner.1)),
+    }
+  })
+
+  with_tool(() => {
+    path = drawing_model.path_data(commands)
+    write_file("a.svg", "<svg viewBox='{view_box}'><path d='{path}'/></svg>")
+    expect run_command("write a.svg -o out -g {grid}").exit_code == 0
+    saved = read_file_bytes("out") else panic("the pack is missing")
+    expect Legacy.decode(saved).pack.icons[0].outlines == modeled(moved, width, grid)
   })
 }
 
@@ -330,6 +365,29 @@ test "every source with a mistake has its line, whichever step finds it" with sc
     expect run_command("write x far cut in again recut -o out")
       == CommandResult { exit_code: 2, stderr: "iconpath: x: no such file or folder\n{stderr}" }
     expect run_command("write in in -o out")
+      == refusal(1, "in:1:6: there's already an icon named a")
+    expect read_file("out") == "earlier"
+  })
+}
+
+test "each SVG file with a mistake has its line too" with scenarios {
+  with_tool(() => {
+    (start, path) = ("<svg viewBox='0 0 24 24'", "<path d='M2 2h4v4z'/>")
+    write_file("good.svg", "{start}>{path}</svg>")
+    write_file("moved.svg", "{start}>\r<g transform='translate(2 2)'>{path}</g></svg>")
+    write_file("stroked.svg", "{start} fill='none' stroke='black'>\r\n{path}</svg>")
+    write_file("art/a.svg", "{start}>{path}</svg>")
+    write_file("far.svg", "{start}><path d='M0 0H4000'/></svg>")
+    stderr = """
+      iconpath: moved.svg:2:1: the property `transform` isn't supported
+      iconpath: stroked.svg:2:1: the property `stroke` isn't supported
+      iconpath: art/a.svg: there's already an icon named a
+      iconpath: far.svg: far: a point is outside -32768 to 32767 cells on this grid
+
+      """
+    expect run_command("write in good.svg moved.svg stroked.svg art/a.svg far.svg -o out")
+      == CommandResult { exit_code: 1, stderr }
+    expect run_command("write art/a.svg in -o out")
       == refusal(1, "in:1:6: there's already an icon named a")
     expect read_file("out") == "earlier"
   })

@@ -7,7 +7,7 @@ import ./source
 // The icons of a text source that's the only one.
 pub fn designs(text: Str) -> List<design.Icon> {
   var names = Set<Text>()
-  source.read_icons(text, edit names)
+  source.read_icons("icons.txt", text, edit names)
 }
 
 pub fn outline(kinds: [Kind], points: [(Int, Int)]) -> Outline {

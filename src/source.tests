@@ -4,7 +4,7 @@ import ./pack { Pack }
 import ./samples { designs }
 
 fn problem_in(text: Str) -> Text {
-  _ = designs(text) catch e { return "{e.line}:{e.column}: {e.message}" }
+  _ = designs(text) catch scan.ParseError(e) { return "{e.line}:{e.column}: {e.message}" }
   "none"
 }
 
@@ -42,6 +42,28 @@ test "the source and the decoder allow the same bytes in a name" {
       expect Legacy.decode(bytes) fails Damaged { problem: "a name is invalid", .. }
     }
   }
+}
+
+fn names_in(file: Str, text: Str) -> List<Text> {
+  var names: Set<Text> = Set.of(["taken"])
+  read_icons(file, text, edit names).map(icon => icon.name)
+}
+
+test "an SVG file's icon has the file's name, without folder or ending" {
+  square = "\u{feff}<svg viewBox='0 0 9 9'/>"
+  expect names_in(each("A-1_.b.svg", "../my art.svg/A-1_.b.svg"), square) == ["A-1_.b"]
+  expect names_in("a.svg.svg", square) == ["a.svg"]
+  expect names_in(each(".svg", "art/.svg", "my icon.svg", "é.svg"), square) fails BadFileName {
+    message: expected_name,
+  }
+
+  expect names_in("art/taken.svg", square) fails BadFileName {
+    message: "there's already an icon named taken",
+  }
+}
+
+test "any other source is text" {
+  expect names_in(each("svg", "a.SVG", "a.svg.txt", "a.svg/b"), "icon c 24") == ["c"]
 }
 
 test "capitals count in a name" {
