@@ -123,6 +123,74 @@ test "a corner hides no lost symmetry, and a straight curve still parts" with sc
   })
 }
 
+test "SVG files and text sources are packed together, in order" with scenarios {
+  with_tool(() => {
+    write_file(
+      "art/sign.svg",
+      """
+        <?xml version="1.0" encoding="UTF-8"?>
+        <!-- exported -->
+        <svg xmlns="http://www.w3.org/2000/svg" xmlns:ed="http://example.org/editor"
+          width="48px" height="48px" viewBox="0 0 24 24">
+          <title>Sign &amp; post</title>
+          <ed:guide at="3"/>
+          <defs><path id="spare" d="M1 1h2v2z"/></defs>
+          <path fill="none" d="M0 0h24v24H0z"/>
+          <g fill="#2e3436">
+            <path d="m 4 4 h 16 v 8 h -16 z m 2 2 v 2 h 3 v -2 z m 0 0"/>
+            <path d='m 11 10 v 10 q 1 2 2 0 v -10 z M2 21v2h4z'/>
+          </g>
+          <g style="display: none"><circle cx="5" cy="5" r="2"/></g>
+        </svg>
+        """,
+    )
+    write_file(
+      "more.txt",
+      """
+        icon box 24
+        M2 2h4v4h-4z M9 9
+        """,
+    )
+    write_file(
+      "roof.svg",
+      """
+        <svg xmlns="http://www.w3.org/2000/svg" width="24" height="24px" fill="none">
+          <path fill="black" d="M2 2L22 9V2z"/>
+          <path d="M1 1h5v5z"/>
+          <path fill="none" style="fill:red;stroke:none" d="M2 2L7 3.75V12H2z"/>
+        </svg>
+        """,
+    )
+    stdout = """
+      icon        old bytes  new bytes  saved
+      roof               38         29    23%
+      box                22         18    18%
+      sign               74         46    37%
+      whole file        141        100    29%
+
+      box: outline 2 collapses to nothing: it's a single point
+
+      """
+    expect run_command("write roof.svg more.txt art/sign.svg --out icons.pack")
+      == CommandResult { stdout }
+    listed = """
+      icon roof 240
+      M20 20 L70 38 L220 90 L220 20 Z
+      M20 120 L70 120 L70 38 L20 20 Z
+      icon box 240
+      M20 20 L60 20 L60 60 L20 60 Z
+      M90 90 Z
+      icon sign 240
+      M40 40 L200 40 L200 120 L40 120 Z
+      M60 60 L60 80 L90 80 L90 60 Z
+      M130 100 L130 200 Q120 220 110 200 L110 100 Z
+      M60 230 L20 230 L20 210 Z
+
+      """
+    expect run_command("show icons.pack") == CommandResult { stdout: listed }
+  })
+}
+
 test "arcs are written as curves" with scenarios {
   with_tool(() => {
     icons = """
@@ -168,6 +236,24 @@ test "arcs are written as curves" with scenarios {
 
       """
     expect run_command("show out") == CommandResult { stdout }
+  })
+}
+
+test "two paths that share an arc are drawn through the same points" with scenarios {
+  with_tool(() => {
+    paths = "<path d='M12 3A11 11 0 0 1 12 21H3V3z'/><path d='M12 21A11 11 0 0 0 12 3H22V21z'/>"
+    write_file("halves.svg", "<svg viewBox='0 0 24 24'>{paths}</svg>")
+    expect run_command("write halves.svg -o out").stdout.lines()[1..] == [
+      "halves             82         39    52%",
+      "whole file         89         46    48%",
+      "",
+      "Nothing collapsed.",
+    ]
+    expect run_command("show out").stdout.lines() == [
+      "icon halves 240",
+      "M120 30 C149 51 167 84 167 120 C167 156 149 189 120 210 L30 210 L30 30 Z",
+      "M120 210 C149 189 167 156 167 120 C167 84 149 51 120 30 L220 30 L220 210 Z",
+    ]
   })
 }
 

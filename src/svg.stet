@@ -5,6 +5,7 @@ import xml
 import ./design { Frame, Icon, Length, Outline, Width }
 import ./path_data
 import ./style { Property }
+import ./winding
 
 const svg_namespace = "http://www.w3.org/2000/svg"
 const html_namespace = "http://www.w3.org/1999/xhtml"
@@ -185,5 +186,5 @@ pub fn read_icon(name: Str, text: Str) -> Icon {
     }
   }
 
-  Icon { name, frame: drawing.frame, outlines: drawing.paths.flat_map(path => path) }
+  Icon { name, frame: drawing.frame, outlines: winding.aligned(drawing.paths) }
 }

@@ -1,0 +1,29 @@
+// SVG fills each path by itself, but a pack fills an icon's outlines together. There two paths that
+// wind opposite ways would leave a hole where they overlap.
+
+import ./design { Outline }
+import ./geometry
+import ./pack
+
+fn net_area(outline: Outline) -> i128 {
+  places = geometry.designed(outline.points)
+  closing = geometry.swept_area([places[places.size - 1], places[0]])
+  closing
+    + pack.spans(outline.kinds).sum(span => geometry.swept_area(places[span.first..span.last + 1]))
+}
+
+fn reversed(outline: Outline) -> Outline {
+  Outline { kinds: outline.kinds.reversed(), points: outline.points.reversed() }
+}
+
+// Returns the paths' outlines in order, with each path winding like the first that has a net area.
+pub fn aligned(paths: [List<Outline>]) -> List<Outline> {
+  var outlines = List<Outline>(), first_sign: i128 = 0
+  for path in paths {
+    sign = path.sum(net_area).sign()
+    if first_sign == 0 { first_sign = sign }
+    outlines.append(if sign * first_sign < 0 { path.map(reversed) } else { copy path })
+  }
+
+  outlines
+}
