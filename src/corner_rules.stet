@@ -128,6 +128,7 @@ pub spec fn hold_for_outline(before: Outline, after: Outline, icon: Icon, grid: 
 pub spec fn hold_for_icon(before: Icon, after: Icon, grid: Grid) -> Bool {
   after.name == before.name
     and after.frame == before.frame
+    and after.lost == before.lost
     and after.outlines.size == before.outlines.size
     and every i, outline in before.outlines {
       hold_for_outline(outline, after.outlines[i], before, grid)

@@ -190,7 +190,7 @@ pub fn add_to_icon(icon: Icon, grid: Grid) -> Icon {
     with_corners(outline, gains)
   })
 
-  Icon { name: icon.name, frame: icon.frame, outlines }
+  Icon { name: icon.name, frame: icon.frame, outlines, lost: icon.lost }
 }
 
 pub fn add_to_all(designs: [Icon], grid: Grid) -> List<Icon> {

@@ -36,5 +36,11 @@ pub data Frame { left: Length = 0, top: Length = 0, width: Width, height: Width 
 pub fn Frame.square(width: Width) -> Frame { Frame { width, height: width } }
 pub fn Frame.side(self) -> Width { max(@width, @height) }
 
+// How an SVG file may paint a path, which a pack can't.
+pub table Paint | label: Str {
+  opacity       | "opacity"
+  even_odd      | "even-odd fill"
+}
+
 // The frame and the points are in the source's own coordinates.
-pub data Icon { name: Text, frame: Frame, outlines: List<Outline> }
+pub data Icon { name: Text, frame: Frame, outlines: List<Outline>, lost: List<Paint> = [] }

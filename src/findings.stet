@@ -1,7 +1,7 @@
-// Compares an icon before and after snapping, to find what the grid lost.
+// Compares an icon before and after snapping, to find what the pack has lost.
 
 import ./collapse { Collapse }
-import ./design { Point }
+import ./design { Paint, Point }
 import ./geometry { Mirror, Place, is_flat }
 import ./overlaps { Stretch }
 import ./pack
@@ -10,6 +10,7 @@ import ./pack
 pub data EdgeName { outline: Size, from: Point, to: Point }
 
 pub type Finding =
+  | lost(Paint)
   | collapsed(outline: Size, Collapse)
   | merged(outline: Size, point: Point, other_outline: Size, other: Point)
   | flat_curve(outline: Size, from: Point, to: Point)
@@ -176,6 +177,9 @@ pub fn of_icon(before: design.Icon, after: pack.Icon) -> List<Finding> {
     lists_collapse(result, i) == collapse.has_collapsed(after.outlines, i)
   }
 
+  claim result.size >= before.lost.size
+  claim every i, paint in before.lost { result[i] == :lost(paint) }
+
   outcomes = collapse.of_outlines(after.outlines)
   var collapsed = List<Finding>(), visible = List<Versions>()
   for index, outcome in outcomes {
@@ -191,5 +195,5 @@ pub fn of_icon(before: design.Icon, after: pack.Icon) -> List<Finding> {
   }
 
   // An outline that's gone would only repeat that news for each of its details.
-  collapsed + lost_details(visible)
+  before.lost.map(paint => Finding.lost(paint)) + collapsed + lost_details(visible)
 }

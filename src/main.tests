@@ -191,6 +191,74 @@ test "SVG files and text sources are packed together, in order" with scenarios {
   })
 }
 
+test "an SVG file's findings begin with lost paint, and use its own coordinates" with scenarios {
+  with_tool(() => {
+    write_file(
+      "raised.svg",
+      """
+        <svg xmlns="http://www.w3.org/2000/svg" viewBox="0 -960 960 960">
+          <path d="M120-840H480L840-480 480-120 120-480V-839z"/>
+        </svg>
+        """,
+    )
+    write_file(
+      "wide.svg",
+      """
+        <svg xmlns="http://www.w3.org/2000/svg" viewBox="10,20,24,12">
+          <path style="fill-rule:evenodd" d="M10 20h24v12H10z"/>
+          <g opacity=".5">
+          <path d="M12 22h.04v3H12z"/>
+          <path opacity="1" d="M14 22h4v3z"/>
+          </g>
+        </svg>
+        """,
+    )
+    write_file(
+      "solid.svg",
+      """
+        <svg xmlns="http://www.w3.org/2000/svg" viewBox="0 0 12 24" fill-opacity="0.3">
+          <path fill-opacity="1" d="M0 0h12v24z"/>
+          <path fill="none" fill-rule="evenodd" d="M0 0h5v5z"/>
+        </svg>
+        """,
+    )
+    stdout = """
+      icon        old bytes  new bytes  saved
+      raised             32         26    18%
+      wide               52         32    38%
+      solid              19         16    15%
+      whole file        110         81    26%
+
+      raised: outline 1: (120, -839) merges with (120, -840)
+      wide: opacity is lost
+      wide: even-odd fill is lost
+      wide: outline 2 collapses to nothing: it's a straight line
+
+      """
+    expect run_command("write raised.svg wide.svg solid.svg --out icons.pack")
+      == CommandResult { stdout }
+    listed = """
+      icon raised 240
+      M30 30 L120 30 L210 120 L120 210 L30 120 L30 30 Z
+      icon wide 240
+      M0 60 L240 60 L240 180 L0 180 Z
+      M20 80 L20 80 L20 110 L20 110 Z
+      M40 80 L80 80 L80 110 Z
+      icon solid 240
+      M60 0 L180 0 L180 240 Z
+
+      """
+    expect run_command("show icons.pack") == CommandResult { stdout: listed }
+  })
+}
+
+test "lost paint alone withholds the all-clear" with scenarios {
+  with_tool(() => {
+    write_file("b.svg", "<svg viewBox='0 0 9 9' opacity='0'><path d='M1 1h2v2z'/></svg>")
+    expect run_command("write b.svg -o out").stdout.ends_with("%\n\nb: opacity is lost\n")
+  })
+}
+
 test "arcs are written as curves" with scenarios {
   with_tool(() => {
     icons = """

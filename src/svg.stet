@@ -2,7 +2,7 @@
 
 import scan
 import xml
-import ./design { Frame, Icon, Length, Outline, Width }
+import ./design { Frame, Icon, Length, Outline, Paint, Width }
 import ./path_data
 import ./style { Property }
 import ./winding
@@ -96,6 +96,7 @@ type Drawing {
   frame: Frame,
   open: List<Open> = [],
   paths: List<List<Outline>> = [],
+  lost: Set<Paint> = Set(),
 }
 
 fn Drawing.is_svg(self, element: xml.Reader) -> Bool {
@@ -139,6 +140,8 @@ fn Drawing.enter(edit self, element: xml.Reader) -> Open {
   if name != "path" { return :group(properties) }
 
   @paths.push(outlines_of(element.attribute("d") else ""))
+  if properties.has(:translucent) or properties.has(:translucent_fill) { @lost.add(:opacity) }
+  if properties.has(:even_odd) { @lost.add(:even_odd) }
   :path(properties)
 }
 
@@ -186,5 +189,6 @@ pub fn read_icon(name: Str, text: Str) -> Icon {
     }
   }
 
-  Icon { name, frame: drawing.frame, outlines: winding.aligned(drawing.paths) }
+  lost = Paint.all.filter(paint => drawing.lost.has(paint))
+  Icon { name, frame: drawing.frame, outlines: winding.aligned(drawing.paths), lost }
 }

@@ -76,6 +76,26 @@ test "properties come from the groups around a path, and end with them" {
   expect read_icon("a", file_with("viewBox='0 0 9 9' display='none'", triangle)).outlines.is_empty()
 }
 
+fn lost_by(body: Str) -> List<Paint> { read_icon("a", file_of(body)).lost }
+
+test "opacity and even-odd fill are lost once each, in that order, and the paths are kept" {
+  body = triangle.replace("<path", "<path fill-rule='evenodd'").repeat(2)
+    + "<g {each("opacity", "fill-opacity")}='.5'>{triangle}{triangle}</g>"
+  expect lost_by(body) == [:opacity, :even_odd]
+  expect drawn_by(body) == drawn_by(triangle.repeat(4))
+  expect lost_by("<g opacity='.5'><path opacity='1' d='M1 1h2v2z'/></g>") == [:opacity]
+}
+
+test "nothing is lost by what no written path has" {
+  body = each(
+    "<g fill-opacity='.5' fill-rule='evenodd'><path fill-opacity='1' fill-rule='nonzero'/></g>",
+    "<g opacity='.5' fill-rule='evenodd'><path fill='none'/><path display='none'/></g>",
+    "<path stroke-opacity='.5' clip-rule='evenodd' fill='#0008'/>",
+  )
+
+  expect lost_by(body + triangle).is_empty()
+}
+
 test "any other element is refused" {
   name = each("circle", "rect", "use", "text", "image", "a", "switch", "svg", "clipPath", "Path")
   expect problem_in(file_of("<g><{name} fill='none'/></g>"))
