@@ -77,7 +77,10 @@ claim before io.save(_, bytes, _) {
 
 // The pack never replaces one of its own sources.
 claim before io.save(path, _, _) {
-  every io.read(from, _) returned _ { io.is_same_file(from, path) returned false }
+  any cli.read<Options>(_, _, _, _, _) returned options {
+    options.command is :write(asked)
+      and every file in asked.sources { io.is_same_file(file.path(), path) returned false }
+  }
 }
 
 claim never uses files except [files.read, io.save]
@@ -111,7 +114,7 @@ table Trouble  | exit_code: u8 {
 }
 
 // Each message is a line of standard error.
-type Failure { trouble: Trouble, messages: List<Text> }
+type Failure { trouble: Trouble, messages: List<Text> } where messages.size > 0
 
 fn failure(trouble: Trouble, message: Str) -> Failure { Failure { trouble, messages: [message] } }
 
@@ -133,8 +136,20 @@ fn read_designs(file: cli.File, edit names: Set<Text>) -> List<design.Icon> {
 // The same icons as they were read, with their corners, and on the grid.
 data Icons { designs: List<design.Icon>, cornered: List<design.Icon>, snapped: List<pack.Icon> }
 
+spec fn Icons.keep_the_rules(self, grid: Grid) -> Bool {
+  corner_rules.hold_for_all(@designs, @cornered, grid)
+    and @snapped.size == @cornered.size
+    and every n, icon in @cornered { promises.hold_for_icon(icon, @snapped[n], grid) }
+}
+
 // Takes a source through every step that can find a mistake in it.
 fn prepare(file: cli.File, grid: Grid, edit names: Set<Text>) -> Icons {
+  claim if succeeds {
+    was_read_from(file, result.designs) and result.keep_the_rules(grid)
+  }
+
+  claim every io.read(from, _) returned _ { from == file.path() }
+
   designs = read_designs(file, edit names)
   cornered = corners.add_to_all(designs, grid) catch e {
     reason = "keeping its shared edges shut takes over {corners.max_corners.with_commas()} corners"
@@ -151,15 +166,36 @@ fn prepare(file: cli.File, grid: Grid, edit names: Set<Text>) -> Icons {
 
 // It carries on past a source that fails, so that each of those gets its line.
 fn prepare_all(files: [cli.File], grid: Grid) -> Icons {
+  claim if succeeds {
+    were_read_from(files, result.designs) and result.keep_the_rules(grid)
+  }
+
+  // It reads nothing but these files, so `--out` need only be compared with them.
+  claim every io.read(from, _) returned _ {
+    any file in files { from == file.path() }
+  }
+
+  spec var parts = List<List<design.Icon>>()
   var all = Icons { designs: [], cornered: [], snapped: [] }, names = Set<Text>()
   var trouble = Trouble.bad_input, messages = List<Text>()
-  for file in files {
+  for done, file in files {
+    invariant all.keep_the_rules(grid)
+    invariant all.designs == parts.flat_map(part => part)
+    invariant if messages.is_empty() {
+      parts.size == done and every i in 0..done { was_read_from(files[i], parts[i]) }
+    }
+
+    invariant every io.read(from, _) returned _ {
+      any earlier in files { from == earlier.path() }
+    }
+
     icons = prepare(file, grid, edit names) catch e {
       if e.trouble is :cannot_start { trouble = :cannot_start }
       messages.append(e.messages)
       continue
     }
 
+    spec parts = parts + [icons.designs]
     all.designs.append(icons.designs)
     all.cornered.append(icons.cornered)
     all.snapped.append(icons.snapped)
@@ -170,6 +206,10 @@ fn prepare_all(files: [cli.File], grid: Grid) -> Icons {
 }
 
 fn refuse_to_overwrite(sources: [cli.File], out: Path) {
+  claim if succeeds {
+    every file in sources { io.is_same_file(file.path(), out) returned false }
+  }
+
   for file in sources {
     is_same = io.is_same_file(file.path(), out) catch e {
       fail failure(:cannot_write, e.unquoted())
@@ -195,7 +235,8 @@ fn save(out: Path, compared: Compared) {
 
 fn write(options: Write) {
   icons = prepare_all(options.sources, options.grid)
-  refuse_to_overwrite(options.sources, options.out.path())
+  out = options.out.path()
+  refuse_to_overwrite(options.sources, out)
 
   snapped = Pack { grid: options.grid, icons: icons.snapped }
   compared = comparison.compare(snapped, encoder.encode(snapped)) catch e {
@@ -204,7 +245,7 @@ fn write(options: Write) {
 
   // The report comes first, so that no pack is written whose report was lost.
   print(report.text(icons.cornered, snapped, compared))
-  save(options.out.path(), compared)
+  save(out, compared)
 }
 
 fn show(file: cli.File) {
