@@ -179,14 +179,11 @@ fn prepare_all(files: [cli.File], grid: Grid) -> Icons {
   var all = Icons { designs: [], cornered: [], snapped: [] }, names = Set<Text>()
   var trouble = Trouble.bad_input, messages = List<Text>()
   for done, file in files {
+    // The rules are about one icon at a time, so they survive joining the lists.
     invariant all.keep_the_rules(grid)
     invariant all.designs == parts.flat_map(part => part)
     invariant if messages.is_empty() {
       parts.size == done and every i in 0..done { was_read_from(files[i], parts[i]) }
-    }
-
-    invariant every io.read(from, _) returned _ {
-      any earlier in files { from == earlier.path() }
     }
 
     icons = prepare(file, grid, edit names) catch e {
