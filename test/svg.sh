@@ -1,0 +1,50 @@
+#!/bin/sh
+# Writes thousands of SVG files at once, and then single files that are very long, deep or wide.
+set -eu
+
+start='<svg xmlns="http://www.w3.org/2000/svg" viewBox="0 0 24 24"'
+
+mkdir art
+awk -v start="$start" 'BEGIN {
+  for (i = 0; i < 5000; i++) {
+    file = "art/disc" i ".svg"
+    print start "><path d=\"M2 12a10 10 0 1020 0a1 1 0 10-20 0zm0 0\"/></svg>" > file
+    close(file)
+  }
+}'
+"$PROGRAM" write art/*.svg --out pack > report
+test "$(grep -c '^disc' report)" -eq 5000
+test "$(tail -n 1 report)" = 'Nothing collapsed.'
+
+# Given twice, each file's name is taken the second time.
+code=0
+"$PROGRAM" write art/*.svg art/*.svg --out other 2> err || code=$?
+test "$code" -eq 1
+test "$(wc -l < err)" -eq 5000
+test ! -e other
+
+# Tilted ellipses are the slowest arcs. Each of these is half of one, and so two curves.
+awk -v start="$start" 'BEGIN {
+  srand(1)
+  print start ">"
+  for (i = 0; i < 50000; i++) {
+    printf "<path style=\"fill:red;opacity:.5\" d=\"M%.3f %.3fa.2 .1 %.3f 0%d3 1z\"/>\n",
+      20 * rand(), 20 * rand(), 360 * rand(), i % 2
+  }
+  print "</svg>"
+}' > long.svg
+"$PROGRAM" write long.svg --out pack > report
+test "$(grep -c 'opacity is lost' report)" -eq 1
+test "$("$PROGRAM" show pack | tr -cd C | wc -c)" -eq 100000
+
+awk -v start="$start" 'BEGIN {
+  print start
+  for (i = 0; i < 100000; i++) print " data-" i "=\"\""
+  print ">"
+  for (i = 0; i < 300000; i++) print "<g>"
+  print "<path d=\"M2 2h4v4z\"/>"
+  for (i = 0; i < 300000; i++) print "</g>"
+  print "</svg>"
+}' > deep.svg
+"$PROGRAM" write deep.svg --out pack > report
+test "$("$PROGRAM" show pack | tail -n 1)" = 'M20 20 L60 20 L60 60 Z'
