@@ -134,7 +134,11 @@ fn read_designs(file: cli.File, edit names: Set<Text>) -> List<design.Icon> {
 }
 
 // The same icons as they were read, with their corners, and on the grid.
-data Icons { designs: List<design.Icon>, cornered: List<design.Icon>, snapped: List<pack.Icon> }
+data Icons {
+  designs: ProofOnly<List<design.Icon>>,
+  cornered: List<design.Icon>,
+  snapped: List<pack.Icon>,
+}
 
 spec fn Icons.keep_the_rules(self, grid: Grid) -> Bool {
   corner_rules.hold_for_all(@designs, @cornered, grid)
@@ -161,7 +165,7 @@ fn prepare(file: cli.File, grid: Grid, edit names: Set<Text>) -> Icons {
     fail failure(:bad_input, "{file}: {e.icon}: {reason}")
   }
 
-  Icons { designs, cornered, snapped: snapped.icons }
+  Icons { designs: proof_only(designs), cornered, snapped: snapped.icons }
 }
 
 // It carries on past a source that fails, so that each of those gets its line.
@@ -176,7 +180,7 @@ fn prepare_all(files: [cli.File], grid: Grid) -> Icons {
   }
 
   spec var parts = List<List<design.Icon>>()
-  var all = Icons { designs: [], cornered: [], snapped: [] }, names = Set<Text>()
+  var all = Icons { designs: proof_only([]), cornered: [], snapped: [] }, names = Set<Text>()
   var trouble = Trouble.bad_input, messages = List<Text>()
   for done, file in files {
     // The rules are about one icon at a time, so they survive joining the lists.
@@ -193,7 +197,7 @@ fn prepare_all(files: [cli.File], grid: Grid) -> Icons {
     }
 
     spec parts = parts + [icons.designs]
-    all.designs.append(icons.designs)
+    all.designs = proof_only(all.designs + icons.designs)
     all.cornered.append(icons.cornered)
     all.snapped.append(icons.snapped)
   }
