@@ -152,21 +152,33 @@ fn Mirror.image(self, shift: Int, point: Point) -> Point {
   }
 }
 
-// NOTES.md has the one exception, which takes an odd shift.
-test "mirrored arcs get mirrored points" (sample: Sample, shift: i32) {
+fn Mirror.arc_image(self, shift: Int, arc: Arc) -> Arc {
+  Arc {
+    ..arc,
+    from: @image(shift, arc.from),
+    to: @image(shift, arc.to),
+    rotation: 2 * @degrees * unit - arc.rotation,
+    is_clockwise: not arc.is_clockwise,
+  }
+}
+
+fn is_half_off_middle(arc: Arc, point: Point) -> Bool {
+  (2 * point.x - arc.from.x - arc.to.x).abs() == 1
+    or (2 * point.y - arc.from.y - arc.to.y).abs() == 1
+}
+
+test "mirrored arcs get mirrored points" (sample: Sample, half_shift: i32) {
+  (even, odd) = (2 * Int(half_shift), 2 * Int(half_shift) + 1)
   for magnitude in Magnitude.all {
     arc = sample.arc(magnitude) else return
+    points = course(arc)
     for mirror in Mirror.all {
-      even = 2 * Int(shift)
-      image = Arc {
-        ..arc,
-        from: mirror.image(even, arc.from),
-        to: mirror.image(even, arc.to),
-        rotation: 2 * mirror.degrees * unit - arc.rotation,
-        is_clockwise: not arc.is_clockwise,
-      }
+      expect course(mirror.arc_image(even, arc)) == points.map(point => mirror.image(even, point))
 
-      expect course(image) == course(arc).map(point => mirror.image(even, point))
+      // NOTES.md has this one exception.
+      for i, image in course(mirror.arc_image(odd, arc)) {
+        expect image == mirror.image(odd, points[i]) or is_half_off_middle(arc, points[i])
+      }
     }
   }
 }
