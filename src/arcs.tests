@@ -70,7 +70,7 @@ test "a radius that's a billionth more than enough doesn't count as just reachin
   expect course(arc)[3] == at(0, -49_999_990_000_001)
 }
 
-test "a point that's level with the middle of the ends, and between billionths, goes to the even one" {
+test "a tie that's level with the middle of the ends goes to the even billionth" {
   expect course(circular(at(0, 0), at(5, 0), 1))[3] == at(2, -3)
   expect course(circular(at(0, 0), at(7, 0), 1))[3] == at(4, -4)
 }

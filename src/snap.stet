@@ -15,12 +15,12 @@ pub data Scale { frame: Frame, grid: Grid }
 
 // A distance from the icon's left side or top. It's in halves of a billionth, as the margin beside
 // a frame that isn't square may need them.
-type Halves = Int where -4 * max_length <= it <= 5 * max_length
+pub type Halves = Int where -4 * max_length <= it <= 5 * max_length
 
 fn Scale.across(self, x: Length) -> Halves { 2 * (x - @frame.left) + @frame.side() - @frame.width }
 fn Scale.down(self, y: Length) -> Halves { 2 * (y - @frame.top) + @frame.side() - @frame.height }
 
-fn Scale.nearest_line(self, distance: Halves) -> Int {
+pub fn Scale.nearest_line(self, distance: Halves) -> Int {
   claim promises.is_near(result, distance, @frame.side(), @grid)
 
   side = @frame.side()
@@ -35,13 +35,13 @@ pub fn Scale.column(self, x: Length) -> Int { @nearest_line(@across(x)) }
 pub fn Scale.row(self, y: Length) -> Int { @nearest_line(@down(y)) }
 
 // Two distances that are mirrored about a grid line are still mirrored about it.
-proof fn keeps_mirrors(scale: Scale, a: Halves, b: Halves, line: Int) {
+pub proof fn keeps_mirrors(scale: Scale, a: Halves, b: Halves, line: Int) {
   require (a + b) * scale.grid == 4 * line * scale.frame.side()
   claim scale.nearest_line(a) + scale.nearest_line(b) == 2 * line
 }
 
 // That holds for the icon's center, on any grid.
-proof fn keeps_center_mirror(scale: Scale, a: Halves, b: Halves) {
+pub proof fn keeps_center_mirror(scale: Scale, a: Halves, b: Halves) {
   require a + b == 2 * scale.frame.side()
   claim scale.nearest_line(a) + scale.nearest_line(b) == scale.grid
 
