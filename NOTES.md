@@ -30,7 +30,8 @@
     points.
 11. Mirrored arcs stay mirrored about every line that points do.
 12. No shape that an SVG file draws is silently left out.
-13. A text source without arcs gives the same pack and report as before arcs and SVG files were read.
+13. A text source that was accepted before arcs and SVG files were read gives the same pack and
+    report as it did then.
 
 The outlines that are read from arcs and SVG files, as below, count as what the designer drew.
 
@@ -69,8 +70,8 @@ The outlines that are read from arcs and SVG files, as below, count as what the 
 ## SVG files
 - A source ending in `.svg`, in lower case, is one icon. Its name is the file's, without folder or
   ending, under the same rule as any name.
-- Its frame is the `viewBox`, or else the attributes `width` and `height`, plain or in `px`. The icon
-  is the smallest square around the frame, with the same center.
+- Its frame is the `viewBox`, or else the attributes `width` and `height`, plain or in `px`. The
+  icon is the smallest square around the frame, with the same center.
 - Its outlines are those of its `path` elements, in order, including those in `g` groups. Each path
   starts afresh at (0, 0). A subpath that's only a move, closed or not, is no outline.
 - Numbers and path data are read as in a text source, but have no comments.
@@ -82,8 +83,9 @@ The outlines that are read from arcs and SVG files, as below, count as what the 
   area has the opposite sign is reversed: its outlines keep their order, and each runs from its last
   point to its first.
 - Colors are ignored. A path with `fill-opacity` below 1, with `opacity` below 1 on it or on any
-  group around it, or with `fill-rule` `evenodd`, is written like any other. Its icon's findings then
-  begin with `NAME: opacity is lost` or `NAME: even-odd fill is lost`, once each, in that order.
+  group around it, or with `fill-rule` `evenodd`, is written like any other. Its icon's findings
+  then begin with `NAME: opacity is lost` or `NAME: even-odd fill is lost`, once each, in that
+  order.
 - Refused anywhere: bad XML, a missing or empty frame, and a `style` element. By rule 12, so are a
   linked stylesheet and a DOCTYPE that gives attributes defaults.
 - Refused outside what's skipped: bad path data, any other element, a path's stroke, and any

@@ -18,16 +18,33 @@ Build it with `stet build`, which needs a C compiler. Keep tmp/main.foreign besi
     tag: outline 2 collapses to nothing: it's a straight line
     tag: outline 1: (3, 3.03) merges with (3, 3)
 
+`write` takes one or more sources, as in `tmp/main write art/*.svg more.txt --out tmp/icons.pack`,
+and packs their icons in that order. Names are unique across them, and `--out` can't be one of them.
+
 A name of more than 60 characters is printed whole, and pushes only its own row's numbers right.
 
 `--grid 96` sets the number of cells across each icon. It's even, from 2 to 32766, and 240 by
 default. `tmp/main show tmp/icons.pack` prints the snapped points that the old decoder reads.
 
-The source lists square icons, each as `icon NAME WIDTH` and then SVG path data without arcs. `#`
-starts a comment. Numbers are read exactly, with up to 9 decimal places and from -100000 to 100000.
+A text source lists square icons, each as `icon NAME WIDTH` and then SVG path data. `#` starts a
+comment. Numbers are read exactly, with up to 9 decimal places and from -100000 to 100000.
 
     icon stairs 24
     M2 22 v-4 h4 v-4 h4 V22 Z
+
+A source ending in `.svg` is one icon, named after its file. The icon is the smallest square around
+its `viewBox`, or else its `width` and `height`, and its outlines are those of its filled `path`
+elements. Colors are ignored, and the report says if opacity or even-odd fill is lost. Other shapes,
+strokes, markers, transforms, clips, masks, filters and stylesheets are refused, so convert them to
+plain paths first. NOTES.md has the exact rules.
+
+A pack fills all of an icon's outlines together, where SVG fills each path by itself. So a path that
+winds against the first one is reversed, to keep it from cutting a hole in the others. A hole can
+still remain, with no finding. A path is reversed only as a whole, so if it has separate shapes that
+wind opposite ways, one of those may still cancel another path where the two overlap.
+
+In both kinds of source, an arc becomes one to four cubic curves, whose new points are rounded to 9
+decimal places. From there on, arcs and SVG files are treated as if they had been drawn that way.
 
 "Nothing collapsed." means that none of the reported kinds of loss (NOTES.md) was found. It doesn't
 rule out:
@@ -45,22 +62,26 @@ An icon that would gain more than 100,000 corners is refused, as a mistake in th
 
 The exit code is 0 if the pack was written, even if something collapsed. It's 1 for a mistake in the
 input, 2 for a wrong command line or a file that can't be read, 3 if the report or the pack couldn't
-be written, and 4 if the comparison failed. A run that fails never leaves part of a pack.
+be written, and 4 if the comparison failed. Every source with a mistake gets a line on standard
+error, with its file and the reason. A run that fails never leaves part of a pack.
 
 ## How far it's checked
-**Proved, of the pack that `write` saves.** These start at the icons that were read from SOURCE, and
-end at what the C decoder reads from the saved bytes. The reading and the decoder are only tested.
-- It has all of the source's icons, outlines, segments and points, in order, on the grid that was
+**Proved, of the pack that `write` saves.** These start at the icons that were read from each
+source, of either kind, and end at what the C decoder reads from the saved bytes. The decoder and
+the reading are only tested, and the reading includes making curves of arcs and reversing paths.
+- It has all of every source's icons, outlines, segments and points, in order, on the grid that was
   asked for, and nothing else but added corners.
 - A corner is added only strictly inside a line, at an end in that line's group, and only if the
   group's ends don't snap onto one straight line. A line's corners come once each, in the order that
   it passes them. That none is missed, and so that no crack opens, is only tested.
-- No point has moved by more than half a cell, across or down.
+- No point has moved by more than half a cell, across or down, from its place in the square around
+  its icon's frame.
 - Two points of an icon that coincided still coincide. That goes for added corners too.
 - Two points of an icon stay mirrored if their mirror is a horizontal or vertical grid line, such as
   a center line, or one of the icon's two diagonals. No other mirror is promised.
 - It's saved to `--out`, only after the comparison below has passed and the report has been printed,
-  and only if `--out` was found not to be the source. The exit code is 0 just when saving succeeds.
+  and only if `--out` was found to be none of the sources. The exit code is 0 just when saving
+  succeeds.
 
 **Proved, of the report.** These rest on a hash of what an outline fills, which is only tested.
 - An outline is listed as collapsed just when it's a point or a straight line, or is measured as
@@ -68,6 +89,8 @@ end at what the C decoder reads from the saved bytes. The reading and the decode
   has cancelled. So of a rim and a hole that cancel out, the first or one that undoes it is listed.
 - Each such outline of the saved pack has a line with its icon's name and its number. The reason
   that the line gives is only tested.
+- Lost opacity and even-odd fill have their lines, if the reading noticed them. That it does, and
+  that those lines come first, is only tested.
 - Every other finding has its line too. Finding and wording those lost details is only tested, and
   NOTES.md says which kinds are looked for.
 - The report ends with "Nothing collapsed." just when there's no finding at all.
@@ -81,12 +104,16 @@ new one is no larger than the C writer's, for each icon and for the whole file. 
 the encoder's bytes pass this comparison. If they didn't, nothing would be saved.
 
 **Only tested,** besides what's named above: that a valid source is accepted and passes the
-comparison, the limit on corners, that no spelling is shorter, the table of sizes, `show`, and all
-of the C code. The whole command, the corners and the encoder are each compared with a plain model
-on generated icons. The decoder is also run on damaged packs under the C compiler's sanitizers.
+comparison, that arcs with the same course get the same points and mirrored arcs get mirrored ones,
+that no shape of an SVG file is silently left out, that names are unique, that each source with a
+mistake has its line, the limit on corners, that no spelling is shorter, the table of sizes, `show`,
+and all of the C code. The whole command, arcs, SVG's groups, the corners and the encoder are each
+compared with a plain model on generated input. The decoder is also run on damaged packs under the C
+compiler's sanitizers.
 
 ## Where things are
 legacy/ is the old C library, which src/legacy.c calls in a sandbox. In src/, an icon goes through
-source, corners, snap, encoder, comparison, findings and report, in that order. promises.stet states
-the rules about points, and corner_rules.stet those about added corners. The claims at the top of
+source, corners, snap, encoder, comparison, findings and report, in that order. source.stet reads
+with path_data and arcs, and for an SVG file with svg, style and winding. promises.stet states the
+rules about points, and corner_rules.stet those about added corners. The claims at the top of
 main.stet apply them to the saved file.
