@@ -114,6 +114,6 @@ compiler's sanitizers.
 ## Where things are
 legacy/ is the old C library, which src/legacy.c calls in a sandbox. In src/, an icon goes through
 source, corners, snap, encoder, comparison, findings and report, in that order. source.stet reads
-with path_data and arcs, and for an SVG file with svg, style and winding. promises.stet states the
-rules about points, and corner_rules.stet those about added corners. The claims at the top of
+with path_data and arcs, and for an SVG file with xml, svg, style and winding. promises.stet states
+the rules about points, and corner_rules.stet those about added corners. The claims at the top of
 main.stet apply them to the saved file.

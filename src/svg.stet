@@ -1,11 +1,11 @@
 // Reads an SVG file as one icon. What it can't read of the drawing is refused, and never left out.
 
 import scan
-import xml
 import ./design { Frame, Icon, Length, Outline, Paint, Width }
 import ./path_data
 import ./style { Property }
 import ./winding
+import ./xml { Element }
 
 const svg_namespace = "http://www.w3.org/2000/svg"
 const html_namespace = "http://www.w3.org/1999/xhtml"
@@ -56,8 +56,8 @@ fn extent(length: Length) -> Width {
   Width.of(length) else fail Refusal { reason: "the frame is empty" }
 }
 
-fn pixels(root: xml.Reader, name: Str) -> Width {
-  value = root.attribute(name)
+fn pixels(root: Element, name: Str) -> Width {
+  value = root.attributes.get(name)
     else fail Refusal { reason: "there's no frame: expected `viewBox`, or `width` and `height`" }
 
   number = value.trim().trim_suffix("px")
@@ -68,8 +68,8 @@ fn pixels(root: xml.Reader, name: Str) -> Width {
   extent(lengths(name, number, 1)[0])
 }
 
-fn frame_of(root: xml.Reader) -> Frame {
-  view_box = root.attribute("viewBox")
+fn frame_of(root: Element) -> Frame {
+  view_box = root.attributes.get("viewBox")
     else return Frame { width: pixels(root, "width"), height: pixels(root, "height") }
 
   box = lengths("viewBox", view_box, 4)
@@ -99,14 +99,14 @@ type Drawing {
   lost: Set<Paint> = Set(),
 }
 
-fn Drawing.is_svg(self, element: xml.Reader) -> Bool {
-  element.uri == svg_namespace or element.uri == @namespace
+fn Drawing.is_svg(self, element: Element) -> Bool {
+  element.namespace.value == svg_namespace or element.namespace.value == @namespace
 }
 
 // A stylesheet could show or fill what's skipped here.
-fn Drawing.is_stylesheet(self, element: xml.Reader) -> Bool {
-  if element.uri == html_namespace { return element.local_name is "style" | "link" }
-  @is_svg(element) and element.local_name == "style"
+fn Drawing.is_stylesheet(self, element: Element) -> Bool {
+  if element.namespace.value == html_namespace { return element.name is "style" | "link" }
+  @is_svg(element) and element.name == "style"
 }
 
 fn refuse_any(refused: [Property], properties: [Property]) {
@@ -115,9 +115,9 @@ fn refuse_any(refused: [Property], properties: [Property]) {
   }
 }
 
-// Takes in the element whose start tag has just been read.
-fn Drawing.enter(edit self, element: xml.Reader) -> Open {
-  name = element.local_name
+// Takes in an element that's inside all those that are open.
+fn Drawing.enter(edit self, element: Element) -> Open {
+  name = element.name
   if @is_stylesheet(element) { fail unsupported("a `{name}` element") }
   if not @is_svg(element) or name is "title" | "desc" | "metadata" | "defs" { return :skipped }
 
@@ -128,7 +128,7 @@ fn Drawing.enter(edit self, element: xml.Reader) -> Open {
     some(:skipped) => return :skipped
   }
 
-  properties = style.of_element(inherited, key => element.attribute(key).map(value => Text(value)))
+  properties = style.of_element(inherited, key => copy element.attributes.get(key))
   if properties.has(:hidden) { return :skipped }
   if not is_allowed { fail unsupported("a `{name}` element here") }
   if name == "path" {
@@ -139,54 +139,35 @@ fn Drawing.enter(edit self, element: xml.Reader) -> Open {
   refuse_any(effects, properties)
   if name != "path" { return :group(properties) }
 
-  @paths.push(outlines_of(element.attribute("d") else ""))
+  @paths.push(outlines_of(element.attributes.get("d") else ""))
   if properties.has(:translucent) or properties.has(:translucent_fill) { @lost.add(:opacity) }
   if properties.has(:even_odd) { @lost.add(:even_odd) }
   :path(properties)
 }
 
-fn Drawing.from_root(root: xml.Reader) -> Drawing {
-  if root.local_name != "svg" or (root.uri != svg_namespace and root.uri != "") {
+fn Drawing.new(document: xml.Document) -> Drawing {
+  root = document.elements[0]
+  if root.name != "svg" or (root.namespace.value != svg_namespace and root.namespace.value != "") {
     fail Refusal { reason: "expected an `svg` element" }
   }
 
-  // The reader passes over these, though they could change what's drawn.
-  for markup in root.skipped {
-    if markup.source.starts_with("<?xml-stylesheet") { fail unsupported("a linked stylesheet") }
-    if markup.source.starts_with("<!DOCTYPE") and markup.source.contains("<!ATTLIST") {
-      fail unsupported("a DOCTYPE that declares attributes")
-    }
-  }
-
-  Drawing { namespace: root.uri, frame: frame_of(root) }
-}
-
-fn read_drawing(edit reader: xml.Reader) -> Drawing {
-  _ = reader.next()
-  var drawing = Drawing.from_root(reader)
-  drawing.open.push(drawing.enter(reader))
-  while reader.next() is some(event) {
-    match event {
-      :open => drawing.open.push(drawing.enter(reader))
-      :close => _ = drawing.open.pop()
-      :text => {}
-    }
-  }
-
-  drawing
+  if document.targets.has("xml-stylesheet") { fail unsupported("a linked stylesheet") }
+  Drawing { namespace: root.namespace.value, frame: frame_of(root) }
 }
 
 pub fn read_icon(name: Str, text: Str) -> Icon {
-  // No file is refused for its size, which bounds both of these.
-  limits = xml.Limits { max_depth: text.size, max_attributes: text.size, skip_doctype: true }
-  var reader = xml.new_reader(text, limits)
-  drawing = read_drawing(edit reader) catch e {
-    fail match e {
-      Refusal(refusal) => scan.new(text).error_at(reader.tag_offset(), refusal.reason)
-      xml.ParseError(bad) => {
-        scan.new(text).error_at(bad.offset else reader.tag_offset(), "bad XML: {bad.kind.message}")
-      }
+  document = xml.parse(text)
+  var drawing = Drawing.new(document) catch e {
+    fail scan.new(text).error_at(document.elements[0].offset, e.reason)
+  }
+
+  for element in document.elements {
+    drawing.open.truncate(element.depth)
+    entered = drawing.enter(element) catch e {
+      fail scan.new(text).error_at(element.offset, e.reason)
     }
+
+    drawing.open.push(entered)
   }
 
   lost = Paint.all.filter(paint => drawing.lost.has(paint))

@@ -166,7 +166,7 @@ test "other ways to restyle the drawing are refused" {
   expect problem_in("<?xml-stylesheet href='a.css'?>\n<!-- a -->\n{file_of("")}")
     == "3:1: a linked stylesheet isn't supported"
   expect problem_in("<!DOCTYPE svg [<!ATTLIST path d CDATA 'M0 0h9v9z'>]>\n{file_of("<path/>")}")
-    == "2:1: a DOCTYPE that declares attributes isn't supported"
+    == "1:16: a DOCTYPE that declares attributes isn't supported"
 
   name = each("style", "link")
   expect problem_in(file_of("<{name} xmlns='{html_namespace}'/>"))
