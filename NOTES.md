@@ -1,16 +1,12 @@
 # Notes
 
 ## Open questions about the spec
-- **Should a path with `visibility` `hidden` be skipped?** The ticket skips only `display` `none`,
-  so it's written like any other path, with no finding.
-- **Is a stroke that can't be seen a stroke?** Any `stroke` but `none` is refused, even with a
-  `stroke-width` or a `stroke-opacity` of 0.
-- **Should a DOCTYPE's own entities be read?** Some old exporters write `xmlns="&ns_svg;"`. A file
-  that uses such an entity is refused as bad XML.
-- **May an arc's new point have a tenth decimal place?** One that's level with the middle of the
-  arc's ends can fall halfway between two billionths. It goes to the even one, so it can be a
-  billionth from its image in a mirror that itself needs a tenth place, or in a diagonal that's an
-  odd number of billionths from (0, 0). That's the one case where rounding outranks rule 11.
+- **Should a part that's set `visible` inside a hidden group be skipped with it?** The ticket skips
+  a hidden group, but SVG draws that part. So by rule 12 it's written, or refused, like any other.
+- **Is a path or `rect` with no fill invisible if it has a stroke or markers?** The ticket names
+  only the fill, but SVG draws those. So by rule 12 it's still refused.
+- **Should an invisible part be refused if a filter or an animation could make it show?** Neither is
+  looked at, so it's skipped.
 
 ## Rules that must always hold
 1. The application draws exactly the snapped points, from the new encoding as from the old.
@@ -28,10 +24,13 @@
 9. An icon that gains no corner is written with the same bytes as if corners were never added.
 10. Arcs that ran the same course between the same ends, in either direction, get the very same
     points.
-11. Mirrored arcs stay mirrored about every line that points do.
+11. Mirrored arcs stay mirrored about every line that points do, but for the ties under Arcs.
 12. No shape that an SVG file draws is silently left out.
 13. A text source that was accepted before arcs and SVG files were read gives the same pack and
     report as it did then.
+14. An SVG file gives the same pack and report with its invisible parts as with them deleted.
+15. A source that uses none of the three ways to make a part invisible gives the same pack and
+    report as it did before such parts were skipped.
 
 The outlines that are read from arcs and SVG files, as below, count as what the designer drew.
 
@@ -66,6 +65,9 @@ The outlines that are read from arcs and SVG files, as below, count as what the 
   4/3 × tan(angle/4) radii from their ends.
 - New points are rounded to 9 decimal places, and must be from -100000 to 100000 like any other. A
   tie goes away from the middle of the arc's ends.
+- A new point gets no tenth place. One that's level with the middle of the arc's ends, and halfway
+  between two billionths, goes to the even one. So it can be a billionth from its image in a mirror
+  that itself needs a tenth place, or in a diagonal that's an odd number of billionths from (0, 0).
 
 ## SVG files
 - A source ending in `.svg`, in lower case, is one icon. Its name is the file's, without folder or
@@ -77,21 +79,37 @@ The outlines that are read from arcs and SVG files, as below, count as what the 
 - Numbers and path data are read as in a text source, but have no comments.
 - Properties come from attributes or `style`, and from groups and the `svg` element, as in SVG.
 - These are skipped, with all that's in them: `title`, `desc`, `metadata`, `defs`, other namespaces'
-  elements, whatever has `display` `none`, and unstroked paths with `fill` `none`. If the `svg`
-  element has no namespace, elements with none count as SVG's.
+  elements, whatever has `display` `none`, and invisible parts, as below. If the `svg` element has
+  no namespace, elements with none count as SVG's.
 - The first path whose net area, as designed, isn't zero sets the direction. Each path whose net
   area has the opposite sign is reversed: its outlines keep their order, and each runs from its last
   point to its first.
-- Colors are ignored. A path with `fill-opacity` below 1, with `opacity` below 1 on it or on any
-  group around it, or with `fill-rule` `evenodd`, is written like any other. Its icon's findings
-  then begin with `NAME: opacity is lost` or `NAME: even-odd fill is lost`, once each, in that
-  order.
+- Colors but `transparent` are ignored, even with an alpha of zero. A path that shows, with
+  `fill-opacity` below 1, with `opacity` below 1 on it or on any group around it, or with
+  `fill-rule` `evenodd`, is written like any other. Its icon's findings then begin with
+  `NAME: opacity is lost` or `NAME: even-odd fill is lost`, once each, in that order.
 - Refused anywhere: bad XML, a missing or empty frame, and a `style` element. By rule 12, so are a
   linked stylesheet and a DOCTYPE that gives attributes defaults.
+- A file that uses a DOCTYPE's own entities, as in `xmlns="&ns_svg;"`, is refused as bad XML.
 - Refused outside what's skipped: bad path data, any other element, a path's stroke, and any
   `transform`, `clip-path`, `mask` or `filter` but `none`. CSS's `translate`, `rotate`, `scale` and
-  `mask-image` count among those. By rule 12, so are a path's markers and a `d` in its `style`, even
-  if it has no fill.
+  `mask-image` count among those. By rule 12, so are a path's markers and a `d` in its `style`.
+- Any `stroke` but `none` is a stroke, even with a `stroke-width` or a `stroke-opacity` of 0.
+
+## Invisible parts
+- There are three ways to make a part of an SVG file invisible. The `svg` element counts as a group.
+  - `visibility` `hidden` or `collapse`, on any element. It's inherited, and `visible` undoes it.
+  - `opacity` 0, on any element. Nothing inside can undo it.
+  - On a `path` or a `rect` with no stroke or markers: `fill` `none` or `transparent`, or
+    `fill-opacity` 0. A group passes those down, but isn't made invisible by them.
+- Zero may be spelled any way, and less than zero counts as zero. Anything above it shows, however
+  small. A `var()` or a `calc()` isn't worked out, and never makes a part invisible.
+- An invisible part gives no outline, takes no outline's number, sets no direction and brings no
+  line about lost paint. It isn't refused, but for what's refused anywhere.
+- A hidden element is invisible only if nothing in it shows. Otherwise it's read like one that isn't
+  hidden, so its opacity counts, and it's refused for its transform or its kind.
+- By rule 12, a hidden `use` or `foreignObject` is refused if anything that it has or refers to sets
+  `visibility` to `visible`, or is in another file.
 
 ## Other rules
 - The designers' input is SVG path data (README.md), and the byte format is FORMAT.md's.
