@@ -254,7 +254,7 @@ test "an SVG file's findings begin with lost paint, and use its own coordinates"
 
 test "lost paint alone withholds the all-clear" with scenarios {
   with_tool(() => {
-    write_file("b.svg", "<svg viewBox='0 0 9 9' opacity='0'><path d='M1 1h2v2z'/></svg>")
+    write_file("b.svg", "<svg viewBox='0 0 9 9' opacity='.1'><path d='M1 1h2v2z'/></svg>")
     expect run_command("write b.svg -o out").stdout.ends_with("%\n\nb: opacity is lost\n")
   })
 }

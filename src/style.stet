@@ -9,6 +9,7 @@ pub table Property | key: Str       | is_inherited: Bool | is_attribute: Bool {
   even_odd         | "fill-rule"    | true               | true
   translucent_fill | "fill-opacity" | true               | true
   translucent      | "opacity"      | false              | true
+  clear            | "opacity"      | false              | true
   stroke           | "stroke"       | true               | true
   start_marker     | "marker-start" | true               | true
   middle_marker    | "marker-mid"   | true               | true
@@ -59,6 +60,16 @@ fn is_below_one(value: Str) -> Bool? {
   (try digits.to_float()) < whole
 }
 
+// It goes by the digits, since as a float 1e-999 would be zero.
+fn is_zero_or_less(value: Str) -> Bool? {
+  number = value.trim_suffix("%")
+  _ = number.parse_float() catch e {
+    if e is :malformed { return none }
+  }
+
+  number.starts_with("-") or not number.cut('e').0.bytes.any(digit => digit is '1'..='9')
+}
+
 // Returns whether this value gives an element the property, or none if it's invalid, and so
 // ignored.
 fn Property.is_given(self, value: Str, parent_has_it: Bool) -> Bool? {
@@ -74,6 +85,8 @@ fn Property.is_given(self, value: Str, parent_has_it: Bool) -> Bool? {
     :hidden | :unfilled => value == "none"
     :even_odd => if value is "evenodd" | "nonzero" { value == "evenodd" } else { none }
     :translucent | :translucent_fill => is_below_one(value)
+    // A var() or a calc() could come to anything, so it hides nothing.
+    :clear => if value.has('(') { false } else { is_zero_or_less(value) }
     else => value != "none"
   }
 }

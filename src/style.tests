@@ -14,7 +14,7 @@ test "a property comes from an attribute or from the style, in any case" {
     ("fill-rule", "evenodd", "nonzero", Property.even_odd),
     ("fill-opacity", ".999", "1.0", Property.translucent_fill),
     ("opacity", "99%", "100%", Property.translucent),
-    ("opacity", "-1", "2", Property.translucent),
+    ("opacity", "1e-9", "2", Property.translucent),
     ("stroke", "#000", "none", Property.stroke),
     ("marker-mid", "url(#a)", "none", Property.middle_marker),
     ("transform", "scale(2)", "none", Property.transform),
@@ -28,6 +28,19 @@ test "a property comes from an attribute or from the style, in any case" {
   expect styled([], " {key.upper_ascii()} : {on.upper_ascii()} ;") == [property]
   expect given([], [("style", "{key}:{on}"), (key, off)]) == [property]
   expect given([], [("style", "{key}:{off}"), (key, on)]).is_empty()
+}
+
+test "zero may be spelled any way, and less than zero counts as zero" {
+  zero = each("0", "0.0", ".00", "0%", "-0", "+0", "00E5", " 0e-1% ", "-1", "-1e-999", "-5%")
+  expect given([], [("opacity", zero)]) == [:translucent, :clear]
+  expect styled([], "opacity:1;opacity:{zero};opacity:half") == [:translucent, :clear]
+  expect styled([], "opacity:-1e999").has(:clear)
+}
+
+test "an opacity isn't zero if it's just above, misspelled or still to be worked out" {
+  expect given([], [("opacity", each("0.001", "1e-999", ".01%"))]) == [:translucent]
+  expect given([], [("opacity", each("", "%", "-", ".", "0%%", "0px", "-a", "none"))]).is_empty()
+  expect not styled([], "opacity:0;opacity:{each("1e999", "calc(1)", "var(--a)")}").has(:clear)
 }
 
 test "the last declaration wins, unless it's invalid or an earlier one is important" {

@@ -129,7 +129,7 @@ fn Drawing.enter(edit self, element: Element) -> Open {
   }
 
   properties = style.of_element(inherited, key => copy element.attributes.get(key))
-  if properties.has(:hidden) { return :skipped }
+  if properties.has(:hidden) or properties.has(:clear) { return :skipped }
   if not is_allowed { fail unsupported("a `{name}` element here") }
   if name == "path" {
     refuse_any(additions, properties)

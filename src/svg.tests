@@ -60,6 +60,9 @@ test "what's skipped may have anything in it but a stylesheet" {
     ("<g xmlns='urn:other'>", "</g>"),
     ("<g display='none' transform='scale(2)' stroke='red'>", "</g>"),
     ("<text style='display:none'>", "</text>"),
+    ("<g opacity='0' transform='scale(2)' filter='url(#a)'>", "</g>"),
+    ("<text style='opacity:0%'>", "</text>"),
+    ("<path opacity='-1' stroke='red' d='?'>", "</path>"),
     ("<path fill='none' transform='scale(2)' d='?'>", "</path>"),
   )
 
@@ -94,6 +97,14 @@ test "nothing is lost by what no written path has" {
   )
 
   expect lost_by(body + triangle).is_empty()
+}
+
+test "nothing undoes an opacity of 0 around it" {
+  solid = "<path opacity='1' fill-rule='evenodd' d='M0 0v9h9z'/>"
+  expect read_icon("a", file_of("<g opacity='0'>{solid}</g>{triangle}"))
+    == read_icon("a", file_of(triangle))
+  expect read_icon("a", file_with("viewBox='0 0 24 24' opacity='0'", solid))
+    == read_icon("a", file_of(""))
 }
 
 test "any other element is refused" {
