@@ -8,6 +8,7 @@ pub table Property | key: Str       | is_inherited: Bool | is_attribute: Bool {
   unfilled         | "fill"         | true               | true
   even_odd         | "fill-rule"    | true               | true
   translucent_fill | "fill-opacity" | true               | true
+  clear_fill       | "fill-opacity" | true               | true
   translucent      | "opacity"      | false              | true
   clear            | "opacity"      | false              | true
   stroke           | "stroke"       | true               | true
@@ -82,11 +83,12 @@ fn Property.is_given(self, value: Str, parent_has_it: Bool) -> Bool? {
   }
 
   match self {
-    :hidden | :unfilled => value == "none"
+    :hidden => value == "none"
+    :unfilled => value is "none" | "transparent"
     :even_odd => if value is "evenodd" | "nonzero" { value == "evenodd" } else { none }
     :translucent | :translucent_fill => is_below_one(value)
     // A var() or a calc() could come to anything, so it hides nothing.
-    :clear => if value.has('(') { false } else { is_zero_or_less(value) }
+    :clear | :clear_fill => if value.has('(') { false } else { is_zero_or_less(value) }
     else => value != "none"
   }
 }

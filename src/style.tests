@@ -11,6 +11,7 @@ test "a property comes from an attribute or from the style, in any case" {
   (key, on, off, property) = each(
     ("display", "none", "inline", Property.hidden),
     ("fill", "none", "url(#a) none", Property.unfilled),
+    ("fill", "transparent", "rgba(0,0,0,0)", Property.unfilled),
     ("fill-rule", "evenodd", "nonzero", Property.even_odd),
     ("fill-opacity", ".999", "1.0", Property.translucent_fill),
     ("opacity", "99%", "100%", Property.translucent),
@@ -33,6 +34,7 @@ test "a property comes from an attribute or from the style, in any case" {
 test "zero may be spelled any way, and less than zero counts as zero" {
   zero = each("0", "0.0", ".00", "0%", "-0", "+0", "00E5", " 0e-1% ", "-1", "-1e-999", "-5%")
   expect given([], [("opacity", zero)]) == [:translucent, :clear]
+  expect given([], [("fill-opacity", zero)]) == [:translucent_fill, :clear_fill]
   expect styled([], "opacity:1;opacity:{zero};opacity:half") == [:translucent, :clear]
   expect styled([], "opacity:-1e999").has(:clear)
 }
@@ -62,6 +64,7 @@ test "an element inherits what SVG says it does, and can't undo a group's opacit
     :unfilled,
     :even_odd,
     :translucent_fill,
+    :clear_fill,
     :translucent,
     :stroke,
     :start_marker,

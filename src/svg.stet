@@ -22,13 +22,7 @@ const effects: List<Property> = [
   :filter,
 ]
 
-const additions: List<Property> = [
-  :stroke,
-  :start_marker,
-  :middle_marker,
-  :end_marker,
-  :path_in_style,
-]
+const additions: List<Property> = [:stroke, :start_marker, :middle_marker, :end_marker]
 
 // What's wrong with the element that's being read.
 type Refusal { reason: Text }
@@ -115,6 +109,11 @@ fn refuse_any(refused: [Property], properties: [Property]) {
   }
 }
 
+fn has_no_paint(properties: [Property]) -> Bool {
+  (properties.has(:unfilled) or properties.has(:clear_fill))
+    and not properties.any(property => additions.has(property))
+}
+
 // Takes in an element that's inside all those that are open.
 fn Drawing.enter(edit self, element: Element) -> Open {
   name = element.name
@@ -130,12 +129,9 @@ fn Drawing.enter(edit self, element: Element) -> Open {
 
   properties = style.of_element(inherited, key => copy element.attributes.get(key))
   if properties.has(:hidden) or properties.has(:clear) { return :skipped }
+  if name is "path" | "rect" and has_no_paint(properties) { return :skipped }
   if not is_allowed { fail unsupported("a `{name}` element here") }
-  if name == "path" {
-    refuse_any(additions, properties)
-    if properties.has(:unfilled) { return :skipped }
-  }
-
+  if name == "path" { refuse_any(additions + [:path_in_style], properties) }
   refuse_any(effects, properties)
   if name != "path" { return :group(properties) }
 

@@ -64,6 +64,8 @@ test "what's skipped may have anything in it but a stylesheet" {
     ("<text style='opacity:0%'>", "</text>"),
     ("<path opacity='-1' stroke='red' d='?'>", "</path>"),
     ("<path fill='none' transform='scale(2)' d='?'>", "</path>"),
+    ("<path fill='transparent' style='d:path(0)'>", "</path>"),
+    ("<rect fill-opacity='0' transform='scale(2)' clip-path='url(#a)'>", "</rect>"),
   )
 
   inside = "<circle/><g><path display='inline' fill='red' stroke='red' d='?'/></g><ed:style/>"
@@ -107,8 +109,36 @@ test "nothing undoes an opacity of 0 around it" {
     == read_icon("a", file_of(""))
 }
 
+fn no_fill() -> Text {
+  each("fill='none'", "fill='transparent'", "fill-opacity='0'", "style='fill-opacity:-1%'")
+}
+
+test "a path or a rect with no fill is skipped, unless it undoes its group's" {
+  (shape, unfilled) = (each("path d='M0 0v9h9z'", "rect width='9' height='9'"), no_fill())
+  body = each("<{shape} {unfilled}/>", "<g {unfilled} fill-rule='evenodd'><{shape}/></g>")
+  expect read_icon("a", file_of(body + triangle)) == read_icon("a", file_of(triangle))
+
+  refilled = "fill='red' fill-opacity='1'"
+  expect read_icon("a", file_of("<g {unfilled}><path {refilled} d='M1 1h2v2z'/></g>"))
+    == read_icon("a", file_of(triangle))
+  expect problem_in(file_of("<g {unfilled}>\n<rect {refilled}/></g>"))
+    == "3:1: a `rect` element here isn't supported"
+}
+
+test "a rect that shows is refused, even if only by its stroke" {
+  paint = each(
+    "",
+    "fill='#0000'",
+    "fill-opacity='.001'",
+    "{no_fill()} stroke='red' stroke-width='0' stroke-opacity='0'",
+    "fill='none' marker-mid='url(#a)'",
+  )
+
+  expect problem_in(file_of("<rect {paint}/>")) == "2:1: a `rect` element here isn't supported"
+}
+
 test "any other element is refused" {
-  name = each("circle", "rect", "use", "text", "image", "a", "switch", "svg", "clipPath", "Path")
+  name = each("circle", "line", "use", "text", "image", "a", "switch", "svg", "clipPath", "Path")
   expect problem_in(file_of("<g><{name} fill='none'/></g>"))
     == "2:4: a `{name}` element here isn't supported"
   expect problem_in(file_of("<path>{triangle}</path>"))
@@ -125,9 +155,9 @@ test "an effect is refused on a path, a group or the root, unless it's none" {
 }
 
 test "a path that draws more than its fill is refused, even if it has none" {
-  fill = each("none", "red")
+  fill = each("fill='red'", no_fill())
   key = each("stroke", "marker-start", "marker-mid", "marker-end")
-  expect problem_in(file_of("<g {key}='url(#a)'>\n<path fill='{fill}'/></g>"))
+  expect problem_in(file_of("<g {key}='url(#a)'>\n<path {fill}/></g>"))
     == "3:1: the property `{key}` isn't supported"
   expect problem_in(file_of(`<path style='d:path("M0 0h9v9z")'/>`))
     == "2:1: the property `d` isn't supported"
