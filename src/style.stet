@@ -4,7 +4,8 @@ import html/css_syntax
 
 // An element has a property if its value differs from SVG's initial one in a way that counts here.
 pub table Property | key: Str       | is_inherited: Bool | is_attribute: Bool {
-  hidden           | "display"      | false              | true
+  undisplayed      | "display"      | false              | true
+  hidden           | "visibility"   | true               | true
   unfilled         | "fill"         | true               | true
   even_odd         | "fill-rule"    | true               | true
   translucent_fill | "fill-opacity" | true               | true
@@ -82,13 +83,16 @@ fn Property.is_given(self, value: Str, parent_has_it: Bool) -> Bool? {
     else => {}
   }
 
+  // A var() or a calc() could come to anything, so it hides nothing.
+  if self is :hidden | :clear | :clear_fill and value.has('(') { return false }
+
   match self {
-    :hidden => value == "none"
+    :undisplayed => value == "none"
+    :hidden => if value is "hidden" | "collapse" | "visible" { value != "visible" } else { none }
     :unfilled => value is "none" | "transparent"
     :even_odd => if value is "evenodd" | "nonzero" { value == "evenodd" } else { none }
     :translucent | :translucent_fill => is_below_one(value)
-    // A var() or a calc() could come to anything, so it hides nothing.
-    :clear | :clear_fill => if value.has('(') { false } else { is_zero_or_less(value) }
+    :clear | :clear_fill => is_zero_or_less(value)
     else => value != "none"
   }
 }

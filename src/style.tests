@@ -9,7 +9,9 @@ fn styled(parent: [Property], style: Str) -> List<Property> { given(parent, [("s
 
 test "a property comes from an attribute or from the style, in any case" {
   (key, on, off, property) = each(
-    ("display", "none", "inline", Property.hidden),
+    ("display", "none", "inline", Property.undisplayed),
+    ("visibility", "hidden", "visible", Property.hidden),
+    ("visibility", "collapse", "var(--a)", Property.hidden),
     ("fill", "none", "url(#a) none", Property.unfilled),
     ("fill", "transparent", "rgba(0,0,0,0)", Property.unfilled),
     ("fill-rule", "evenodd", "nonzero", Property.even_odd),
@@ -52,6 +54,8 @@ test "the last declaration wins, unless it's invalid or an earlier one is import
   expect styled([], each("fill:none;fill:", "fill:none;fill", "fill:none;fill:red!")) == [:unfilled]
   expect styled([], "opacity:.5;opacity:half") == [:translucent]
   expect given([:even_odd], [("fill-rule", "odd")]) == [:even_odd]
+  expect styled([:hidden], "visibility:shown") == [:hidden]
+  expect styled([], "visibility:none").is_empty()
 }
 
 test "comments, strings and brackets hide what looks like a declaration" {
@@ -61,6 +65,7 @@ test "comments, strings and brackets hide what looks like a declaration" {
 
 test "an element inherits what SVG says it does, and can't undo a group's opacity" {
   expect given(Property.all, []) == [
+    :hidden,
     :unfilled,
     :even_odd,
     :translucent_fill,
@@ -73,7 +78,7 @@ test "an element inherits what SVG says it does, and can't undo a group's opacit
   ]
 
   reset = "fill:red;fill-rule:nonzero;fill-opacity:1;opacity:1;stroke:none;marker:none"
-  expect styled(Property.all, reset) == [:translucent]
+  expect styled(Property.all, "visibility:visible;{reset}") == [:translucent]
 }
 
 test "CSS's keywords give the parent's value or the initial one" {

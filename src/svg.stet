@@ -24,8 +24,25 @@ const effects: List<Property> = [
 
 const additions: List<Property> = [:stroke, :start_marker, :middle_marker, :end_marker]
 
-// What's wrong with the element that's being read.
-type Refusal { reason: Text }
+// Nothing that's inside one of these is drawn where it stands.
+const leaves: List<Text> = [
+  "path",
+  "rect",
+  "circle",
+  "ellipse",
+  "line",
+  "polyline",
+  "polygon",
+  "image",
+  "clipPath",
+  "mask",
+  "marker",
+  "pattern",
+  "symbol",
+]
+
+// What's wrong with the element at `offset`, or else with the one that's being read.
+type Refusal { reason: Text, offset: Size? = none }
 
 fn unsupported(what: Str) -> Refusal { Refusal { reason: "{what} isn't supported" } }
 
@@ -81,8 +98,13 @@ fn outlines_of(data: Str) -> List<Outline> {
   }
 }
 
-// An element whose end tag is still to come.
-type Open = group(List<Property>) | path(List<Property>) | skipped
+// An element whose end tag is still to come. A hidden one, or a group in that, may yet have a shape
+// that's set visible. So the outermost refusal among them is held back until one shows.
+type Open =
+  | group(List<Property>)
+  | hidden(List<Property>, Frozen<Refusal>?)
+  | path(List<Property>)
+  | skipped
 
 // `namespace` is the root's, which is SVG's or none.
 type Drawing {
@@ -103,10 +125,19 @@ fn Drawing.is_stylesheet(self, element: Element) -> Bool {
   @is_svg(element) and element.name == "style"
 }
 
-fn refuse_any(refused: [Property], properties: [Property]) {
-  if properties.first_where(property => refused.has(property)) is some(found) {
-    fail unsupported("the property `{found.key}`")
+// Returns why this element can't be written, if it shows.
+fn refusal_of(element: Element, properties: [Property], is_allowed: Bool) -> Refusal? {
+  (name, offset) = (element.name, element.offset)
+  if not is_allowed {
+    return Refusal { ..unsupported("a `{name}` element here"), offset }
   }
+
+  found = try properties.first_where(property => {
+    effects.has(property)
+      or (name == "path" and (additions.has(property) or property is :path_in_style))
+  })
+
+  Refusal { ..unsupported("the property `{found.key}`"), offset }
 }
 
 fn has_no_paint(properties: [Property]) -> Bool {
@@ -122,17 +153,29 @@ fn Drawing.enter(edit self, element: Element) -> Open {
 
   (inherited, is_allowed) = match @open.last() {
     none => (List<Property>(), true)
-    some(:group(properties)) => (copy properties, name is "g" | "path")
+    some(:group(properties) | :hidden(properties, _)) => (copy properties, name is "g" | "path")
     some(:path(properties)) => (copy properties, false)
     some(:skipped) => return :skipped
   }
 
   properties = style.of_element(inherited, key => copy element.attributes.get(key))
-  if properties.has(:hidden) or properties.has(:clear) { return :skipped }
+  if properties.has(:undisplayed) or properties.has(:clear) { return :skipped }
   if name is "path" | "rect" and has_no_paint(properties) { return :skipped }
-  if not is_allowed { fail unsupported("a `{name}` element here") }
-  if name == "path" { refuse_any(additions + [:path_in_style], properties) }
-  refuse_any(effects, properties)
+
+  // These two draw what isn't read here, and that may be visible.
+  is_hidden = properties.has(:hidden) and name is not "use" | "foreignObject"
+  if is_hidden and leaves.has(name) { return :skipped }
+
+  refusal: Frozen<Refusal>? = match @open.last() {
+    some(:hidden(_, some(held))) => copy held
+    else => refusal_of(element, properties, is_allowed).map(found => Frozen.of(found))
+  }
+
+  if is_hidden or (name == "g" and @open.last() is some(:hidden(_, _))) {
+    return :hidden(properties, refusal)
+  }
+
+  if refusal is some(found) { fail copy found.value }
   if name != "path" { return :group(properties) }
 
   @paths.push(outlines_of(element.attributes.get("d") else ""))
@@ -160,7 +203,7 @@ pub fn read_icon(name: Str, text: Str) -> Icon {
   for element in document.elements {
     drawing.open.truncate(element.depth)
     entered = drawing.enter(element) catch e {
-      fail scan.new(text).error_at(element.offset, e.reason)
+      fail scan.new(text).error_at(e.offset else element.offset, e.reason)
     }
 
     drawing.open.push(entered)

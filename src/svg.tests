@@ -60,6 +60,9 @@ test "what's skipped may have anything in it but a stylesheet" {
     ("<g xmlns='urn:other'>", "</g>"),
     ("<g display='none' transform='scale(2)' stroke='red'>", "</g>"),
     ("<text style='display:none'>", "</text>"),
+    ("<g visibility='hidden' transform='scale(2)' mask='url(#a)'>", "</g>"),
+    ("<text style='visibility:collapse'>", "</text>"),
+    ("<path visibility='hidden' stroke='red' d='?'>", "</path>"),
     ("<g opacity='0' transform='scale(2)' filter='url(#a)'>", "</g>"),
     ("<text style='opacity:0%'>", "</text>"),
     ("<path opacity='-1' stroke='red' d='?'>", "</path>"),
@@ -107,6 +110,52 @@ test "nothing undoes an opacity of 0 around it" {
     == read_icon("a", file_of(triangle))
   expect read_icon("a", file_with("viewBox='0 0 24 24' opacity='0'", solid))
     == read_icon("a", file_of(""))
+}
+
+const visible_triangle = "<path visibility='visible' d='M1 1h2v2z'/>"
+
+test "what's set visible in a hidden group is written, with the group's other properties" {
+  draft = "<path fill-rule='evenodd' d='M0 0v9h9z'/><circle/><g transform='scale(2)'><path/></g>"
+  shown = each(visible_triangle, "<g style='visibility:initial'>{triangle}</g>")
+  expected = read_icon("a", file_of("<g opacity='.5'>{triangle}</g>"))
+  hiding = "visibility='hidden' opacity='.5'"
+  expect read_icon("a", file_of("<g {hiding}>{draft}{shown}{draft}</g>")) == expected
+  expect read_icon("a", file_with("viewBox='0 0 24 24' {hiding}", draft + shown)) == expected
+}
+
+test "a hidden element is refused only if something in it shows" {
+  (name, attributes, what) = each(
+    ("g", "transform='scale(2)'", "the property `transform`"),
+    ("g", "clip-path='url(#a)'", "the property `clip-path`"),
+    ("a", "", "a `a` element here"),
+    ("svg", "", "a `svg` element here"),
+    ("text", "", "a `text` element here"),
+  )
+
+  (start, end) = ("<{name} visibility='hidden' {attributes}>\n<g mask='url(#a)'>", "</g></{name}>")
+  shown = each(visible_triangle, "<tspan visibility='visible'>a</tspan>")
+  expect problem_in(file_of(start + shown + end)) == "2:1: {what} isn't supported"
+
+  unseen = each(
+    triangle,
+    "<g visibility='visible' filter='url(#a)'><g/><rect fill='none'/></g>",
+    "<g opacity='0'>{shown}</g>",
+    "<circle>{shown}</circle>",
+    "<clipPath>{shown}</clipPath>",
+  )
+
+  expect drawn_by(start + unseen + end + triangle) == outlines_in("M1 1h2v2z")
+}
+
+test "a shape that's set visible in a hidden group is refused like any other" {
+  (shape, reason) = each(
+    ("circle", "a `circle` element here isn't supported"),
+    ("path stroke='red'", "the property `stroke` isn't supported"),
+    ("path d='M1 1h'", "bad path data at character 6: expected a number"),
+  )
+
+  expect problem_in(file_of("<g visibility='hidden'>\n<{shape} visibility='visible'/></g>"))
+    == "3:1: {reason}"
 }
 
 fn no_fill() -> Text {
@@ -232,7 +281,7 @@ table Wrapper | start: Str              | end: Str {
   unfilled    | "<g style='fill:none'>" | "</g>"
   stroked     | "<g stroke='red'>"      | "</g>"
   unstroked   | "<g stroke='none'>"     | "</g>"
-  hidden      | "<g display='none'>"    | "</g>"
+  undisplayed | "<g display='none'>"    | "</g>"
   defs        | "<defs>"                | "</defs>"
 }
 
@@ -242,7 +291,7 @@ type Part = open(Wrapper) | close | path | circle
 test "each shape that a file draws is an outline, or the file is refused" (parts: List<Part>) {
   var body = "", around = List<Wrapper>(), drawn = "", is_refused = false
   for i, part in parts {
-    is_shown = not around.has(:hidden) and not around.has(:defs)
+    is_shown = not around.has(:undisplayed) and not around.has(:defs)
     match part {
       :open(wrapper) => {
         body.add(wrapper.start)
