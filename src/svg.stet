@@ -4,6 +4,7 @@ import scan
 import ./design { Frame, Icon, Length, Outline, Paint, Width }
 import ./path_data
 import ./style { Property }
+import ./unhiding
 import ./winding
 import ./xml { Element }
 
@@ -106,10 +107,11 @@ type Open =
   | path(List<Property>)
   | skipped
 
-// `namespace` is the root's, which is SVG's or none.
+// `namespace` is the root's, which is SVG's or none. `may_show` is what unhiding.may_show found.
 type Drawing {
   namespace: Text,
   frame: Frame,
+  may_show: Set<Size>,
   open: List<Open> = [],
   paths: List<List<Outline>> = [],
   lost: Set<Paint> = Set(),
@@ -162,8 +164,8 @@ fn Drawing.enter(edit self, element: Element) -> Open {
   if properties.has(:undisplayed) or properties.has(:clear) { return :skipped }
   if name is "path" | "rect" and has_no_paint(properties) { return :skipped }
 
-  // These two draw what isn't read here, and that may be visible.
-  is_hidden = properties.has(:hidden) and name is not "use" | "foreignObject"
+  is_hidden = properties.has(:hidden)
+    and not (unhiding.has_unread_content(element) and @may_show.has(element.offset))
   if is_hidden and leaves.has(name) { return :skipped }
 
   refusal: Frozen<Refusal>? = match @open.last() {
@@ -191,7 +193,8 @@ fn Drawing.new(document: xml.Document) -> Drawing {
   }
 
   if document.targets.has("xml-stylesheet") { fail unsupported("a linked stylesheet") }
-  Drawing { namespace: root.namespace.value, frame: frame_of(root) }
+  may_show = unhiding.may_show(document.elements)
+  Drawing { namespace: root.namespace.value, frame: frame_of(root), may_show }
 }
 
 pub fn read_icon(name: Str, text: Str) -> Icon {

@@ -158,6 +158,35 @@ test "a shape that's set visible in a hidden group is refused like any other" {
     == "3:1: {reason}"
 }
 
+const definitions: Text = """
+  <defs xmlns:xlink='http://www.w3.org/1999/xlink'>
+    <g id='plain'><path/></g><g id='loop'><use href='#loop'/><use href='#plain'/></g>
+    <g id='é'><g><path style='visibility:visible'/></g></g><use id='chain' xlink:href='#é'/>
+  </defs>
+  """
+
+test "a hidden use or foreignObject is skipped if nothing that it draws is set visible" {
+  hidden = each(
+    "<use/>",
+    "<use href='{each("#plain", "#loop", "#missing", "")}'/>",
+    "<use href='#é' opacity='0'/>",
+    "<foreignObject><p xmlns='{html_namespace}'>a</p></foreignObject>",
+  )
+
+  expect drawn_by("<g visibility='hidden'>{hidden}{visible_triangle}</g>{definitions}")
+    == outlines_in("M1 1h2v2z")
+}
+
+test "a hidden use or foreignObject is refused if what it draws could show" {
+  (name, rest) = each(
+    ("use", "href='{each("#é", " #%C3%A9 ", "#chain", "other.svg#plain")}'>"),
+    ("foreignObject", "><p xmlns='{html_namespace}' style='visibility:visible'>a</p>"),
+  )
+
+  expect problem_in(file_of("<{name} visibility='hidden' {rest}</{name}>{definitions}"))
+    == "2:1: a `{name}` element here isn't supported"
+}
+
 fn no_fill() -> Text {
   each("fill='none'", "fill='transparent'", "fill-opacity='0'", "style='fill-opacity:-1%'")
 }
