@@ -304,39 +304,65 @@ test "a damaged file is read or refused" (position: u8, new_byte: u8?) {
   _ = problem_in(bytes.utf8_lossy())
 }
 
-table Wrapper | start: Str              | end: Str {
-  group       | "<g>"                   | "</g>"
-  filled      | "<g fill='red'>"        | "</g>"
-  unfilled    | "<g style='fill:none'>" | "</g>"
-  stroked     | "<g stroke='red'>"      | "</g>"
-  unstroked   | "<g stroke='none'>"     | "</g>"
-  undisplayed | "<g display='none'>"    | "</g>"
-  defs        | "<defs>"                | "</defs>"
+table Wrapper | start: Str                 | end: Str {
+  group       | "<g>"                      | "</g>"
+  filled      | "<g fill='red'>"           | "</g>"
+  unfilled    | "<g style='fill:none'>"    | "</g>"
+  transparent | "<g fill='transparent'>"   | "</g>"
+  solid_fill  | "<g fill-opacity='1'>"     | "</g>"
+  clear_fill  | "<g fill-opacity='0'>"     | "</g>"
+  faded       | "<g opacity='.5'>"         | "</g>"
+  clear       | "<g opacity='0'>"          | "</g>"
+  even_odd    | "<g fill-rule='evenodd'>"  | "</g>"
+  stroked     | "<g stroke='red'>"         | "</g>"
+  unstroked   | "<g stroke='none'>"        | "</g>"
+  hidden      | "<g visibility='hidden'>"  | "</g>"
+  visible     | "<g visibility='visible'>" | "</g>"
+  moved       | "<g transform='scale(2)'>" | "</g>"
+  undisplayed | "<g display='none'>"       | "</g>"
+  defs        | "<defs>"                   | "</defs>"
 }
 
-type Part = open(Wrapper) | close | path | circle
+type Shape = path | rect | circle
+type Part = open(Wrapper) | close | shape(Shape, is_set_visible: Bool)
 
 // The model looks at all that's around each shape, where the code passes properties down.
+fn is_left_out(around: [Wrapper]) -> Bool {
+  around.any(wrapper => wrapper is :undisplayed | :defs | :clear)
+}
+
+fn is_stroked(around: [Wrapper]) -> Bool {
+  around.last_where(wrapper => wrapper is :stroked | :unstroked) is some(:stroked)
+}
+
+fn Shape.shows(self, around: [Wrapper], is_set_visible: Bool) -> Bool {
+  is_hidden = around.last_where(wrapper => wrapper is :hidden | :visible) is some(:hidden)
+  fill = around.last_where(wrapper => wrapper is :filled | :unfilled | :transparent)
+  fill_opacity = around.last_where(wrapper => wrapper is :solid_fill | :clear_fill)
+  has_fill = fill is none | some(:filled) and fill_opacity is none | some(:solid_fill)
+  not is_left_out(around)
+    and (is_set_visible or not is_hidden)
+    and (has_fill or is_stroked(around) or self is :circle)
+}
+
 test "each shape that a file draws is an outline, or the file is refused" (parts: List<Part>) {
   var body = "", around = List<Wrapper>(), drawn = "", is_refused = false
   for i, part in parts {
-    is_shown = not around.has(:undisplayed) and not around.has(:defs)
     match part {
       :open(wrapper) => {
         body.add(wrapper.start)
         around.push(wrapper)
+        if wrapper is :moved and not is_left_out(around) and not around.has(:hidden) {
+          is_refused = true
+        }
       }
       :close => if around.pop() is some(wrapper) { body.add(wrapper.end) }
-      :circle => {
-        body.add("<circle r='1'/>")
-        if is_shown { is_refused = true }
-      }
-      :path => {
-        body.add("<path d='m{i} 1h1v1z'/>")
-        fill = around.last_where(wrapper => wrapper is :filled | :unfilled)
-        stroke = around.last_where(wrapper => wrapper is :stroked | :unstroked)
-        if is_shown and stroke is some(:stroked) { is_refused = true }
-        if is_shown and fill is not some(:unfilled) { drawn.add("M{i} 1h1v1z") }
+      :shape(shape, is_set_visible) => {
+        visibility = if is_set_visible { "visible" } else { "inherit" }
+        body.add("<{shape} visibility='{visibility}' d='m{i} 1h1v1z'/>")
+        if not shape.shows(around, is_set_visible) { continue }
+        if shape is not :path or is_stroked(around) or around.has(:moved) { is_refused = true }
+        drawn.add("M{i} 1h1v1z")
       }
     }
   }
@@ -346,5 +372,40 @@ test "each shape that a file draws is an outline, or the file is refused" (parts
     expect problem_in(file_of(body)).ends_with("isn't supported")
   } else {
     expect drawn_by(body) == outlines_in(drawn)
+  }
+}
+
+data Layer { around: List<Wrapper>, shape: Shape, is_set_visible: Bool, is_clockwise: Bool }
+
+fn wrapped(around: [Wrapper], inside: Str) -> Text {
+  around.map(wrapper => wrapper.start).join("")
+    + inside
+    + around.reversed().map(wrapper => wrapper.end).join("")
+}
+
+// Returns the icon, or else why it's refused.
+fn outcome_of(body: Str) -> Text {
+  icon = read_icon("a", file_of(body)) catch e { return e.message }
+  "{icon}"
+}
+
+test "a file is the same icon with its invisible parts as with them deleted" (layers: List<Layer>) {
+  var whole = "", deleted = ""
+  for i, layer in layers {
+    visibility = if layer.is_set_visible { "visible" } else { "inherit" }
+    sides = if layer.is_clockwise { "h1v1" } else { "v1h1" }
+    shape = "<{layer.shape} visibility='{visibility}' d='m{i} 1{sides}z'/>"
+    drawn = wrapped(layer.around, shape)
+    outermost =
+      layer.around.find_where(wrapper => wrapper is :hidden | :clear) else layer.around.size
+    shows = layer.shape.shows(layer.around, layer.is_set_visible)
+    left = if shows { copy drawn } else { wrapped(layer.around[..outermost], "") }
+    expect outcome_of(whole + drawn) == outcome_of(deleted + left)
+
+    // A layer that's refused would mask all that follow it.
+    if problem_in(file_of(left)) == "none" {
+      whole.add(drawn)
+      deleted.add(left)
+    }
   }
 }
