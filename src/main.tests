@@ -259,6 +259,162 @@ test "lost paint alone withholds the all-clear" with scenarios {
   })
 }
 
+fn write_svg(file: Str, body: Str, attributes: Str = "") {
+  start = "<svg xmlns='http://www.w3.org/2000/svg' viewBox='0 0 24 24' {attributes}>"
+  write_file(file, "{start}{body}</svg>\n")
+}
+
+test "an invisible square behind an icon is left out" with scenarios {
+  with_tool(() => {
+    write_svg(
+      "clear.svg",
+      """
+        <path d='M0 0h24v24H0z' fill='transparent'/>
+        <path d='M8 5v14l11-7z'/>
+        """,
+    )
+
+    write_svg("boxed.svg", "<rect width='24' height='24' fill='none'/><path d='M8 5v14l11-7z'/>")
+    write_svg(
+      "faded.svg",
+      """
+        <path d='M0 0h24v24H0z' style='fill:#fff;fill-opacity:0.0'/>
+        <path d='M8 5v14l11-7z'/>
+        <rect width='24' height='24' opacity='0'/>
+        """,
+    )
+
+    write_svg(
+      "bare.svg",
+      """
+        <rect width='24' height='24'/>
+        <path fill='#000' d='M8 5v14l11-7z'/>
+        """,
+      "fill='none'",
+    )
+
+    stdout = """
+      icon        old bytes  new bytes  saved
+      clear              21         19     9%
+      boxed              21         19     9%
+      faded              21         19     9%
+      bare               20         18    10%
+      whole file         90         82     8%
+
+      Nothing collapsed.
+
+      """
+    expect run_command("write clear.svg boxed.svg faded.svg bare.svg --out icons.pack")
+      == CommandResult { stdout }
+
+    listed = """
+      icon clear 240
+      M80 50 L80 190 L190 120 Z
+      icon boxed 240
+      M80 50 L80 190 L190 120 Z
+      icon faded 240
+      M80 50 L80 190 L190 120 Z
+      icon bare 240
+      M80 50 L80 190 L190 120 Z
+
+      """
+    expect run_command("show icons.pack") == CommandResult { stdout: listed }
+  })
+}
+
+test "hidden drafts take no number, set no direction and lose no paint" with scenarios {
+  with_tool(() => {
+    write_svg(
+      "drafts.svg",
+      """
+        <path visibility='hidden' fill-rule='evenodd' opacity='.5' d='M1 1h9v9H1z'/>
+        <path d='M2 2v10h10V2z'/>
+        <g style='visibility: collapse' transform='rotate(45)'>
+          <circle cx='5' cy='5' r='2'/>
+          <path d='M1 1h'/>
+        </g>
+        <path d='M8 8h10v10H8z'/>
+        <g opacity='0%'>
+          <path opacity='1' d='M20 20h2v2z'/>
+        </g>
+        <path d='M20 2v4h.04V2z'/>
+        """,
+    )
+
+    write_svg("blank.svg", "<path d='M2 2h4v4z'/>", "visibility='hidden'")
+    stdout = """
+      icon        old bytes  new bytes  saved
+      drafts             60         35    41%
+      blank               7          7     0%
+      whole file         74         49    33%
+
+      drafts: outline 3 collapses to nothing: it's a straight line
+
+      """
+    expect run_command("write drafts.svg blank.svg --out icons.pack") == CommandResult { stdout }
+
+    listed = """
+      icon drafts 240
+      M20 20 L20 120 L120 120 L120 20 Z
+      M80 180 L180 180 L180 80 L80 80 Z
+      M200 20 L200 60 L200 60 L200 20 Z
+      icon blank 240
+
+      """
+    expect run_command("show icons.pack") == CommandResult { stdout: listed }
+  })
+}
+
+test "a faint path is written, and so is one whose color has no alpha" with scenarios {
+  with_tool(() => {
+    write_svg(
+      "faint.svg",
+      """
+        <path opacity='0.001' d='M2 2h4v4z'/>
+        <path fill-opacity='-1' d='M10 2h4v4z'/>
+        """,
+    )
+
+    write_svg("plain.svg", "<path visibility='visible' fill='#00000000' d='M2 2h4v4z'/>")
+    stdout = """
+      icon        old bytes  new bytes  saved
+      faint              16         14    12%
+      plain              16         14    12%
+      whole file         39         35    10%
+
+      faint: opacity is lost
+
+      """
+    expect run_command("write faint.svg plain.svg --out icons.pack") == CommandResult { stdout }
+
+    listed = """
+      icon faint 240
+      M20 20 L60 20 L60 60 Z
+      icon plain 240
+      M20 20 L60 20 L60 60 Z
+
+      """
+    expect run_command("show icons.pack") == CommandResult { stdout: listed }
+  })
+}
+
+test "a filled rect that shows is still refused" with scenarios {
+  with_tool(() => {
+    write_svg(
+      "clear.svg",
+      """
+        <rect width='24' height='24' fill='transparent'/>
+        <path d='M8 5v14l11-7z'/>
+        """,
+    )
+
+    write_svg("tile.svg", "<rect width='24' height='24' fill='white'/><path d='M8 5v14l11-7z'/>")
+    expect run_command("write clear.svg tile.svg --out icons.pack")
+      == refusal(1, "tile.svg:1:62: a `rect` element here isn't supported")
+    expect read_file_bytes("icons.pack") is none
+  })
+}
+
 test "arcs are written as curves" with scenarios {
   with_tool(() => {
     icons = """

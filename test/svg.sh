@@ -48,3 +48,22 @@ awk -v start="$start" 'BEGIN {
 }' > deep.svg
 "$PROGRAM" write deep.svg --out pack > report
 test "$("$PROGRAM" show pack | tail -n 1)" = 'M20 20 L60 20 L60 60 Z'
+
+# A deep hidden layer, with a long chain of uses that all turn out to draw nothing.
+awk -v start="$start" 'BEGIN {
+  print start "><g visibility=\"hidden\" transform=\"scale(2)\">"
+  for (i = 0; i < 200000; i++) print "<g><use id=\"u" i "\" href=\"#u" (i + 1) "\"/><circle/>"
+  print "<g id=\"u200000\"/>"
+  for (i = 0; i < 200000; i++) print "</g>"
+  print "</g><path d=\"M2 2h4v4z\"/></svg>"
+}' > hidden.svg
+"$PROGRAM" write hidden.svg --out pack > report
+test "$("$PROGRAM" show pack | tail -n +2)" = 'M20 20 L60 20 L60 60 Z'
+
+# With something visible at the chain's far end, its first use is refused.
+sed 's|<g id="u200000"/>|<defs><path id="u200000" visibility="visible"/></defs>|
+  s| transform="scale(2)"||' hidden.svg > shown.svg
+code=0
+"$PROGRAM" write shown.svg --out other 2> err || code=$?
+test "$code" -eq 1
+grep -q 'shown.svg:2:4: a `use` element' err
