@@ -345,7 +345,7 @@ fn Shape.shows(self, around: [Wrapper], is_set_visible: Bool) -> Bool {
     and (has_fill or is_stroked(around) or self is :circle)
 }
 
-test "each shape that a file draws is an outline, or the file is refused" (parts: List<Part>) {
+fn compare_with_model(parts: [Part]) {
   var body = "", around = List<Wrapper>(), drawn = "", is_refused = false
   for i, part in parts {
     match part {
@@ -372,6 +372,24 @@ test "each shape that a file draws is an outline, or the file is refused" (parts
     expect problem_in(file_of(body)).ends_with("isn't supported")
   } else {
     expect drawn_by(body) == outlines_in(drawn)
+  }
+}
+
+test "each shape that a file draws is an outline, or the file is refused" (parts: List<Part>) {
+  compare_with_model(parts)
+}
+
+// Generated parts seldom put a transform, a hidden group and a visible shape in one another.
+test "a file with any three nested groups agrees with the model" {
+  for outer in Wrapper.all {
+    for middle in Wrapper.all {
+      for inner in Wrapper.all {
+        groups: List<Part> = [:open(outer), :open(middle), :open(inner)]
+        compare_with_model(groups)
+        compare_with_model(groups + [:shape(:path, false)])
+        compare_with_model(groups + [:shape(:path, true)])
+      }
+    }
   }
 }
 
