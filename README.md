@@ -38,6 +38,15 @@ elements. Colors are ignored, and the report says if opacity or even-odd fill is
 strokes, markers, transforms, clips, masks, filters and stylesheets are refused, so convert them to
 plain paths first. NOTES.md has the exact rules.
 
+What the designer made invisible is left out, as if it had been deleted:
+- a shape or a group with `display` `none`, with `visibility` `hidden` or `collapse`, or with
+  `opacity` 0
+- a `path` or `rect` whose `fill` is `none` or `transparent`, or whose `fill-opacity` is 0
+
+Other colors are ignored even with an alpha of zero, so a path filled with `#00000000` or
+`rgba(0,0,0,0)` comes out solid. And what SVG still draws isn't left out: a path that's set
+`visible` inside a hidden group is written, and an unfilled shape with a stroke is refused.
+
 A pack fills all of an icon's outlines together, where SVG fills each path by itself. So a path that
 winds against the first one is reversed, to keep it from cutting a hole in the others. A hole can
 still remain, with no finding. A path is reversed only as a whole, so if it has separate shapes that
@@ -105,15 +114,15 @@ the encoder's bytes pass this comparison. If they didn't, nothing would be saved
 
 **Only tested,** besides what's named above: that a valid source is accepted and passes the
 comparison, that arcs with the same course get the same points and mirrored arcs get mirrored ones,
-that no shape of an SVG file is silently left out, that names are unique, that each source with a
-mistake has its line, the limit on corners, that no spelling is shorter, the table of sizes, `show`,
-and all of the C code. The whole command, arcs, SVG's groups, the corners and the encoder are each
-compared with a plain model on generated input. The decoder is also run on damaged packs under the C
-compiler's sanitizers.
+that no shape of an SVG file is silently left out, that its invisible parts make no difference, that
+names are unique, that each source with a mistake has its line, the limit on corners, that no
+spelling is shorter, the table of sizes, `show`, and all of the C code. The whole command, arcs,
+SVG's groups and invisible parts, the corners and the encoder are each compared with a plain model
+on generated input. The decoder is also run on damaged packs under the C compiler's sanitizers.
 
 ## Where things are
 legacy/ is the old C library, which src/legacy.c calls in a sandbox. In src/, an icon goes through
 source, corners, snap, encoder, comparison, findings and report, in that order. source.stet reads
-with path_data and arcs, and for an SVG file with xml, svg, style and winding. promises.stet states
-the rules about points, and corner_rules.stet those about added corners. The claims at the top of
-main.stet apply them to the saved file.
+with path_data and arcs, and for an SVG file with xml, svg, style, unhiding and winding.
+promises.stet states the rules about points, and corner_rules.stet those about added corners. The
+claims at the top of main.stet apply them to the saved file.
