@@ -75,34 +75,37 @@ be written, and 4 if the comparison failed. Every source with a mistake gets a l
 error, with its file and the reason. A run that fails never leaves part of a pack.
 
 ## How far it's checked
-**Proved, of the pack that `write` saves.** These start at the icons that were read from each
-source, of either kind, and end at what the C decoder reads from the saved bytes. The decoder and
-the reading are only tested, and the reading includes making curves of arcs and reversing paths.
-- It has all of every source's icons, outlines, segments and points, in order, on the grid that was
-  asked for, and nothing else but added corners.
-- A corner is added only strictly inside a line, at an end in that line's group, and only if the
-  group's ends don't snap onto one straight line. A line's corners come once each, in the order that
-  it passes them. That none is missed, and so that no crack opens, is only tested.
-- No point has moved by more than half a cell, across or down, from its place in the square around
-  its icon's frame.
+**Proved, of the pack that `write` saves.** These start at the icons as they were read, and end at
+what the C decoder reads from the saved bytes. The decoder and the reading are only tested. Reading
+includes finding an SVG file's frame, leaving out its invisible parts, reversing paths and making
+curves of arcs.
+- The pack has every icon, outline, segment and point that was read, in order, on the grid that was
+  asked for. It has nothing else but added corners.
+- A line gains a corner only where another ends strictly inside it. The two must be in one group of
+  lines that overlap, whose ends don't all snap onto a straight line. Its corners come once each, in
+  order. That no corner is missed, and so that no crack opens, is only tested.
+- No point has moved by more than half a cell, across or down.
 - Two points of an icon that coincided still coincide. That goes for added corners too.
 - Two points of an icon stay mirrored if their mirror is a horizontal or vertical grid line, such as
-  a center line, or one of the icon's two diagonals. No other mirror is promised.
-- It's saved to `--out`, only after the comparison below has passed and the report has been printed,
-  and only if `--out` was found to be none of the sources. The exit code is 0 just when saving
+  a center line, or one of the icon's two diagonals. No other mirror is promised, and an added
+  corner may still bend just one side of a symmetric shape.
+- The pack is saved to `--out`, and only if that was found to be none of the sources. By then the
+  comparison below has passed, and the report has been printed. The exit code is 0 just when saving
   succeeds.
 
-**Proved, of the report.** These rest on a hash of what an outline fills, which is only tested.
-- An outline is listed as collapsed just when it's a point or a straight line, or is measured as
-  filling nothing: alone, as the last of a consecutive run, or with an earlier outline that no other
-  has cancelled. So of a rim and a hole that cancel out, the first or one that undoes it is listed.
-- Each such outline of the saved pack has a line with its icon's name and its number. The reason
-  that the line gives is only tested.
-- Lost opacity and even-odd fill have their lines, if the reading noticed them. That it does, and
-  that those lines come first, is only tested.
-- Every other finding has its line too. Finding and wording those lost details is only tested, and
-  NOTES.md says which kinds are looked for.
+**Proved, of the report.** What an outline fills is measured by a hash, which is only tested.
+- An outline counts as collapsed just when one of these is so on the grid:
+  - It's a point or a straight line, or it fills nothing.
+  - It's the last of several consecutive outlines that together fill nothing.
+  - It cancels an earlier outline that isn't already paired with another, as when a ring's hole
+    grows to its rim.
+- Each collapsed outline has a line that says so, with its icon's name and its number.
+- Every other finding has a line under its icon's name. Noticing those losses is only tested: lost
+  opacity, even-odd fill, and the details that NOTES.md lists.
 - The report ends with "Nothing collapsed." just when there's no finding at all.
+
+The rest of each line's wording, the order of the lines, and that the report has no false or extra
+line are only tested.
 
 **Also proved**
 - Snapping refuses a source only for a point that's outside the format's range.
