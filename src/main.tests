@@ -715,6 +715,29 @@ test "the pack replaces none of its sources" with scenarios {
   })
 }
 
+test "a forgotten pack name destroys no design" with scenarios {
+  with_tool(() => {
+    write_svg("a.svg", "<path d='M8 5v14l11-7z'/>")
+    write_svg("b.svg", "<path d='M2 2h8v8z'/>")
+    design = read_file("a.svg")
+    expect run_command("write --out a.svg b.svg")
+      == refusal(2, "a.svg: --out would overwrite a file that isn't a pack")
+    expect read_file("a.svg") == design
+
+    write_file("empty.pack", "")
+    stdout = """
+      icon        old bytes  new bytes  saved
+      a                  17         15    11%
+      b                  15         12    20%
+      whole file         39         34    12%
+
+      Nothing collapsed.
+
+      """
+    expect run_command("write a.svg b.svg --out empty.pack") == CommandResult { stdout }
+  })
+}
+
 test "a wrong command line is refused" with scenarios {
   with_tool(() => {
     expect run_command("write -o out").exit_code == 2
