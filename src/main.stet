@@ -83,6 +83,25 @@ claim before io.save(path, _, _) {
   }
 }
 
+// Nor does it replace any other file that has something in it and doesn't begin as a pack. Printing
+// the report can take any time, so what counts is a look at the file after that.
+claim before io.save(path, _, _) {
+  after io.write_stdout(_) returned _ { was_found_replaceable(path) }
+}
+
+spec fn was_found_replaceable(path: Path) -> Bool {
+  any io.stat(at) returned found {
+    at == path
+      and if found is some(stat) and stat.kind is :file {
+        every contents: List<u8> {
+          if io.holds(path.display(), contents) {
+            contents.is_empty() or contents.starts_with("ICP1")
+          }
+        }
+      }
+  }
+}
+
 claim never uses files except [files.read, io.save]
 
 // Writes vector icons in a compact byte format.

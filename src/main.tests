@@ -738,6 +738,21 @@ test "a forgotten pack name destroys no design" with scenarios {
   })
 }
 
+test "a file is replaced just if it's empty or begins as a pack" (rest: List<u8>) with scenarios {
+  start = each("", "I", "ICP", "ICP1", "ICP2", "icp1", " ICP1")
+  before = concat([start, rest])
+  with_tool(() => {
+    write_file("out", before)
+    ran = run_command("write in -o out")
+    if before.is_empty() or before.starts_with("ICP1") {
+      expect ran.exit_code == 0 and run_command("show out").stdout.starts_with("icon a 240\n")
+    } else {
+      expect ran == refusal(2, "out: --out would overwrite a file that isn't a pack")
+      expect read_file_bytes("out") == before
+    }
+  })
+}
+
 test "a wrong command line is refused" with scenarios {
   with_tool(() => {
     expect run_command("write -o out").exit_code == 2
