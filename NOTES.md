@@ -31,6 +31,7 @@
 14. An SVG file gives the same pack and report with its invisible parts as with them deleted.
 15. A source that uses none of the three ways to make a part invisible gives the same pack and
     report as it did before such parts were skipped.
+16. `write` never changes a file that has something in it and doesn't begin as a pack.
 
 The outlines that are read from arcs and SVG files, as below, count as what the designer drew.
 
@@ -54,7 +55,11 @@ The outlines that are read from arcs and SVG files, as below, count as what the 
 - Every source with a mistake gets one line on standard error, with its file and its first mistake.
   That includes too many corners, and a point that's out of range. The exit code is 1, or 2 if some
   source couldn't be read, and nothing is written.
-- `--out` replaces an existing file, but is refused if it's any of the sources.
+- `--out` is refused if it's any of the sources, a file that can't be read, or a file that's neither
+  empty nor begins with `ICP1`. The exit code is 2, and there's no report. Mistakes in the sources
+  come first. Folders, pipes and devices aren't read.
+- By rule 16, the file is looked at again after the report. So one that's been filled by then, even
+  by the report itself, is refused too.
 
 ## Arcs
 - `A` and `a` are as in SVG. Flags may run together, radii that are too small grow, a radius's sign

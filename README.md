@@ -20,6 +20,7 @@ Build it with `stet build`, which needs a C compiler. Keep tmp/main.foreign besi
 
 `write` takes one or more sources, as in `tmp/main write art/*.svg more.txt --out tmp/icons.pack`,
 and packs their icons in that order. Names are unique across them, and `--out` can't be one of them.
+It replaces a file only if that's empty or begins as a pack, so a forgotten name destroys no design.
 
 A name of more than 60 characters is printed whole, and pushes only its own row's numbers right.
 
@@ -92,6 +93,9 @@ curves of arcs.
 - The pack is saved to `--out`, and only if that was found to be none of the sources. By then the
   comparison below has passed, and the report has been printed. The exit code is 0 just when saving
   succeeds.
+- A file that's there is replaced only if it was found, after the report, to be empty or to begin
+  with a pack's four bytes. A change to it between that look and the save isn't noticed. That such a
+  refusal otherwise comes before the report is only tested.
 
 **Proved, of the report.** What an outline fills is measured by a hash, which is only tested.
 - An outline counts as collapsed just when one of these is so on the grid:

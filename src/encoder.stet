@@ -2,7 +2,7 @@
 
 import ./instructions { Instruction, put_count }
 import ./old_size
-import ./pack { Outline, Pack }
+import ./pack { Outline, Pack, signature }
 import ./steps { Step }
 
 const end_of_icon: u8 = 0x00
@@ -49,7 +49,7 @@ pub fn encode_outlines(outlines: [Outline]) -> List<u8> {
 }
 
 pub fn encode(pack: Pack) -> List<u8> {
-  var bytes = copy "ICP1".bytes
+  var bytes = copy signature.bytes
   put_count(edit bytes, pack.grid)
   put_count(edit bytes, pack.icons.size)
   for icon in pack.icons {

@@ -241,6 +241,23 @@ fn refuse_to_overwrite(sources: [cli.File], out: Path) {
   }
 }
 
+// Leaves folders, pipes and devices to the save, and so never waits for one.
+fn refuse_unless_pack(out: cli.File) {
+  claim if succeeds { was_found_replaceable(out.path()) }
+
+  found = io.stat(out.path()) catch e { fail failure(:cannot_write, e.unquoted()) }
+  if found?.kind is not some(:file) { return }
+
+  var start = List.filled(pack.signature.size, u8(0))
+  size = io.open(out.path()).read_at(0, edit start) catch e {
+    fail failure(:cannot_start, e.unquoted())
+  }
+
+  if size > 0 and start[..size] != pack.signature.bytes {
+    fail failure(:cannot_start, "{out}: --out would overwrite a file that isn't a pack")
+  }
+}
+
 fn print(text: Str) {
   claim if succeeds { io.write_stdout(text) returned _ }
 
@@ -257,6 +274,7 @@ fn write(options: Write) {
   icons = prepare_all(options.sources, options.grid)
   out = options.out.path()
   refuse_to_overwrite(options.sources, out)
+  refuse_unless_pack(options.out)
 
   snapped = Pack { grid: options.grid, icons: icons.snapped }
   compared = comparison.compare(snapped, encoder.encode(snapped)) catch e {
@@ -265,6 +283,9 @@ fn write(options: Write) {
 
   // The report comes first, so that no pack is written whose report was lost.
   print(report.text(icons.cornered, snapped, compared))
+
+  // A file may have been put there while the report was waiting for its reader.
+  refuse_unless_pack(options.out)
   save(out, compared)
 }
 

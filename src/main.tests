@@ -1,4 +1,5 @@
 // These tests run the real main, with the real C library, on a simulated machine.
+import file_details
 import server/scenarios {
   CommandResult, check_all_or_nothing, read_file, read_file_bytes, run_command, start_command,
   write_file,
@@ -7,9 +8,10 @@ import ./drawing_model { Commands }
 import ./samples { bytes_of }
 
 const stairs = "icon a 24\nM0 0h3v2h3v2h3v2H0z\n"
+const earlier = "ICP1 and the rest of an old pack"
 
 fn with_tool(scene: fn()) {
-  scenarios.run(main, autostart: false, files: [("in", stairs), ("out", "earlier")], scene)
+  scenarios.run(main, autostart: false, files: [("in", stairs), ("out", earlier)], scene)
 }
 
 fn refusal(exit_code: Int, message: Str) -> CommandResult {
@@ -35,7 +37,7 @@ test "what collapses on a coarse grid is reported, and still written" with scena
   with_tool(() => {
     write_file("in", "icon a 24 M1 1h.2v9H1z\nicon b 24 M0 0h9v9z M2 2h.2v.2z")
     coarse = run_command("write in -o out -g 24")
-    expect coarse.exit_code == 0 and read_file_bytes("out") != "earlier".bytes
+    expect coarse.exit_code == 0 and read_file_bytes("out") != earlier.bytes
     expect coarse.stdout.lines().last_items(2) == [
       "a: outline 1 collapses to nothing: it's a straight line",
       "b: outline 2 collapses to nothing: it's a single point",
@@ -625,7 +627,7 @@ test "a mistake in the source leaves the earlier pack alone" with scenarios {
       == refusal(1, "in: a: a point is outside -32768 to 32767 cells on this grid")
     write_file("in", [0xff])
     expect run_command("write in -o out") == refusal(1, "in: it isn't UTF-8 text")
-    expect read_file("out") == "earlier"
+    expect read_file("out") == earlier
   })
 }
 
@@ -638,7 +640,7 @@ test "an icon that would gain too many corners is refused by name" with scenario
     write_file("in", "{stairs}icon fan 24\n{fan.join("\n")}")
     expect run_command("write in -o out")
       == refusal(1, "in: fan: keeping its shared edges shut takes over 100,000 corners")
-    expect read_file("out") == "earlier"
+    expect read_file("out") == earlier
   })
 }
 
@@ -676,7 +678,7 @@ test "every source with a mistake has its line, whichever step finds it" with sc
       == CommandResult { exit_code: 2, stderr: "iconpath: x: no such file or folder\n{stderr}" }
     expect run_command("write in in -o out")
       == refusal(1, "in:1:6: there's already an icon named a")
-    expect read_file("out") == "earlier"
+    expect read_file("out") == earlier
   })
 }
 
@@ -699,7 +701,7 @@ test "each SVG file with a mistake has its line too" with scenarios {
       == CommandResult { exit_code: 1, stderr }
     expect run_command("write art/a.svg in -o out")
       == refusal(1, "in:1:6: there's already an icon named a")
-    expect read_file("out") == "earlier"
+    expect read_file("out") == earlier
   })
 }
 
@@ -753,6 +755,17 @@ test "a file is replaced just if it's empty or begins as a pack" (rest: List<u8>
   })
 }
 
+test "a file that can't be read isn't replaced" with scenarios {
+  before = each("", earlier)
+  with_tool(() => {
+    write_file("out", before)
+    file_details.chmod("out", 0o200)
+    expect run_command("write in -o out") == refusal(2, "out: access is denied")
+    file_details.chmod("out", 0o600)
+    expect read_file("out") == before
+  })
+}
+
 test "a wrong command line is refused" with scenarios {
   with_tool(() => {
     expect run_command("write -o out").exit_code == 2
@@ -763,7 +776,7 @@ test "a wrong command line is refused" with scenarios {
       expect refused.exit_code == 2 and refused.stderr.contains("must be even, from 2 to 32766")
     }
 
-    expect read_file("in") == stairs and read_file("out") == "earlier"
+    expect read_file("in") == stairs and read_file("out") == earlier
   })
 }
 
@@ -772,7 +785,7 @@ test "no pack is written if the comparison fails" with scenarios {
   with_tool(() => {
     expect run_command("write in -o out")
       == refusal(4, "the old encoding doesn't decode to the snapped points, so nothing was written")
-    expect read_file("out") == "earlier"
+    expect read_file("out") == earlier
   })
 }
 
@@ -781,7 +794,7 @@ test "no pack is written if its report can't be printed" with scenarios {
     process = start_command("write in -o out")
     process.close_output()
     expect process.wait_for_exit(1m) == 3
-    expect read_file("out") == "earlier"
+    expect read_file("out") == earlier
   })
 }
 

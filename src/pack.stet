@@ -1,5 +1,8 @@
 // Icons on the grid: what both writers take, and what the decoder gives back.
 
+// The four bytes that every pack begins with.
+pub const signature = "ICP1"
+
 pub type Coordinate = Int where -32768 <= it <= 32767
 
 // The number of cells across an icon. It's even, so that the icon's center is on a grid line.

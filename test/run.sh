@@ -43,5 +43,25 @@ for name in ./in soft hard; do
 done
 cmp original in
 
+# So is any other design, behind a link too.
+ln -s original link
+expect_exit 2 "$PROGRAM" write in --out link
+expect_text err "link: --out would overwrite a file that isn't a pack"
+cmp original in
+
+# And so is one that's saved while a long report waits for its reader.
+awk 'BEGIN { for (i = 0; i < 50000; i++) print "icon blank" i, 24 }' > many
+"$PROGRAM" write many --out late 2> err | { read -r heading; cp in late; cat > out; }
+expect_text err "late: --out would overwrite a file that isn't a pack"
+cmp late in
+
+# Folders, pipes and devices aren't read.
+mkdir folder
+mkfifo pipe
+expect_exit 3 "$PROGRAM" write in --out folder
+expect_exit 3 "$PROGRAM" write in --out pipe
+expect_exit 0 "$PROGRAM" write in --out /dev/null
+expect_exit 0 "$PROGRAM" write in --out /dev/zero
+
 expect_exit 0 "$PROGRAM" --help
 expect_text out usage
