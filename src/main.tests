@@ -417,6 +417,31 @@ test "a filled rect that shows is still refused" with scenarios {
   })
 }
 
+test "a hole that overlapping paths leave is reported" with scenarios {
+  with_tool(() => {
+    squares = "<path d='M2 2h10v10H2zM14 2v8h8V2z'/>"
+    write_svg("bar.svg", "{squares}<path d='M4 5h16v2H4z'/>")
+    write_svg("bow.svg", "<path opacity='.5' d='M2 2L22 22V2L2 22z'/><path d='M0 10h24v4H0z'/>")
+    write_svg("beside.svg", "{squares}<path d='M4 5h10v2H4z'/>")
+    write_svg("ring.svg", "<path d='M2 2h20v20H2zM6 6v12h12V6z'/><path d='M4 11h16v2H4z'/>")
+    stdout = """
+      icon        old bytes  new bytes  saved
+      bar                55         38    30%
+      bow                39         29    25%
+      beside             58         40    31%
+      ring               56         39    30%
+      whole file        215        153    28%
+
+      bar: overlapping paths leave a hole
+      bow: opacity is lost
+      bow: overlapping paths leave a hole
+
+      """
+    expect run_command("write bar.svg bow.svg beside.svg ring.svg --out out")
+      == CommandResult { stdout }
+  })
+}
+
 test "arcs are written as curves" with scenarios {
   with_tool(() => {
     icons = """
