@@ -32,6 +32,8 @@
 15. A source that uses none of the three ways to make a part invisible gives the same pack and
     report as it did before such parts were skipped.
 16. `write` never changes a file that has something in it and doesn't begin as a pack.
+17. A hole with room for an upright square a hundredth of the icon's width is always reported, and
+    an icon with no hole gets no line about one.
 
 The outlines that are read from arcs and SVG files, as below, count as what the designer drew.
 
@@ -93,6 +95,10 @@ The outlines that are read from arcs and SVG files, as below, count as what the 
   `fill-opacity` below 1, with `opacity` below 1 on it or on any group around it, or with
   `fill-rule` `evenodd`, is written like any other. Its icon's findings then begin with
   `NAME: opacity is lost` or `NAME: even-odd fill is lost`, once each, in that order.
+- A hole is an area inside the icon's square that one of its paths would fill alone, by the nonzero
+  rule, but that its outlines together don't. It's judged as designed, after reversing paths and
+  before snapping. The icon is written as it is, and gets `NAME: overlapping paths leave a hole`
+  once, after those two findings and before the rest.
 - Refused anywhere: bad XML, a missing or empty frame, and a `style` element. By rule 12, so are a
   linked stylesheet and a DOCTYPE that gives attributes defaults.
 - A file that uses a DOCTYPE's own entities, as in `xmlns="&ns_svg;"`, is refused as bad XML.

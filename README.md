@@ -49,15 +49,18 @@ Other colors are ignored even with an alpha of zero, so a path filled with `#000
 `visible` inside a hidden group is written, and an unfilled shape with a stroke is refused.
 
 A pack fills all of an icon's outlines together, where SVG fills each path by itself. So a path that
-winds against the first one is reversed, to keep it from cutting a hole in the others. A hole can
-still remain, with no finding. A path is reversed only as a whole, so if it has separate shapes that
-wind opposite ways, one of those may still cancel another path where the two overlap.
+winds against the first one is reversed, to keep it from cutting a hole in the others. But a path
+is reversed only as a whole, so if it has parts that wind opposite ways, one of those may still
+cancel another path where the two overlap. The report then says `overlapping paths leave a hole`.
+It finds any hole with room for an upright square a hundredth of the icon's width, and may miss a
+smaller one.
 
 In both kinds of source, an arc becomes one to four cubic curves, whose new points are rounded to 9
 decimal places. From there on, arcs and SVG files are treated as if they had been drawn that way.
 
 "Nothing collapsed." means that none of the reported kinds of loss (NOTES.md) was found. It doesn't
 rule out:
+- a hole between overlapping paths that's below the size above
 - a gap that closes only at a tip, where edges come to cross, or between curves whose snapped points
   differ
 - a crack where an edge ran along only part of a bent curve, or where a tip only touched an edge
@@ -105,7 +108,7 @@ curves of arcs.
     grows to its rim.
 - Each collapsed outline has a line that says so, with its icon's name and its number.
 - Every other finding has a line under its icon's name. Noticing those losses is only tested: lost
-  opacity, even-odd fill, and the details that NOTES.md lists.
+  opacity, even-odd fill, holes, and the details that NOTES.md lists.
 - The report ends with "Nothing collapsed." just when there's no finding at all.
 
 The rest of each line's wording, the order of the lines, and that the report has no false or extra
@@ -124,12 +127,13 @@ comparison, that arcs with the same course get the same points and mirrored arcs
 that no shape of an SVG file is silently left out, that its invisible parts make no difference, that
 names are unique, that each source with a mistake has its line, the limit on corners, that no
 spelling is shorter, the table of sizes, `show`, and all of the C code. The whole command, arcs,
-SVG's groups and invisible parts, the corners and the encoder are each compared with a plain model
-on generated input. The decoder is also run on damaged packs under the C compiler's sanitizers.
+SVG's groups and invisible parts, holes, the corners and the encoder are each compared with a plain
+model on generated input. The decoder is also run on damaged packs under the C compiler's
+sanitizers.
 
 ## Where things are
 legacy/ is the old C library, which src/legacy.c calls in a sandbox. In src/, an icon goes through
 source, corners, snap, encoder, comparison, findings and report, in that order. source.stet reads
-with path_data and arcs, and for an SVG file with xml, svg, style, unhiding and winding.
+with path_data and arcs, and for an SVG file with xml, svg, style, unhiding, winding and holes.
 promises.stet states the rules about points, and corner_rules.stet those about added corners. The
 claims at the top of main.stet apply them to the saved file.

@@ -36,10 +36,11 @@ pub data Frame { left: Length = 0, top: Length = 0, width: Width, height: Width 
 pub fn Frame.square(width: Width) -> Frame { Frame { width, height: width } }
 pub fn Frame.side(self) -> Width { max(@width, @height) }
 
-// How an SVG file may paint a path, which a pack can't.
-pub table Paint | label: Str {
-  opacity       | "opacity"
-  even_odd      | "even-odd fill"
+// How an SVG file may paint its paths, which a pack can't, and what the report then says.
+pub table Paint | loss: Str {
+  opacity       | "opacity is lost"
+  even_odd      | "even-odd fill is lost"
+  overlap       | "overlapping paths leave a hole"
 }
 
 // The frame and the points are in the source's own coordinates.

@@ -121,3 +121,50 @@ test "a hole a hundredth of the icon's width is found anywhere" (x: Millionths, 
   speck = "M-9 0h5v5z M{x}e-6 {y}e-6v.01h.01v-.01z"
   expect has_hole(each("0 0 1 1", "0 .25 1 .5"), [speck, "M0 0H1V1H0z"])
 }
+
+// This winds clockwise outside the icon, and so lets the rest of its path wind the other way.
+const ballast = "M-999 0h900v900z"
+
+test "a hole is found though many edges cancel each other inside it" {
+  stripes = List.filled_by(100, i => "M{5000 + i}e-2 50v1h.01v-1z").join("")
+  expect has_hole("0 0 100 100", [ballast + stripes, "M0 0H100V100H0z"])
+}
+
+test "a curve makes a hole by its bulge, and not by its control points" {
+  (bulge, reach) = each(("Q12 22 22 2", 12), ("C2 22 22 22 22 2", 17))
+  bar = "h24v7H0z"
+  expect has_hole("0 0 24 24", ["{ballast}M2 2{bulge}z", "M0 {reach - 1}{bar}"])
+  expect not has_hole("0 0 24 24", ["{ballast}M2 2{bulge}z", "M0 {reach}{bar}"])
+}
+
+// The first shape winds against the second. In this frame the rows are on whole units.
+test "shapes that only touch leave no hole, however their shared edge is spelled" {
+  (one, other) = each(
+    ("M0 9H90", "M0 9H90"),
+    ("M0 9H90", "M0 9Q1 9 30 9C99 9 40 9 90 9"),
+    ("M0 8.999999999L90 9.000000002", "M0 8.999999999Q30 9 60 9.000000001L90 9.000000002"),
+    ("M0 9Q45 69 90 9", "M0 9C30 49 60 49 90 9"),
+    ("M0 9Q45 69 90 9", "M0 9Q22.5 39 45 39T90 9"),
+    ("M0 9C30 49 60 9 90 49", "M0 9C15 29 30 29 45 29S75 29 90 49"),
+  )
+
+  expect not has_hole("0 0 101 101", ["{ballast}{one}V0H0z", "{other}V99H0z"])
+}
+
+test "a hole is judged before snapping, and its line comes between lost paint and the rest" {
+  speck = "<path fill-rule='evenodd' opacity='.5' d='{ballast}M2 2v.3h.3v-.3z'/>"
+  icon = svg.read_icon("a", "<svg viewBox='0 0 24 24'>{speck}<path d='M0 0h9v9H0z'/></svg>")
+  expect findings.of_icon(icon, snap.snap_icon(icon, 24)).map(report.finding_text) == [
+    "opacity is lost",
+    "even-odd fill is lost",
+    hole_line,
+    "outline 2 collapses to nothing: it's a single point",
+  ]
+}
+
+test "the search ends on the largest curves in the smallest and largest frames" {
+  curve = "M-1e5 -1e5C1e5 1e5 -1e5 1e5 1e5 -1e5Q-1e5 1e5 0 0z"
+  view_box = each("0 0 1e-9 1e-9", "1e5 1e5 1e-9 1e5", "-1e5 -1e5 1e5 1e-9")
+  paths = "<path d='{curve}'/>".repeat(2)
+  expect svg.read_icon("a", "<svg viewBox='{view_box}'>{paths}</svg>").lost.is_empty()
+}

@@ -2,6 +2,7 @@
 
 import scan
 import ./design { Frame, Icon, Length, Outline, Paint, Width }
+import ./holes
 import ./path_data
 import ./style { Property }
 import ./unhiding
@@ -212,6 +213,8 @@ pub fn read_icon(name: Str, text: Str) -> Icon {
     drawing.open.push(entered)
   }
 
+  paths = winding.aligned(drawing.paths)
+  if holes.are_left_by(paths, drawing.frame) { drawing.lost.add(:overlap) }
   lost = Paint.all.filter(paint => drawing.lost.has(paint))
-  Icon { name, frame: drawing.frame, outlines: winding.aligned(drawing.paths), lost }
+  Icon { name, frame: drawing.frame, outlines: paths.flat_map(path => path), lost }
 }

@@ -16,14 +16,14 @@ fn reversed(outline: Outline) -> Outline {
   Outline { kinds: outline.kinds.reversed(), points: outline.points.reversed() }
 }
 
-// Returns the paths' outlines in order, with each path winding like the first that has a net area.
-pub fn aligned(paths: [List<Outline>]) -> List<Outline> {
-  var outlines = List<Outline>(), first_sign: i128 = 0
+// Returns the paths in order, each winding like the first that has a net area.
+pub fn aligned(paths: [List<Outline>]) -> List<List<Outline>> {
+  var found = List<List<Outline>>(), first_sign: i128 = 0
   for path in paths {
     sign = path.sum(net_area).sign()
     if first_sign == 0 { first_sign = sign }
-    outlines.append(if sign * first_sign < 0 { path.map(reversed) } else { copy path })
+    found.push(if sign * first_sign < 0 { path.map(reversed) } else { copy path })
   }
 
-  outlines
+  found
 }

@@ -37,6 +37,16 @@ awk -v start="$start" 'BEGIN {
 test "$(grep -c 'opacity is lost' report)" -eq 1
 test "$("$PROGRAM" show pack | tr -cd C | wc -c)" -eq 100000
 
+# Every row of the search for holes crosses all of these curves, and only the last row meets a hole.
+awk -v start="$start" 'BEGIN {
+  srand(1)
+  print start ">"
+  for (i = 0; i < 20000; i++) printf "<path d=\"M%.3f 0c3 8 3 16 .1 24z\"/>\n", 18 * rand()
+  print "<path d=\"M22 0h2v24h-2z\"/><path d=\"M0 0h9v9zM23 23.7v.3h.3v-.3z\"/></svg>"
+}' > tall.svg
+"$PROGRAM" write tall.svg --out pack > report
+test "$(grep -c '^tall: overlapping paths leave a hole$' report)" -eq 1
+
 awk -v start="$start" 'BEGIN {
   print start
   for (i = 0; i < 100000; i++) print " data-" i "=\"\""

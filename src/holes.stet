@@ -1,0 +1,148 @@
+// Finds where an icon's outlines cancel each other, though one of its paths alone would fill there.
+//
+// It follows level rows across the icon's square. They're less than a hundredth of its width apart,
+// so one of them runs through any hole that has to be found, for at least that length.
+
+import ./design { Frame, Outline, Point }
+import ./pack
+
+// The rows cut the square into this many bands. Its top is row 0.
+const bands = 101
+
+// In icon widths, this is how far a crossing may be from its true place.
+const tolerance = 1e-10
+
+// A row counts once this much of it is in holes. That's half of what has to be found, and far more
+// than the tolerance could open between edges that run together.
+const least_length = 0.005
+
+// How far down the square a point is, exactly. A band is twice the square's side in these units.
+fn depth_of(point: Point, frame: Frame) -> Int {
+  bands * (2 * (point.y - frame.top) + frame.side() - frame.height)
+}
+
+// A point as it's seen from a row. `x` is in icon widths from the square's left side.
+data Place { x: F64, below_row: F64 }
+
+fn place_of(point: Point, frame: Frame, row: Int) -> Place {
+  across = 2 * (point.x - frame.left) + frame.side() - frame.width
+  below_row = depth_of(point, frame) - 2 * frame.side() * row
+  Place { x: F64(across) / F64(2 * frame.side()), below_row: F64(below_row) }
+}
+
+// A place that's on the row counts as above it.
+fn Place.is_below(self) -> Bool { @below_row > 0.0 }
+
+// The place that's this part of the way to the other.
+fn Place.toward(self, other: Place, part: F64) -> Place {
+  Place {
+    x: @x + (other.x - @x) * part,
+    below_row: @below_row + (other.below_row - @below_row) * part,
+  }
+}
+
+// Whether it's within the tolerance of the line through these two, going straight across.
+fn Place.is_near_line(self, from: Place, to: Place) -> Bool {
+  fall = to.below_row - from.below_row
+  cross = (@x - from.x) * fall - (@below_row - from.below_row) * (to.x - from.x)
+  cross.abs() < tolerance * fall.abs()
+}
+
+// An edge of this path crosses the row. Beyond the square, that's put on the nearer side.
+data Crossing { x: F64, path: Size, is_downward: Bool }
+
+fn add_line(edit found: List<Crossing>, path: Size, from: Place, to: Place) {
+  if from.is_below() == to.is_below() { return }
+  x = from.toward(to, from.below_row / (from.below_row - to.below_row)).x
+  found.push(Crossing { x: x.clamp(0.0, 1.0), path, is_downward: to.is_below() })
+}
+
+// Halves a cubic curve until each part is clear of the row, or as good as a line.
+fn add_curve(edit found: List<Crossing>, path: Size, a: Place, b: Place, c: Place, d: Place) {
+  if [b, c, d].all(place => place.is_below() == a.is_below()) { return }
+  (left, right) = (min(min(a.x, b.x), min(c.x, d.x)), max(max(a.x, b.x), max(c.x, d.x)))
+  width_in_square = min(right, 1.0) - max(left, 0.0)
+  if width_in_square < tolerance or (b.is_near_line(a, d) and c.is_near_line(a, d)) {
+    add_line(edit found, path, a, d)
+    return
+  }
+
+  (ab, bc, cd) = (a.toward(b, 0.5), b.toward(c, 0.5), c.toward(d, 0.5))
+  (abc, bcd) = (ab.toward(bc, 0.5), bc.toward(cd, 0.5))
+  middle = abc.toward(bcd, 0.5)
+  add_curve(edit found, path, a, ab, abc, middle)
+  add_curve(edit found, path, middle, bcd, cd, d)
+}
+
+// A segment or a closing line of this path. It crosses no row outside `first_row..end_row`.
+data Edge { path: Size, points: List<Point>, first_row: Int, end_row: Int }
+
+fn Edge.new(path: Size, points: [Point], frame: Frame) -> Edge {
+  rows = points.map(point => depth_of(point, frame).ceil_div(2 * frame.side()))
+  first_row = rows.min() else panic("an edge has points")
+  end_row = rows.max() else panic("an edge has points")
+  Edge { path, points: copy points, first_row, end_row }
+}
+
+fn edges_of(paths: [List<Outline>], frame: Frame) -> List<Edge> {
+  var edges = List<Edge>()
+  for path, outlines in paths {
+    for outline in outlines {
+      points = outline.points
+      for span in pack.spans(outline.kinds) {
+        edges.push(Edge(path, points[span.first..span.last + 1], frame))
+      }
+
+      edges.push(Edge(path, [points[points.size - 1], points[0]], frame))
+    }
+  }
+
+  edges
+}
+
+// In order from left to right.
+fn crossings_of(edges: [Edge], frame: Frame, row: Int) -> List<Crossing> {
+  var found = List<Crossing>()
+  for edge in edges {
+    if not (edge.first_row <= row < edge.end_row) { continue }
+    match edge.points.map(point => place_of(point, frame, row)) {
+      [a, b] => add_line(edit found, edge.path, a, b)
+      [a, b, c] => {
+        add_curve(edit found, edge.path, a, b.toward(a, 1.0 / 3.0), b.toward(c, 1.0 / 3.0), c)
+      }
+      [a, b, c, d] => add_curve(edit found, edge.path, a, b, c, d)
+      else => panic("an edge has two to four points")
+    }
+  }
+
+  found.sort_by(crossing => crossing.x)
+  found
+}
+
+// How much of a row is filled by some path alone, but not by them all together.
+fn length_in_holes(crossings: [Crossing], path_count: Size) -> F64 {
+  var windings = List.filled(path_count, 0), total_winding = 0, paths_filling = 0
+  var at = 0.0, length = 0.0
+  for crossing in crossings {
+    if total_winding == 0 and paths_filling > 0 { length += crossing.x - at }
+    at = crossing.x
+
+    step = if crossing.is_downward { 1 } else { -1 }
+    total_winding += step
+    edit winding = windings[crossing.path]
+    if winding == 0 { paths_filling += 1 }
+    winding += step
+    if winding == 0 { paths_filling -= 1 }
+  }
+
+  length
+}
+
+// The paths are as they'll be written, with any reversing done.
+pub fn are_left_by(paths: [List<Outline>], frame: Frame) -> Bool {
+  if paths.size < 2 { return false }
+  edges = edges_of(paths, frame)
+  any row in 1..bands {
+    length_in_holes(crossings_of(edges, frame, row), paths.size) >= least_length
+  }
+}
