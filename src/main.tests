@@ -730,6 +730,29 @@ test "each SVG file with a mistake has its line too" with scenarios {
   })
 }
 
+test "pasted markup with an odd space in a tag is refused" with scenarios {
+  space = each("\u{a0}", "\u{200b}", "\u{3000}")
+  rest = each("d='M12 12h8v8z'", "fill='none' d='M0 0h24v24H0z'")
+  with_tool(() => {
+    write_svg("pasted.svg", "<path d='M2 2h8v8z'/><path {space}{rest}/>")
+    expect run_command("write pasted.svg --out out")
+      == refusal(1, "pasted.svg:1:89: bad XML: expected `>`")
+    expect read_file("out") == earlier
+  })
+}
+
+test "a file that starts with a broken declaration is refused" with scenarios {
+  (start, problem) = each(
+    ("<?xml version='1.0' encoding=?>", "1:30: bad XML: expected `\"`"),
+    ("<!DOCTYPE>", "1:10: bad XML: expected a space"),
+  )
+
+  with_tool(() => {
+    write_file("b.svg", "{start}<svg viewBox='0 0 24 24'/>")
+    expect run_command("write b.svg --out out") == refusal(1, "b.svg:{problem}")
+  })
+}
+
 test "the pack replaces none of its sources" with scenarios {
   with_tool(() => {
     write_file("b", "icon b 24")
