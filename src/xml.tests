@@ -76,3 +76,63 @@ test "a damaged file is read or refused" (position: u8, new_byte: u8) {
   bytes[Int(position) % bytes.size] = new_byte
   _ = problem_in(bytes.utf8_lossy())
 }
+
+// Where XML 1.0's ranges of letters start and end, outside ASCII. Each ends before its number.
+const letter_bounds: List<Int> = [
+  0xc0, 0xd7, 0xd8, 0xf7, 0xf8, 0x300, 0x370, 0x37e, 0x37f, 0x2000, 0x200c, 0x200e, 0x2070, 0x2190,
+  0x2c00, 0x2ff0, 0x3001, 0xd800, 0xf900, 0xfdd0, 0xfdf0, 0xfffe, 0x10000, 0xf0000,
+]
+
+// The same for what may follow a letter, but can't start a name.
+const mark_bounds: List<Int> = [0xb7, 0xb8, 0x300, 0x370, 0x203f, 0x2041]
+
+fn is_within(bounds: [Int], code: Int) -> Bool { bounds.count(bound => bound <= code) % 2 == 1 }
+
+fn try_in_names(code: Int) {
+  c = Char.of(u32(code)) else return
+  is_first = is_within(letter_bounds, code)
+  is_later = is_first or is_within(mark_bounds, code)
+  for text in ["<a _=''/>", "<_/>", "<?_?><a/>", "<!DOCTYPE _><a/>", "<a xml:_=''/>"] {
+    expect (problem_in(text.replace("_", "{c}d")) == "none") == is_first
+    expect (problem_in(text.replace("_", "d{c}")) == "none") == is_later
+  }
+
+  expect (problem_in("<a b='{c}'>{c}<!--{c}--></a>") == "none") == (code is not 0xfffe | 0xffff)
+}
+
+type Code = Int where 0x80 <= it <= 0x10ffff
+
+test "a name has only the characters that XML allows, and text has any" (code: Code) {
+  try_in_names(code)
+}
+
+test "that holds at both ends of every range" {
+  for bound in letter_bounds + mark_bounds {
+    try_in_names(bound - 1)
+    try_in_names(bound)
+  }
+}
+
+// A file with every kind of markup, cut at `~` into pieces that it can't do without.
+const pieces: List<Text> = [
+  "<?xml~ ~version~=~'1.0'~ ~encoding~=~'UTF-8'~ ~standalone~=~'no'~?>",
+  "<!DOCTYPE~ ~a~ ~PUBLIC~ ~'-//a//EN'~ ~'a.dtd'~[",
+  "<!ENTITY~ ~e~ ~'&#65;&f;<'~>~<!ENTITY~ ~% p~ ~SYSTEM~ ~'p'~>",
+  "<!ENTITY~ ~g~ ~SYSTEM~ ~'g'~ ~NDATA~ ~n~>~<!NOTATION~ ~n~ ~PUBLIC~ ~'n'~>",
+  "<!ELEMENT~ ~a~ ~(~b?~,~(~c*~|~d~)+~)~>~<!ELEMENT~ ~b~ ~(~#PCDATA~|~c~)~*~>",
+  "<!ELEMENT~ ~c~ ~EMPTY~>~]~>~<?~p~?>~<~a~ ~b~=~'1'~ ~c~=~'2'~></~a~>",
+].flat_map(line => line.split('~').map(piece => Text(piece)))
+
+test "a file is refused if any piece of its markup is missing" {
+  expect problem_in(pieces.join("")) == "none"
+  for i in 0..pieces.size {
+    expect problem_in(pieces[..i].join("") + pieces[i + 1..].join("")) != "none"
+  }
+}
+
+test "a file is refused if it has a stray character anywhere in its markup" {
+  stray = each("\u{a0}", "\u{2003}", "\u{200b}", "\u{3000}", "=", "$", "''")
+  for i in 0..=pieces.size {
+    expect problem_in(pieces[..i].join("") + stray + pieces[i..].join("")) != "none"
+  }
+}
