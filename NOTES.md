@@ -101,6 +101,8 @@ The outlines that are read from arcs and SVG files, as below, count as what the 
   once, after those two findings and before the rest.
 - Refused anywhere: bad XML, a missing or empty frame, and a `style` element. By rule 12, so are a
   linked stylesheet and a DOCTYPE that gives attributes defaults.
+- Names and declarations follow the fifth edition of XML 1.0. So a no-break space is bad XML in a
+  tag, but not in text, a comment or a value. The encoding that a file declares is ignored.
 - A file that uses a DOCTYPE's own entities, as in `xmlns="&ns_svg;"`, is refused as bad XML.
 - Refused outside what's skipped: bad path data, any other element, a path's stroke, and any
   `transform`, `clip-path`, `mask` or `filter` but `none`. CSS's `translate`, `rotate`, `scale` and

@@ -1,5 +1,7 @@
 // Reads the elements of an XML file, with their namespaces. All the rest is checked, and dropped.
 
+part xml_prolog
+
 import scan { ParseError, Scanner }
 
 // `offset` is where its tag starts, and `depth` is how many elements are around it. Its `name` has
@@ -19,7 +21,6 @@ pub data Document { targets: List<Text>, elements: List<Element> }
 const blanks = ascii_set(" \t\r\n")
 const digits = ascii_set("0123456789abcdefABCDEF")
 const text_ends = ascii_set("<&")
-const declaration_marks = ascii_set("\"'[>")
 
 fn bad(scanner: Scanner, at: Size, reason: Str) -> ParseError {
   scanner.error_at(at, "bad XML: {reason}")
@@ -28,6 +29,8 @@ fn bad(scanner: Scanner, at: Size, reason: Str) -> ParseError {
 fn require_text(edit scanner: Scanner, text: Str) {
   if not scanner.eat(text) { fail bad(scanner, scanner.offset(), "expected `{text}`") }
 }
+
+fn eat_blanks(edit scanner: Scanner) -> Bool { not scanner.eat_while(blanks).is_empty() }
 
 fn skip_past(edit scanner: Scanner, end: Str) {
   _ = scanner.eat_until_text(end)
@@ -38,15 +41,30 @@ fn is_allowed(c: Char) -> Bool {
   if c < ' ' { c is '\t' | '\n' | '\r' } else { c is not '\u{fffe}' | '\u{ffff}' }
 }
 
-// Any character outside ASCII is taken for a letter.
-fn is_letter(c: Char) -> Bool { c is 'a'..='z' | 'A'..='Z' | '_' or Int(c) > 127 }
+// XML 1.0's NameStartChar, without the colon.
+fn is_letter(c: Char) -> Bool {
+  match c {
+    'a'..='z' | 'A'..='Z' | '_' => true
+    '\u{c0}'..='\u{d6}' | '\u{d8}'..='\u{f6}' | '\u{f8}'..='\u{2ff}' => true
+    '\u{370}'..='\u{37d}' | '\u{37f}'..='\u{1fff}' | '\u{200c}'..='\u{200d}' => true
+    '\u{2070}'..='\u{218f}' | '\u{2c00}'..='\u{2fef}' | '\u{3001}'..='\u{d7ff}' => true
+    '\u{f900}'..='\u{fdcf}' | '\u{fdf0}'..='\u{fffd}' | '\u{10000}'..='\u{effff}' => true
+    else => false
+  }
+}
+
+// Its NameChar, also without the colon.
+fn is_in_word(c: Char) -> Bool {
+  is_letter(c)
+    or c is '0'..='9' | '-' | '.' | '\u{b7}' | '\u{300}'..='\u{36f}' | '\u{203f}'..='\u{2040}'
+}
 
 fn skip_word(edit scanner: Scanner) {
   if scanner.peek().map(is_letter) != true {
     fail bad(scanner, scanner.offset(), "expected a name")
   }
 
-  _ = scanner.eat_chars_while(c => is_letter(c) or c is '0'..='9' | '-' | '.')
+  _ = scanner.eat_chars_while(is_in_word)
 }
 
 // Reads a name, with its prefix if it has one.
@@ -86,10 +104,20 @@ fn read_reference(edit scanner: Scanner) -> Char {
     else fail bad(scanner, start, "`{scanner.text_since(start)}` isn't one of XML's own references")
 }
 
-fn read_value(edit scanner: Scanner) -> Text {
-  quote = if scanner.eat("'") { '\'' } else { '"' }
-  if quote == '"' { require_text(edit scanner, "\"") }
+fn read_opening_quote(edit scanner: Scanner) -> Char {
+  if scanner.eat("'") { return '\'' }
+  require_text(edit scanner, "\"")
+  '"'
+}
 
+fn skip_equals(edit scanner: Scanner) {
+  scanner.skip_while(blanks)
+  require_text(edit scanner, "=")
+  scanner.skip_while(blanks)
+}
+
+fn read_value(edit scanner: Scanner) -> Text {
+  quote = read_opening_quote(edit scanner)
   var value = ""
   loop {
     run = scanner.eat_chars_while(c => c != quote and c is not '<' | '&')
@@ -104,13 +132,11 @@ fn read_value(edit scanner: Scanner) -> Text {
 
 fn read_attributes(edit scanner: Scanner) -> Map<Text, Text> {
   var attributes = Map<Text, Text>()
-  while not scanner.eat_while(blanks).is_empty() and scanner.peek().map(is_letter) == true {
+  while eat_blanks(edit scanner) and scanner.peek().map(is_letter) == true {
     start = scanner.offset()
     name = read_name(edit scanner)
     if attributes.has(name) { fail bad(scanner, start, "`{name}` is given twice") }
-    scanner.skip_while(blanks)
-    require_text(edit scanner, "=")
-    scanner.skip_while(blanks)
+    skip_equals(edit scanner)
     attributes[name] = read_value(edit scanner)
   }
 
@@ -127,11 +153,14 @@ fn skip_comment(edit scanner: Scanner) {
 fn read_instruction(edit scanner: Scanner) -> Text {
   start = scanner.offset() - 2
   target = read_name(edit scanner)
-  if target.lower_ascii() == "xml" and start > 0 {
-    fail bad(scanner, start, "`<?xml` has to come first")
+  if target.lower_ascii() == "xml" {
+    if start > 0 { fail bad(scanner, start, "`<?xml` has to come first") }
+    if target != "xml" { fail bad(scanner, start, "expected `<?xml`") }
+    skip_xml_declaration(edit scanner)
+  } else if eat_blanks(edit scanner) {
+    _ = scanner.eat_until_text("?>")
   }
 
-  if not scanner.eat_while(blanks).is_empty() { _ = scanner.eat_until_text("?>") }
   require_text(edit scanner, "?>")
   target
 }
@@ -149,43 +178,6 @@ fn skip_asides(edit scanner: Scanner) -> List<Text> {
       return targets
     }
   }
-}
-
-// Stops at the first `[` or `>` that isn't in quotes.
-fn skip_declaration(edit scanner: Scanner) {
-  loop {
-    _ = scanner.eat_until_one_of(declaration_marks)
-    if scanner.eat("'") {
-      skip_past(edit scanner, "'")
-    } else if scanner.eat("\"") {
-      skip_past(edit scanner, "\"")
-    } else {
-      return
-    }
-  }
-}
-
-// Its entities can be skipped, as a reference to one is refused. Its attributes' defaults can't.
-fn skip_doctype(edit scanner: Scanner) {
-  skip_declaration(edit scanner)
-  if scanner.eat("[") {
-    loop {
-      _ = skip_asides(edit scanner)
-      if scanner.eat("]") { break }
-      start = scanner.offset()
-      require_text(edit scanner, "<!")
-      if scanner.eat("ATTLIST") {
-        fail scanner.error_at(start, "a DOCTYPE that declares attributes isn't supported")
-      }
-
-      skip_declaration(edit scanner)
-      require_text(edit scanner, ">")
-    }
-
-    scanner.skip_while(blanks)
-  }
-
-  require_text(edit scanner, ">")
 }
 
 // An element whose end tag is still to come, with the prefixes that it declares.

@@ -58,11 +58,37 @@ test "a mistake is named, with its place" {
     ("<a><!-- -- --></a>", "11: expected `>`"),
     ("<a><![CDATA[</a>", "17: expected `]]>`"),
     (" <?xml version='1.0'?><a/>", "2: `<?xml` has to come first"),
+    ("<?XML version='1.0'?><a/>", "1: expected `<?xml`"),
+    ("<?xml encoding='a' version='1.0'?><a/>", "7: expected `version`"),
+    ("<?xml version='{each("", "1", "1.", "1.x", "2.0")}'?><a/>", "15: this isn't a valid version"),
+    ("<?xml version='1.0' encoding='{each("", "8", "a b")}'?>", "30: this isn't a valid encoding"),
+    ("<?xml version='1.0' standalone='Yes'?><a/>", "32: this isn't a valid `standalone`"),
+    ("<!DOCTYPE a PUBLIC '<' ''><a/>", "20: this isn't a valid public identifier"),
+    ("<!DOCTYPE a PUBLIC ''><a/>", "22: expected a space"),
+    ("<!DOCTYPE a [<!entity b ''>]><a/>", "14: expected a declaration"),
+    ("<!DOCTYPE a [<!ENTITY b '%c;'>]><a/>", "26: expected `'`"),
+    ("<!DOCTYPE a [<!ENTITY b '&c'>]><a/>", "28: expected `;`"),
+    ("<!DOCTYPE a [<!ENTITY % b SYSTEM '' NDATA c>]><a/>", "37: expected `>`"),
+    ("<!DOCTYPE a [<!ELEMENT a (b|c,d)>]><a/>", "30: expected `|`"),
     ("<!DOCTYPE a [%b;]><a/>", "14: expected `<!`"),
     ("<!DOCTYPE a [<!ATTLIST a>]><a/>", "14: a DOCTYPE that declares attributes isn't supported"),
   )
 
   expect problem_in(text) == problem
+}
+
+test "declarations are accepted in any of their spellings" {
+  start = each(
+    "<?xml\nversion = \"1.1\" standalone='yes' ?>",
+    "<?xml version='1.0' encoding='ISO_8859-1' ?>",
+    "<!DOCTYPE\n:a:b: >",
+    "<!DOCTYPE a[]>",
+    "<!DOCTYPE a PUBLIC \"-//a'b\n//EN\"\n'' [ <!NOTATION n PUBLIC '' '' ><!NOTATION o SYSTEM ''>]>",
+    "<!DOCTYPE a [<!ENTITY % p \"'\" ><!ENTITY q PUBLIC '' '' ><!NOTATION n PUBLIC '' >]>",
+    "<!DOCTYPE a [<!ELEMENT a ANY><!ELEMENT b ( #PCDATA ) ><!ELEMENT c ( (d) , e , ( f | g ) )*>]>",
+  )
+
+  expect problem_in("{start}<a data-größe='1'/>") == "none"
 }
 
 test "a file that's cut before its root ends is refused" {
@@ -117,7 +143,7 @@ test "that holds at both ends of every range" {
 const pieces: List<Text> = [
   "<?xml~ ~version~=~'1.0'~ ~encoding~=~'UTF-8'~ ~standalone~=~'no'~?>",
   "<!DOCTYPE~ ~a~ ~PUBLIC~ ~'-//a//EN'~ ~'a.dtd'~[",
-  "<!ENTITY~ ~e~ ~'&#65;&f;<'~>~<!ENTITY~ ~% p~ ~SYSTEM~ ~'p'~>",
+  "<!ENTITY~ ~e~ ~'&#65;&f;<'~>~<!ENTITY~ ~% p~ ~PUBLIC~ ~'p'~ ~'p'~>",
   "<!ENTITY~ ~g~ ~SYSTEM~ ~'g'~ ~NDATA~ ~n~>~<!NOTATION~ ~n~ ~PUBLIC~ ~'n'~>",
   "<!ELEMENT~ ~a~ ~(~b?~,~(~c*~|~d~)+~)~>~<!ELEMENT~ ~b~ ~(~#PCDATA~|~c~)~*~>",
   "<!ELEMENT~ ~c~ ~EMPTY~>~]~>~<?~p~?>~<~a~ ~b~=~'1'~ ~c~=~'2'~></~a~>",
