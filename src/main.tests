@@ -400,6 +400,71 @@ test "a faint path is written, and so is one whose color has no alpha" with scen
   })
 }
 
+test "an invalid fill or display counts as not written" with scenarios {
+  with_tool(() => {
+    write_svg(
+      "script.svg",
+      """
+        <g fill='none'>
+          <path fill='null' d='M0 0h24v24H0z'/>
+          <path fill='#12345' d='M0 0h24v24H0z'/>
+        </g>
+        <path fill='none' style='fill:undefined' d='M0 0h24v24H0z'/>
+        <path display='none' style='display:undefined' d='M0 0h24v24H0z'/>
+        <path d='M8 5v14l11-7z'/>
+        """,
+    )
+
+    write_svg(
+      "valid.svg",
+      """
+        <title>Größe\u{a0}24</title>
+        <g fill='none'>
+          <path fill='RebeccaPurple' data-größe='1' d='M2 2h4v4z'/>
+          <path fill='currentColor' display='none' style='display:block' d='M8 2h4v4z'/>
+          <path fill='rgb(1,2,3)' d='M14 2h4v4z'/>
+        </g>
+        <path fill='undefined' d='M2 8h4v4z'/>
+        """,
+    )
+
+    write_svg(
+      "draft.svg",
+      """
+        <defs><filter id='f'><feFlood/></filter></defs>
+        <g opacity='0'><path filter='url(#f)' d='M0 0h24v24H0z'/></g>
+        <path d='M8 5v14l11-7z'/>
+        """,
+    )
+
+    stdout = """
+      icon        old bytes  new bytes  saved
+      script             22         20     9%
+      valid              52         25    51%
+      draft              21         19     9%
+      whole file        102         71    30%
+
+      Nothing collapsed.
+
+      """
+    expect run_command("write script.svg valid.svg draft.svg --out out") == CommandResult { stdout }
+
+    listed = """
+      icon script 240
+      M80 50 L80 190 L190 120 Z
+      icon valid 240
+      M20 20 L60 20 L60 60 Z
+      M80 20 L120 20 L120 60 Z
+      M140 20 L180 20 L180 60 Z
+      M20 80 L60 80 L60 120 Z
+      icon draft 240
+      M80 50 L80 190 L190 120 Z
+
+      """
+    expect run_command("show out") == CommandResult { stdout: listed }
+  })
+}
+
 test "a filled rect that shows is still refused" with scenarios {
   with_tool(() => {
     write_svg(
