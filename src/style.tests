@@ -95,3 +95,75 @@ test "some properties are only CSS's" {
 }
 
 test "any style is read" (style: Text) { _ = styled([], "fill:{style}") }
+
+// An ignored value leaves the property as it would have been, whether that's on or off.
+fn is_ignored(key: Str, value: Str) -> Bool {
+  earlier: List<Text> = ["none", "initial", "hidden", "evenodd", "0"]
+  parents: List<List<Property>> = [[], copy Property.all[..]]
+  parents.all(parent => {
+    given(parent, [(key, value)]) == given(parent, []) and earlier.all(before => {
+      given(parent, [(key, before), ("style", "{key}:{value}")]) == given(parent, [(key, before)])
+    })
+  })
+}
+
+// No valid value ends with any of these.
+table Junk    | text: Str {
+  underscore  | "_"
+  no_break    | "\u{a0}"
+  dollar      | "$"
+  second_word | " null"
+  comma       | ",a"
+}
+
+fn valid_setting() -> (Text, Text) {
+  each(
+    ("display", each("none", "inline", "block flow", "inherit")),
+    ("fill", each("none", "red", "#abc", "currentColor", "rgb(1,2,3)", "url(#a) red", "unset")),
+    ("visibility", each("hidden", "visible")),
+    ("fill-rule", each("evenodd", "nonzero")),
+    (each("opacity", "fill-opacity"), each("0", "50%")),
+  )
+}
+
+test "a valid value that's damaged counts as not written" (junk: List<Junk>) {
+  (key, value) = valid_setting()
+  expect is_ignored(key, value + junk.map(part => Text(part.text)).join("")) == not junk.is_empty()
+}
+
+test "so does a word that belongs to no property, or to another" {
+  word = each("null", "undefined", "NaN", "false", "auto", "[object Object]", "'none'", "(a)")
+  expect is_ignored(each("display", "fill", "visibility", "fill-rule", "opacity"), word)
+}
+
+test "and so does a near miss" {
+  (key, value) = each(
+    ("fill", each("block", "fff", "0", "redd", "red blue", "none red", "rgb (1,2,3)", "#ggg")),
+    ("fill", each("rgb(1,2,3) red", "rgb(1,2,3)a", "url(#a) null", "url(#a) red red", "1(a)")),
+    ("display", each("red", "#fff", "hidden", "visible", "0", "none block", "block inline")),
+    ("display", each("flex grid", "list-item flex", "list-item list-item", "inline-block flow")),
+  )
+
+  expect is_ignored(key, value)
+}
+
+test "a hex color has 3, 4, 6 or 8 digits" (digits: List<u8>) {
+  color = digits.map(digit => Int(digit % 16).hex(1)).join("")
+  expect is_ignored("fill", "#{color}") == (digits.size is not 3 | 4 | 6 | 8)
+}
+
+// Ignoring one of these would leave out a shape that SVG draws.
+test "every kind of valid value undoes none" {
+  (key, value) = each(
+    ("fill", each("aliceblue", "YellowGreen", "grey", "context-fill", "context-stroke", "#AbCd")),
+    ("fill", each("Canvas", "ButtonText", "AccentColor", "ThreeDFace", "WindowText")),
+    ("fill", each("rgb(?)", "hsl(1 2% 3%)", "color-mix(in srgb, red, rgb(1 2 3))", "rgb(1,2,3")),
+    ("fill", each("url(#a)", "url('#a)')red", "url(#a) rgb(1, 2, 3)", "url(#a) transparent")),
+    ("fill", each("var(--a)", "var(--a) red", "red icc-color(a, 1)", "red/* a */", `r\65 \64`)),
+    ("display", each("contents", "flow-root", "table-row", "ruby-text", "inline-grid", "marker")),
+    ("display", each("flex  inline", "inline list-item flow", "-webkit-box", "var(--a)", "math")),
+  )
+
+  expect given([], [(key, "none"), ("style", "{key}:{value}")]).is_empty()
+  expect given([:unfilled], [(key, value)]).has(:unfilled) == (key != "fill")
+}
