@@ -85,6 +85,12 @@ The outlines that are read from arcs and SVG files, as below, count as what the 
   starts afresh at (0, 0). A subpath that's only a move, closed or not, is no outline.
 - Numbers and path data are read as in a text source, but have no comments.
 - Properties come from attributes or `style`, and from groups and the `svg` element, as in SVG.
+- An invalid `fill` or `display` counts as not written. A valid one is a keyword that CSS gives that
+  property, color names included, or a function of any name, whose insides aren't checked. A `fill`
+  may also be `#` with 3, 4, 6 or 8 hex digits.
+- By rule 12, SVG's other ways to write those two are valid as well: a `url()` with a fallback, a
+  color with an `icc-color()`, a `display` of several words such as `inline flex`, anything with a
+  `var()`, and a value with comments, escapes or its last bracket left open.
 - These are skipped, with all that's in them: `title`, `desc`, `metadata`, `defs`, other namespaces'
   elements, whatever has `display` `none`, and invisible parts, as below. If the `svg` element has
   no namespace, elements with none count as SVG's.

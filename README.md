@@ -44,6 +44,8 @@ What the designer made invisible is left out, as if it had been deleted:
   `opacity` 0
 - a `path` or `rect` whose `fill` is `none` or `transparent`, or whose `fill-opacity` is 0
 
+An invalid `fill` or `display`, such as `fill="null"`, counts as not written, and so undoes neither.
+
 Other colors are ignored even with an alpha of zero, so a path filled with `#00000000` or
 `rgba(0,0,0,0)` comes out solid. And what SVG still draws isn't left out: a path that's set
 `visible` inside a hidden group is written, and an unfilled shape with a stroke is refused.
@@ -134,6 +136,6 @@ sanitizers.
 ## Where things are
 legacy/ is the old C library, which src/legacy.c calls in a sandbox. In src/, an icon goes through
 source, corners, snap, encoder, comparison, findings and report, in that order. source.stet reads
-with path_data and arcs, and for an SVG file with xml, svg, style, unhiding, winding and holes.
-promises.stet states the rules about points, and corner_rules.stet those about added corners. The
-claims at the top of main.stet apply them to the saved file.
+with path_data and arcs, and for an SVG file with xml, svg, style, css_values, unhiding, winding and
+holes. promises.stet states the rules about points, and corner_rules.stet those about added corners.
+The claims at the top of main.stet apply them to the saved file.

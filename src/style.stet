@@ -1,6 +1,7 @@
 // Works out which properties an SVG element has, from its attributes, its `style` and its parent.
 
 import html/css_syntax
+import ./css_values
 
 // An element has a property if its value differs from SVG's initial one in a way that counts here.
 pub table Property | key: Str       | is_inherited: Bool | is_attribute: Bool {
@@ -74,7 +75,8 @@ fn is_zero_or_less(value: Str) -> Bool? {
 
 // Returns whether this value gives an element the property, or none if it's invalid, and so
 // ignored.
-fn Property.is_given(self, value: Str, parent_has_it: Bool) -> Bool? {
+fn Property.is_given(self, written: Str, parent_has_it: Bool) -> Bool? {
+  value = if self is :undisplayed | :unfilled { css_values.plain(written) } else { Text(written) }
   match value {
     "" => return none
     "initial" => return false
@@ -84,12 +86,12 @@ fn Property.is_given(self, value: Str, parent_has_it: Bool) -> Bool? {
   }
 
   // A var() or a calc() could come to anything, so it hides nothing.
-  if self is :hidden | :clear | :clear_fill and value.has('(') { return false }
+  if self is :hidden | :clear | :clear_fill and css_values.is_computed(value) { return false }
 
   match self {
-    :undisplayed => value == "none"
+    :undisplayed => if css_values.is_display(value) { value == "none" } else { none }
     :hidden => if value is "hidden" | "collapse" | "visible" { value != "visible" } else { none }
-    :unfilled => value is "none" | "transparent"
+    :unfilled => if css_values.is_fill(value) { value is "none" | "transparent" } else { none }
     :even_odd => if value is "evenodd" | "nonzero" { value == "evenodd" } else { none }
     :translucent | :translucent_fill => is_below_one(value)
     :clear | :clear_fill => is_zero_or_less(value)

@@ -167,3 +167,11 @@ test "every kind of valid value undoes none" {
   expect given([], [(key, "none"), ("style", "{key}:{value}")]).is_empty()
   expect given([:unfilled], [(key, value)]).has(:unfilled) == (key != "fill")
 }
+
+test "none may have a comment or an escape" {
+  value = each("/* a */ none", `\4e\00006f n\65`, `\none`)
+  expect given([], [("fill", value), ("display", value)]) == [:undisplayed, :unfilled]
+  expect is_ignored("fill", each(`red\9`, `red\`, `rgb\(1)`, `\110000`, "/* red */"))
+}
+
+test "any value is read" (value: Text) { _ = given([], [("fill", value), ("display", value)]) }
