@@ -465,6 +465,21 @@ test "an invalid fill or display counts as not written" with scenarios {
   })
 }
 
+test "what a filter or an animation would show is refused" with scenarios {
+  with_tool(() => {
+    flood = "<defs><filter id='f'><feFlood/></filter></defs>"
+    write_svg("flood.svg", "{flood}\n<rect fill='none' filter='url(#f)' width='24' height='24'/>")
+    expect run_command("write flood.svg --out out")
+      == refusal(1, "flood.svg:2:1: the property `filter` isn't supported")
+
+    fade = "<animate attributeName='opacity' to='1' dur='1s' fill='freeze'/>"
+    write_svg("fade.svg", "<path opacity='0' d='M0 0h4v4z'>\n{fade}</path>")
+    expect run_command("write fade.svg --out out")
+      == refusal(1, "fade.svg:2:1: a `animate` element isn't supported")
+    expect read_file("out") == earlier
+  })
+}
+
 test "a filled rect that shows is still refused" with scenarios {
   with_tool(() => {
     write_svg(
