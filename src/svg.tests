@@ -427,3 +427,45 @@ test "a file is the same icon with its invisible parts as with them deleted" (la
     }
   }
 }
+
+// A filter can paint where there's no fill and nothing is visible.
+fn filtered_part() -> Text {
+  (name, paint) = each(
+    ("path", each("", "fill='none'", "visibility='hidden'")),
+    ("rect", "fill-opacity='0'"),
+    (each("circle", "g"), "visibility='collapse'"),
+    ("g", "visibility='visible'"),
+  )
+
+  "<{name} {paint} {each("filter='url(#f)'", "style='filter:blur(1px)'")}/>"
+}
+
+type Wrappers = List<Wrapper> where it.size <= 4
+
+test "a filter is refused wherever it could paint, and nowhere else" (wrappers: Wrappers) {
+  around = wrappers.filter(wrapper => wrapper is not :moved)
+  body = wrapped(around, filtered_part())
+  if is_left_out(around) {
+    expect drawn_by(body + triangle) == outlines_in("M1 1h2v2z")
+  } else {
+    expect problem_in(file_of(body)).ends_with("isn't supported")
+  }
+}
+
+test "so is a hidden use that draws a filter" (wrappers: Wrappers) {
+  around = wrappers.filter(wrapper => wrapper is not :visible)
+  used = wrapped(around, "<rect fill='none' filter='url(#f)'/>")
+  body = "<use visibility='hidden' href='#{each("a", "chain")}'/>"
+    + "<defs opacity='0'><use id='chain' href='#a'/><g id='a'>{used}</g></defs>"
+  expect problem_in(file_of(body))
+    == if is_left_out(around) { "none" } else { "2:1: a `use` element here isn't supported" }
+}
+
+test "an animation is refused anywhere" (wrappers: Wrappers, shape: Shape) {
+  name = each("animate", "animateColor", "animateMotion", "animateTransform", "set")
+  around = wrappers.filter(wrapper => wrapper is not :moved)
+  body =
+    wrapped(around, "<{shape} {each("opacity='0'", "visibility='hidden'")}>\n<{name}/></{shape}>")
+  expect problem_in(file_of(body)) == "3:1: a `{name}` element isn't supported"
+  expect problem_in(file_of(body.replace("<{name}", "<ed:{name}"))) == "none"
+}
