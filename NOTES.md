@@ -1,12 +1,8 @@
 # Notes
 
 ## Open questions about the spec
-- **Should a part that's set `visible` inside a hidden group be skipped with it?** The ticket skips
-  a hidden group, but SVG draws that part. So by rule 12 it's written, or refused, like any other.
-- **Is a path or `rect` with no fill invisible if it has a stroke or markers?** The ticket names
-  only the fill, but SVG draws those. So by rule 12 it's still refused.
-- **Should an invisible part be refused if a filter or an animation could make it show?** Neither is
-  looked at, so it's skipped.
+- **Should a `script` be refused anywhere, as an animation is?** It could show an invisible part
+  too. It isn't run, and it's skipped inside `defs` or anything else that's skipped.
 
 ## Rules that must always hold
 1. The application draws exactly the snapped points, from the new encoding as from the old.
@@ -34,6 +30,10 @@
 16. `write` never changes a file that has something in it and doesn't begin as a pack.
 17. A hole with room for an upright square a hundredth of the icon's width is always reported, and
     an icon with no hole gets no line about one.
+18. A source that has no hole, bad XML, invalid value, animation or filter on an invisible part
+    gives the same pack and report as it did before those were looked for.
+
+The rules below on those faults, and rule 16, take precedence over rules 13 to 15.
 
 The outlines that are read from arcs and SVG files, as below, count as what the designer drew.
 
@@ -105,8 +105,9 @@ The outlines that are read from arcs and SVG files, as below, count as what the 
   rule, but that its outlines together don't. It's judged as designed, after reversing paths and
   before snapping. The icon is written as it is, and gets `NAME: overlapping paths leave a hole`
   once, after those two findings and before the rest.
-- Refused anywhere: bad XML, a missing or empty frame, and a `style` element. By rule 12, so are a
-  linked stylesheet and a DOCTYPE that gives attributes defaults.
+- Refused anywhere: bad XML, a missing or empty frame, and a `style`, `animate`, `animateColor`,
+  `animateMotion`, `animateTransform` or `set` element. By rule 12, so are a linked stylesheet and a
+  DOCTYPE that gives attributes defaults.
 - Names and declarations follow the fifth edition of XML 1.0. So a no-break space is bad XML in a
   tag, but not in text, a comment or a value. The encoding that a file declares is ignored.
 - A file that uses a DOCTYPE's own entities, as in `xmlns="&ns_svg;"`, is refused as bad XML.
@@ -124,11 +125,16 @@ The outlines that are read from arcs and SVG files, as below, count as what the 
 - Zero may be spelled any way, and less than zero counts as zero. Anything above it shows, however
   small. A `var()` or a `calc()` isn't worked out, and never makes a part invisible.
 - An invisible part gives no outline, takes no outline's number, sets no direction and brings no
-  line about lost paint. It isn't refused, but for what's refused anywhere.
+  line about lost paint. It isn't refused, but for a filter and what's refused anywhere.
+- A `filter` other than `none` is refused on an invisible part, or on anything inside one, unless
+  `display` `none` or `opacity` 0, on it or on a group around it, hides it. One in `defs` counts
+  only through a `use`.
+- A part that's set `visible` inside a hidden group is written, or refused, like any other.
+- A path or `rect` that has no fill, but has a stroke or markers, is refused.
 - A hidden element is invisible only if nothing in it shows. Otherwise it's read like one that isn't
   hidden, so its opacity counts, and it's refused for its transform or its kind.
 - By rule 12, a hidden `use` or `foreignObject` is refused if anything that it has or refers to sets
-  `visibility` to `visible`, or is in another file.
+  `visibility` to `visible`, has a filter that isn't hidden as above, or is in another file.
 
 ## Other rules
 - The designers' input is SVG path data (README.md), and the byte format is FORMAT.md's.

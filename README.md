@@ -36,8 +36,8 @@ comment. Numbers are read exactly, with up to 9 decimal places and from -100000 
 A source ending in `.svg` is one icon, named after its file. The icon is the smallest square around
 its `viewBox`, or else its `width` and `height`, and its outlines are those of its filled `path`
 elements. Colors are ignored, and the report says if opacity or even-odd fill is lost. Other shapes,
-strokes, markers, transforms, clips, masks, filters and stylesheets are refused, so convert them to
-plain paths first. NOTES.md has the exact rules.
+strokes, markers, transforms, clips, masks, filters, animations and stylesheets are refused, so
+convert them to plain paths first. NOTES.md has the exact rules.
 
 What the designer made invisible is left out, as if it had been deleted:
 - a shape or a group with `display` `none`, with `visibility` `hidden` or `collapse`, or with
@@ -48,7 +48,8 @@ An invalid `fill` or `display`, such as `fill="null"`, counts as not written, an
 
 Other colors are ignored even with an alpha of zero, so a path filled with `#00000000` or
 `rgba(0,0,0,0)` comes out solid. And what SVG still draws isn't left out: a path that's set
-`visible` inside a hidden group is written, and an unfilled shape with a stroke is refused.
+`visible` inside a hidden group is written, and an unfilled shape with a stroke is refused. So is an
+invisible part with a filter, unless `display` `none` or `opacity` 0 hides it.
 
 A pack fills all of an icon's outlines together, where SVG fills each path by itself. So a path that
 winds against the first one is reversed, to keep it from cutting a hole in the others. But a path
@@ -127,11 +128,11 @@ the encoder's bytes pass this comparison. If they didn't, nothing would be saved
 **Only tested,** besides what's named above: that a valid source is accepted and passes the
 comparison, that arcs with the same course get the same points and mirrored arcs get mirrored ones,
 that no shape of an SVG file is silently left out, that its invisible parts make no difference, that
-names are unique, that each source with a mistake has its line, the limit on corners, that no
-spelling is shorter, the table of sizes, `show`, and all of the C code. The whole command, arcs,
-SVG's groups and invisible parts, holes, the corners and the encoder are each compared with a plain
-model on generated input. The decoder is also run on damaged packs under the C compiler's
-sanitizers.
+bad XML is refused and invalid values are ignored, that names are unique, that each source with a
+mistake has its line, the limit on corners, that no spelling is shorter, the table of sizes, `show`,
+and all of the C code. The whole command, arcs, SVG's groups and invisible parts, holes, the corners
+and the encoder are each compared with a plain model on generated input. The decoder is also run on
+damaged packs under the C compiler's sanitizers.
 
 ## Where things are
 legacy/ is the old C library, which src/legacy.c calls in a sandbox. In src/, an icon goes through

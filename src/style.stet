@@ -28,6 +28,11 @@ pub table Property | key: Str       | is_inherited: Bool | is_attribute: Bool {
   filter           | "filter"       | false              | true
 }
 
+// Nothing on such an element or inside it is drawn, not even by a filter.
+pub fn hides_everything(properties: [Property]) -> Bool {
+  properties.has(:undisplayed) or properties.has(:clear)
+}
+
 // Both are in lower case.
 data Declaration { key: Text, value: Text, is_important: Bool }
 

@@ -26,6 +26,10 @@ const effects: List<Property> = [
 
 const additions: List<Property> = [:stroke, :start_marker, :middle_marker, :end_marker]
 
+const animations: List<Text> = [
+  "animate", "animateColor", "animateMotion", "animateTransform", "set",
+]
+
 // Nothing that's inside one of these is drawn where it stands.
 const leaves: List<Text> = [
   "path",
@@ -102,10 +106,12 @@ fn outlines_of(data: Str) -> List<Outline> {
 
 // An element whose end tag is still to come. A hidden one, or a group in that, may yet have a shape
 // that's set visible. So the outermost refusal among them is held back until one shows.
+// Nothing in an invisible one can show, but it may still be refused for a filter.
 type Open =
   | group(List<Property>)
   | hidden(List<Property>, Frozen<Refusal>?)
   | path(List<Property>)
+  | invisible(List<Property>)
   | skipped
 
 // `namespace` is the root's, which is SVG's or none. `may_show` is what unhiding.may_show found.
@@ -122,10 +128,10 @@ fn Drawing.is_svg(self, element: Element) -> Bool {
   element.namespace.value == svg_namespace or element.namespace.value == @namespace
 }
 
-// A stylesheet could show or fill what's skipped here.
-fn Drawing.is_stylesheet(self, element: Element) -> Bool {
+// A stylesheet or an animation could show or fill what's skipped here.
+fn Drawing.is_refused_anywhere(self, element: Element) -> Bool {
   if element.namespace.value == html_namespace { return element.name is "style" | "link" }
-  @is_svg(element) and element.name == "style"
+  @is_svg(element) and (element.name == "style" or animations.has(element.name))
 }
 
 // Returns why this element can't be written, if it shows.
@@ -151,33 +157,39 @@ fn has_no_paint(properties: [Property]) -> Bool {
 // Takes in an element that's inside all those that are open.
 fn Drawing.enter(edit self, element: Element) -> Open {
   name = element.name
-  if @is_stylesheet(element) { fail unsupported("a `{name}` element") }
-  if not @is_svg(element) or name is "title" | "desc" | "metadata" | "defs" { return :skipped }
+  if @is_refused_anywhere(element) { fail unsupported("a `{name}` element") }
+  if not @is_svg(element) or unhiding.is_never_drawn(element) { return :skipped }
 
   (inherited, is_allowed) = match @open.last() {
     none => (List<Property>(), true)
     some(:group(properties) | :hidden(properties, _)) => (copy properties, name is "g" | "path")
-    some(:path(properties)) => (copy properties, false)
+    some(:path(properties) | :invisible(properties)) => (copy properties, false)
     some(:skipped) => return :skipped
   }
 
   properties = style.of_element(inherited, key => copy element.attributes.get(key))
-  if properties.has(:undisplayed) or properties.has(:clear) { return :skipped }
-  if name is "path" | "rect" and has_no_paint(properties) { return :skipped }
+  if style.hides_everything(properties) { return :skipped }
 
   is_hidden = properties.has(:hidden)
     and not (unhiding.has_unread_content(element) and @may_show.has(element.offset))
-  if is_hidden and leaves.has(name) { return :skipped }
+  is_held_back = is_hidden or (name == "g" and @open.last() is some(:hidden(_, _)))
+  is_invisible = @open.last() is some(:invisible(_))
+    or (name is "path" | "rect" and has_no_paint(properties))
+    or (is_hidden and leaves.has(name))
+
+  // A filter can paint even where there's nothing to be seen.
+  if properties.has(:filter) and (is_invisible or is_held_back) {
+    fail unsupported("the property `filter`")
+  }
+
+  if is_invisible { return :invisible(properties) }
 
   refusal: Frozen<Refusal>? = match @open.last() {
     some(:hidden(_, some(held))) => copy held
     else => refusal_of(element, properties, is_allowed).map(found => Frozen.of(found))
   }
 
-  if is_hidden or (name == "g" and @open.last() is some(:hidden(_, _))) {
-    return :hidden(properties, refusal)
-  }
-
+  if is_held_back { return :hidden(properties, refusal) }
   if refusal is some(found) { fail copy found.value }
   if name != "path" { return :group(properties) }
 

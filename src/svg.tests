@@ -50,7 +50,7 @@ test "paths come in order, each from (0, 0), without their bare moves" {
     == outlines_in("M1 1h2v2z")
 }
 
-test "what's skipped may have anything in it but a stylesheet" {
+test "what's skipped may have anything in it but a stylesheet, an animation or a filter" {
   (start, end) = each(
     ("<title>", "</title>"),
     ("<desc>", "</desc>"),
@@ -138,7 +138,7 @@ test "a hidden element is refused only if something in it shows" {
 
   unseen = each(
     triangle,
-    "<g visibility='visible' filter='url(#a)'><g/><rect fill='none'/></g>",
+    "<g visibility='visible' clip-path='url(#a)'><g/><rect fill='none'/></g>",
     "<g opacity='0'>{shown}</g>",
     "<circle>{shown}</circle>",
     "<clipPath>{shown}</clipPath>",
@@ -459,6 +459,28 @@ test "so is a hidden use that draws a filter" (wrappers: Wrappers) {
     + "<defs opacity='0'><use id='chain' href='#a'/><g id='a'>{used}</g></defs>"
   expect problem_in(file_of(body))
     == if is_left_out(around) { "none" } else { "2:1: a `use` element here isn't supported" }
+}
+
+test "a filter is refused on a hidden root, inside an invisible shape and in unread content" {
+  reason = "the property `filter` isn't supported"
+  expect problem_in(file_with("viewBox='0 0 9 9' visibility='hidden' filter='url(#f)'", ""))
+    == "1:1: {reason}"
+  expect problem_in(file_of("<rect fill='none'>\n<path filter='url(#f)'/></rect>"))
+    == "3:1: {reason}"
+
+  (name, rest) = each(
+    ("use", "href='#a'/><symbol id='a' display='none'><path filter='url(#f)'/></symbol>"),
+    ("foreignObject", "><p xmlns='{html_namespace}' style='filter:url(#f)'/></foreignObject>"),
+  )
+
+  expect problem_in(file_of("<{name} visibility='hidden' {rest}"))
+    == "2:1: a `{name}` element here isn't supported"
+}
+
+test "an invisible part is still left out if its filter is none, or it hides that itself" {
+  rest = each("filter='none'", "filter='url(#f)' {each("opacity='0'", "display='none'")}")
+  part = each("<rect fill='none' {rest}/>", "<g visibility='hidden' {rest}/>")
+  expect drawn_by(part + triangle) == outlines_in("M1 1h2v2z")
 }
 
 test "an animation is refused anywhere" (wrappers: Wrappers, shape: Shape) {

@@ -1,47 +1,65 @@
-// A hidden `use` or `foreignObject` still draws any of its content that's set visible. That content
-// isn't read, so this only finds where there could be some.
+// A hidden `use` or `foreignObject` still draws any of its content that's set visible or has a
+// filter. That content isn't read, so this only finds where there could be some.
 
-import ./style
+import ./style { Property }
 import ./xml { Element }
 
 pub fn has_unread_content(element: Element) -> Bool { element.name is "use" | "foreignObject" }
 
-fn is_set_visible(element: Element) -> Bool {
-  not style.of_element([:hidden], key => copy element.attributes.get(key)).has(:hidden)
+// Nothing that's inside it is drawn where it stands.
+pub fn is_never_drawn(element: Element) -> Bool {
+  element.name is "title" | "desc" | "metadata" | "defs"
 }
 
-// Returns the offsets of the elements that have or refer to one that's set visible, or that's in
-// another file, however indirectly. It's empty if no element has unread content.
-pub fn may_show(elements: [Element]) -> Set<Size> {
-  var found = Set<Size>()
-  if not elements.any(has_unread_content) { return found }
+// A `use` draws a `symbol` whatever its `display` is.
+fn hides_filters(element: Element, properties: [Property]) -> Bool {
+  if element.name == "symbol" { return properties.has(:clear) }
+  is_never_drawn(element) or style.hides_everything(properties)
+}
 
-  // These all hold indexes of elements. `users` has those that refer to each id.
-  var around = List<Size>(), parents = List<Size?>(), waiting = List<Size>()
-  var users = Map<Text, List<Size>>()
-  for i, element in elements {
-    around.truncate(element.depth)
-    parents.push(around.last())
-    around.push(i)
-    if is_set_visible(element) { waiting.push(i) }
-    if element.name != "use" { continue }
+// These hold indexes of elements. `users` has those that refer to each id.
+type Links { parents: List<Size?> = [], users: Map<Text, List<Size>> = Map() }
 
-    for key, value in element.attributes {
-      if key != "href" and not key.ends_with(":href") { continue }
-      match value.trim().cut('#') {
-        ("", some(id)) => users.get_or_insert(id.percent_decode() else id, []).push(i)
-        ("", none) => {}
-        else => waiting.push(i)
-      }
-    }
-  }
-
+// Returns the offsets of these elements, and of all that have or refer to them, however indirectly,
+// but not by way of any of `stops`.
+fn Links.spread(self, elements: [Element], take first: List<Size>, stops: Set<Size>) -> Set<Size> {
+  var found = Set<Size>(), waiting = first, users = copy @users
   while waiting.pop() is some(i) {
-    if not found.add(elements[i].offset) { continue }
-    if parents[i] is some(parent) { waiting.push(parent) }
+    if stops.has(i) or not found.add(elements[i].offset) { continue }
+    if @parents[i] is some(parent) { waiting.push(parent) }
     id = elements[i].attributes.get("id") else continue
     if users.swap_remove(id) is some(referring) { waiting.append(referring) }
   }
 
   found
+}
+
+// Returns the offsets of the elements that have or refer to one that's set visible, that's in
+// another file, or whose filter could paint. It's empty if no element has unread content.
+pub fn may_show(elements: [Element]) -> Set<Size> {
+  if not elements.any(has_unread_content) { return Set() }
+
+  var links = Links {}, around = List<Size>()
+  var shown = List<Size>(), filtered = List<Size>(), hiding = Set<Size>()
+  for i, element in elements {
+    around.truncate(element.depth)
+    links.parents.push(around.last())
+    around.push(i)
+    properties = style.of_element([:hidden], key => copy element.attributes.get(key))
+    if not properties.has(:hidden) { shown.push(i) }
+    if properties.has(:filter) { filtered.push(i) }
+    if hides_filters(element, properties) { hiding.add(i) }
+    if element.name != "use" { continue }
+
+    for key, value in element.attributes {
+      if key != "href" and not key.ends_with(":href") { continue }
+      match value.trim().cut('#') {
+        ("", some(id)) => links.users.get_or_insert(id.percent_decode() else id, []).push(i)
+        ("", none) => {}
+        else => shown.push(i)
+      }
+    }
+  }
+
+  links.spread(elements, shown, Set()).union(links.spread(elements, filtered, hiding))
 }
