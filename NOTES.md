@@ -1,39 +1,29 @@
 # Notes
 
 ## Open questions about the spec
-- **Should a `script` be refused anywhere, as an animation is?** It could show an invisible part
-  too. It isn't run, and it's skipped inside `defs` or anything else that's skipped.
+- **Should comments and escapes be read in every property's value?** Only `fill` and `display` have
+  them read. So in a hidden group, a path with `visibility="/**/visible"` or
+  `style="visibility:vis\69 ble"` is left out with no line, though CSS reads both as `visible`. That
+  goes against rule 7, but mending it would change an answer.
 
 ## Rules that must always hold
 1. The application draws exactly the snapped points, from the new encoding as from the old.
 2. No icon takes more bytes than the old writer gave it.
-3. Points that coincided still coincide, so an edge that two outlines both draw as a line, or both
-   as a curve, through the same points never opens.
-4. Two points of an icon stay mirrored if their mirror is a horizontal or vertical grid line, or one
-   of the two diagonals from corner to corner of the icon.
-5. No point moves by more than half a cell, across or down.
+3. Every point that the designer drew is written, in order, at its nearest grid lines, so none moves
+   by more than half a cell, across or down. No point is added but the corners below.
+4. What was shared stays shut. Points that coincided still coincide, so an edge that two outlines
+   both draw as a line, or both as a curve, through the same points never opens. Two lines that
+   shared a stretch are drawn through the very same places along it. Arcs that ran the same course
+   between the same ends, in either direction, get the very same points.
+5. Two points or arcs of an icon stay mirrored if their mirror is a horizontal or vertical grid
+   line, or one of the icon's two diagonals from corner to corner, but for the ties under Arcs.
 6. An outline that collapses to nothing is always reported.
-7. Two lines that shared a stretch in the design are drawn through the very same places along it, so
-   no crack opens between them.
-8. Every point that the designer drew is written, in order, at its nearest grid lines. No point is
-   added but the corners below.
-9. An icon that gains no corner is written with the same bytes as if corners were never added.
-10. Arcs that ran the same course between the same ends, in either direction, get the very same
-    points.
-11. Mirrored arcs stay mirrored about every line that points do, but for the ties under Arcs.
-12. No shape that an SVG file draws is silently left out.
-13. A text source that was accepted before arcs and SVG files were read gives the same pack and
-    report as it did then.
-14. An SVG file gives the same pack and report with its invisible parts as with them deleted.
-15. A source that uses none of the three ways to make a part invisible gives the same pack and
-    report as it did before such parts were skipped.
-16. `write` never changes a file that has something in it and doesn't begin as a pack.
-17. A hole with room for an upright square a hundredth of the icon's width is always reported, and
-    an icon with no hole gets no line about one.
-18. A source that has no hole, bad XML, invalid value, animation or filter on an invisible part
-    gives the same pack and report as it did before those were looked for.
-
-The rules below on those faults, and rule 16, take precedence over rules 13 to 15.
+7. No shape that an SVG file draws is silently left out.
+8. An SVG file gives the same pack and report with its invisible parts as with them deleted, unless
+   they have a filter that could paint, or something that's refused anywhere.
+9. A hole with room for an upright square a hundredth of the icon's width is always reported, and
+   an icon with no hole gets no line about one.
+10. `write` never changes a file that has something in it and doesn't begin as a pack.
 
 The outlines that are read from arcs and SVG files, as below, count as what the designer drew.
 
@@ -54,13 +44,13 @@ The outlines that are read from arcs and SVG files, as below, count as what the 
 ## Sources
 - `write` packs the icons of one or more sources, in that order. An icon's name is unique across
   them, and capitals count. It's the later source that has the mistake.
-- Every source with a mistake gets one line on standard error, with its file and its first mistake.
-  That includes too many corners, and a point that's out of range. The exit code is 1, or 2 if some
-  source couldn't be read, and nothing is written.
+- Every source with a mistake gets one line on standard error. It names the source's first mistake
+  in reading, or else an icon with too many corners, or else one with a point out of range. The exit
+  code is 1, or 2 if some source couldn't be read, and nothing is written.
 - `--out` is refused if it's any of the sources, a file that can't be read, or a file that's neither
   empty nor begins with `ICP1`. The exit code is 2, and there's no report. Mistakes in the sources
   come first. Folders, pipes and devices aren't read.
-- By rule 16, the file is looked at again after the report. So one that's been filled by then, even
+- By rule 10, the file is looked at again after the report. So one that's been filled by then, even
   by the report itself, is refused too.
 
 ## Arcs
@@ -88,12 +78,13 @@ The outlines that are read from arcs and SVG files, as below, count as what the 
 - An invalid `fill` or `display` counts as not written. A valid one is a keyword that CSS gives that
   property, color names included, or a function of any name, whose insides aren't checked. A `fill`
   may also be `#` with 3, 4, 6 or 8 hex digits.
-- By rule 12, SVG's other ways to write those two are valid as well: a `url()` with a fallback, a
+- By rule 7, SVG's other ways to write those two are valid as well: a `url()` with a fallback, a
   color with an `icc-color()`, a `display` of several words such as `inline flex`, anything with a
   `var()`, and a value with comments, escapes or its last bracket left open.
 - These are skipped, with all that's in them: `title`, `desc`, `metadata`, `defs`, other namespaces'
   elements, whatever has `display` `none`, and invisible parts, as below. If the `svg` element has
   no namespace, elements with none count as SVG's.
+- A `script` is never run. It's skipped inside whatever is skipped, and refused elsewhere.
 - The first path whose net area, as designed, isn't zero sets the direction. Each path whose net
   area has the opposite sign is reversed: its outlines keep their order, and each runs from its last
   point to its first.
@@ -106,14 +97,14 @@ The outlines that are read from arcs and SVG files, as below, count as what the 
   before snapping. The icon is written as it is, and gets `NAME: overlapping paths leave a hole`
   once, after those two findings and before the rest.
 - Refused anywhere: bad XML, a missing or empty frame, and a `style`, `animate`, `animateColor`,
-  `animateMotion`, `animateTransform` or `set` element. By rule 12, so are a linked stylesheet and a
+  `animateMotion`, `animateTransform` or `set` element. By rule 7, so are a linked stylesheet and a
   DOCTYPE that gives attributes defaults.
 - Names and declarations follow the fifth edition of XML 1.0. So a no-break space is bad XML in a
   tag, but not in text, a comment or a value. The encoding that a file declares is ignored.
 - A file that uses a DOCTYPE's own entities, as in `xmlns="&ns_svg;"`, is refused as bad XML.
 - Refused outside what's skipped: bad path data, any other element, a path's stroke, and any
   `transform`, `clip-path`, `mask` or `filter` but `none`. CSS's `translate`, `rotate`, `scale` and
-  `mask-image` count among those. By rule 12, so are a path's markers and a `d` in its `style`.
+  `mask-image` count among those. By rule 7, so are a path's markers and a `d` in its `style`.
 - Any `stroke` but `none` is a stroke, even with a `stroke-width` or a `stroke-opacity` of 0.
 
 ## Invisible parts
@@ -133,7 +124,7 @@ The outlines that are read from arcs and SVG files, as below, count as what the 
 - A path or `rect` that has no fill, but has a stroke or markers, is refused.
 - A hidden element is invisible only if nothing in it shows. Otherwise it's read like one that isn't
   hidden, so its opacity counts, and it's refused for its transform or its kind.
-- By rule 12, a hidden `use` or `foreignObject` is refused if anything that it has or refers to sets
+- By rule 7, a hidden `use` or `foreignObject` is refused if anything that it has or refers to sets
   `visibility` to `visible`, has a filter that isn't hidden as above, or is in another file.
 
 ## Other rules
