@@ -1,5 +1,6 @@
 import ./findings
 import ./report
+import ./samples { svg_file }
 import ./snap
 import ./svg
 
@@ -8,7 +9,7 @@ const hole_line = "overlapping paths leave a hole"
 // The findings for an SVG file with this viewBox, and a path for each of these.
 fn findings_on(view_box: Str, paths: [Text]) -> List<Text> {
   body = paths.map(data => "<path d='{data}'/>").join("")
-  icon = svg.read_icon("a", "<svg viewBox='{view_box}'>{body}</svg>")
+  icon = svg.read_icon("a", svg_file(view_box, body))
   findings.of_icon(icon, snap.snap_icon(icon, 24)).map(report.finding_text)
 }
 
@@ -153,7 +154,7 @@ test "shapes that only touch leave no hole, however their shared edge is spelled
 
 test "a hole is judged before snapping, and its line comes between lost paint and the rest" {
   speck = "<path fill-rule='evenodd' opacity='.5' d='{ballast}M2 2v.3h.3v-.3z'/>"
-  icon = svg.read_icon("a", "<svg viewBox='0 0 24 24'>{speck}<path d='M0 0h9v9H0z'/></svg>")
+  icon = svg.read_icon("a", svg_file("0 0 24 24", "{speck}<path d='M0 0h9v9H0z'/>"))
   expect findings.of_icon(icon, snap.snap_icon(icon, 24)).map(report.finding_text) == [
     "opacity is lost",
     "even-odd fill is lost",
@@ -166,5 +167,5 @@ test "the search ends on the largest curves in the smallest and largest frames" 
   curve = "M-1e5 -1e5C1e5 1e5 -1e5 1e5 1e5 -1e5Q-1e5 1e5 0 0z"
   view_box = each("0 0 1e-9 1e-9", "1e5 1e5 1e-9 1e5", "-1e5 -1e5 1e5 1e-9")
   paths = "<path d='{curve}'/>".repeat(2)
-  expect svg.read_icon("a", "<svg viewBox='{view_box}'>{paths}</svg>").lost.is_empty()
+  expect svg.read_icon("a", svg_file(view_box, paths)).lost.is_empty()
 }

@@ -14,6 +14,10 @@ fn with_tool(scene: fn()) {
   scenarios.run(main, autostart: false, files: [("in", stairs), ("out", earlier)], scene)
 }
 
+fn write_svg(file: Str, body: Str, attributes: Str = "", view_box: Str = "0 0 24 24") {
+  write_file(file, samples.svg_file(view_box, body, attributes))
+}
+
 fn refusal(exit_code: Int, message: Str) -> CommandResult {
   CommandResult { exit_code, stderr: "iconpath: {message}\n" }
 }
@@ -195,34 +199,27 @@ test "SVG files and text sources are packed together, in order" with scenarios {
 
 test "an SVG file's findings begin with lost paint, and use its own coordinates" with scenarios {
   with_tool(() => {
-    write_file(
-      "raised.svg",
-      """
-        <svg xmlns="http://www.w3.org/2000/svg" viewBox="0 -960 960 960">
-          <path d="M120-840H480L840-480 480-120 120-480V-839z"/>
-        </svg>
-        """,
-    )
-    write_file(
+    raised = "<path d='M120-840H480L840-480 480-120 120-480V-839z'/>"
+    write_svg("raised.svg", raised, view_box: "0 -960 960 960")
+    write_svg(
       "wide.svg",
       """
-        <svg xmlns="http://www.w3.org/2000/svg" viewBox="10,20,24,12">
-          <path style="fill-rule:evenodd" d="M10 20h24v12H10z"/>
-          <g opacity=".5">
+        <path style="fill-rule:evenodd" d="M10 20h24v12H10z"/>
+        <g opacity=".5">
           <path d="M12 22h.04v3H12z"/>
           <path opacity="1" d="M14 22h4v3z"/>
-          </g>
-        </svg>
+        </g>
         """,
+      view_box: "10,20,24,12",
     )
-    write_file(
+    write_svg(
       "solid.svg",
       """
-        <svg xmlns="http://www.w3.org/2000/svg" viewBox="0 0 12 24" fill-opacity="0.3">
-          <path fill-opacity="1" d="M0 0h12v24z"/>
-          <path fill="none" fill-rule="evenodd" d="M0 0h5v5z"/>
-        </svg>
+        <path fill-opacity="1" d="M0 0h12v24z"/>
+        <path fill="none" fill-rule="evenodd" d="M0 0h5v5z"/>
         """,
+      "fill-opacity='0.3'",
+      view_box: "0 0 12 24",
     )
     stdout = """
       icon        old bytes  new bytes  saved
@@ -256,14 +253,9 @@ test "an SVG file's findings begin with lost paint, and use its own coordinates"
 
 test "lost paint alone withholds the all-clear" with scenarios {
   with_tool(() => {
-    write_file("b.svg", "<svg viewBox='0 0 9 9' opacity='.1'><path d='M1 1h2v2z'/></svg>")
+    write_svg("b.svg", "<path d='M1 1h2v2z'/>", "opacity='.1'", view_box: "0 0 9 9")
     expect run_command("write b.svg -o out").stdout.ends_with("%\n\nb: opacity is lost\n")
   })
-}
-
-fn write_svg(file: Str, body: Str, attributes: Str = "") {
-  start = "<svg xmlns='http://www.w3.org/2000/svg' viewBox='0 0 24 24' {attributes}>"
-  write_file(file, "{start}{body}</svg>\n")
 }
 
 test "an invisible square behind an icon is left out" with scenarios {
@@ -573,7 +565,7 @@ test "arcs are written as curves" with scenarios {
 test "two paths that share an arc are drawn through the same points" with scenarios {
   with_tool(() => {
     paths = "<path d='M12 3A11 11 0 0 1 12 21H3V3z'/><path d='M12 21A11 11 0 0 0 12 3H22V21z'/>"
-    write_file("halves.svg", "<svg viewBox='0 0 24 24'>{paths}</svg>")
+    write_svg("halves.svg", paths)
     expect run_command("write halves.svg -o out").stdout.lines()[1..] == [
       "halves             82         39    52%",
       "whole file         89         46    48%",
@@ -644,8 +636,7 @@ test "an SVG file's points are a plain model's, in the square around its frame" 
   })
 
   with_tool(() => {
-    path = drawing_model.path_data(commands)
-    write_file("a.svg", "<svg viewBox='{view_box}'><path d='{path}'/></svg>")
+    write_svg("a.svg", "<path d='{drawing_model.path_data(commands)}'/>", view_box: view_box)
     expect run_command("write a.svg -o out -g {grid}").exit_code == 0
     saved = read_file_bytes("out") else panic("the pack is missing")
     expect Legacy.decode(saved).pack.icons[0].outlines == modeled(moved, width, grid)
@@ -789,12 +780,12 @@ test "every source with a mistake has its line, whichever step finds it" with sc
 
 test "each SVG file with a mistake has its line too" with scenarios {
   with_tool(() => {
-    (start, path) = ("<svg viewBox='0 0 24 24'", "<path d='M2 2h4v4z'/>")
-    write_file("good.svg", "{start}>{path}</svg>")
-    write_file("moved.svg", "{start}>\r<g transform='translate(2 2)'>{path}</g></svg>")
-    write_file("stroked.svg", "{start} fill='none' stroke='black'>\r\n{path}</svg>")
-    write_file("art/a.svg", "{start}>{path}</svg>")
-    write_file("far.svg", "{start}><path d='M0 0H4000'/></svg>")
+    path = "<path d='M2 2h4v4z'/>"
+    write_svg("good.svg", path)
+    write_svg("moved.svg", "\r<g transform='translate(2 2)'>{path}</g>")
+    write_svg("stroked.svg", "\r\n{path}", "fill='none' stroke='black'")
+    write_svg("art/a.svg", path)
+    write_svg("far.svg", "<path d='M0 0H4000'/>")
     stderr = """
       iconpath: moved.svg:2:1: the property `transform` isn't supported
       iconpath: stroked.svg:2:1: the property `stroke` isn't supported
@@ -828,7 +819,7 @@ test "a file that starts with a broken declaration is refused" with scenarios {
   )
 
   with_tool(() => {
-    write_file("b.svg", "{start}<svg viewBox='0 0 24 24'/>")
+    write_file("b.svg", start + samples.svg_file("0 0 24 24", ""))
     expect run_command("write b.svg --out out") == refusal(1, "b.svg:{problem}")
   })
 }

@@ -10,6 +10,13 @@ pub fn designs(text: Str) -> List<design.Icon> {
   source.read_icons("icons.txt", text, edit names)
 }
 
+// The outlines that a text source has for this path data.
+pub fn outlines_in(path: Str) -> List<design.Outline> { designs("icon a 24 {path}")[0].outlines }
+
+pub fn svg_file(view_box: Str, body: Str, attributes: Str = "") -> Text {
+  "<svg xmlns='http://www.w3.org/2000/svg' viewBox='{view_box}' {attributes}>{body}</svg>\n"
+}
+
 pub fn outline(kinds: [Kind], points: [(Int, Int)]) -> Outline {
   Outline { kinds: copy kinds, points: points.map(((x, y)) => Point { x, y }) }
 }

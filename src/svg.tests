@@ -1,5 +1,5 @@
 import ./design { unit }
-import ./samples
+import ./samples { outlines_in }
 
 fn file_with(attributes: Str, body: Str) -> Text {
   "<svg xmlns='{svg_namespace}' xmlns:ed='urn:editor' {attributes}>\n{body}</svg>"
@@ -7,7 +7,6 @@ fn file_with(attributes: Str, body: Str) -> Text {
 
 fn file_of(body: Str) -> Text { file_with("viewBox='0 0 24 24'", body) }
 fn drawn_by(body: Str) -> List<Outline> { read_icon("a", file_of(body)).outlines }
-fn outlines_in(path: Str) -> List<Outline> { samples.designs("icon a 24 {path}")[0].outlines }
 
 fn problem_in(text: Str) -> Text {
   _ = read_icon("a", text) catch e { return "{e.line}:{e.column}: {e.message}" }
