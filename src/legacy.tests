@@ -25,7 +25,7 @@ fn drawn_by(instructions: Str) -> List<Outline> {
   Legacy.decode(bytes_of(instructions)).pack.icons[0].outlines
 }
 
-fn problem_in(bytes: [u8]) -> Text {
+fn damage_in(bytes: [u8]) -> Text {
   _ = Legacy.decode(bytes) catch e { return e.problem }
   "none"
 }
@@ -41,18 +41,18 @@ test "one opcode can draw several steps" {
 }
 
 test "the decoder says what's wrong with a damaged pack" {
-  expect problem_in("") == "it isn't an icon pack"
-  expect problem_in("ICP2") == "it isn't an icon pack"
-  expect problem_in(concat(["ICP1", from_hex(each("00 00", "03 00", "808002 00"))]))
+  expect damage_in("") == "it isn't an icon pack"
+  expect damage_in("ICP2") == "it isn't an icon pack"
+  expect damage_in(concat(["ICP1", from_hex(each("00 00", "03 00", "808002 00"))]))
     == "the grid is invalid"
-  expect problem_in(concat(["ICP1", from_hex(each("18 01 00 00", "18 01 01 20 00"))]))
+  expect damage_in(concat(["ICP1", from_hex(each("18 01 00 00", "18 01 01 20 00"))]))
     == "a name is invalid"
-  expect problem_in(bytes_of("00")) == "bytes follow the last icon"
-  expect problem_in(bytes_of("10 0000")) == "an icon starts with no move"
-  expect problem_in(bytes_of(each("08 808004 00", "08 00 808004", "08 818004 00", "08 00 818004")))
+  expect damage_in(bytes_of("00")) == "bytes follow the last icon"
+  expect damage_in(bytes_of("10 0000")) == "an icon starts with no move"
+  expect damage_in(bytes_of(each("08 808004 00", "08 00 808004", "08 818004 00", "08 00 818004")))
     == "a point is out of range"
-  expect problem_in(bytes_of("08 ffffffff10 00")) == "a number is too large"
-  expect problem_in(bytes_of(each("01", "68", "7f"))) == "an opcode is unknown"
+  expect damage_in(bytes_of("08 ffffffff10 00")) == "a number is too large"
+  expect damage_in(bytes_of(each("01", "68", "7f"))) == "an opcode is unknown"
 }
 
 test "a pack that's cut anywhere is refused" {
@@ -108,8 +108,8 @@ test "the longest backward replay still finds its steps" {
 }
 
 test "a replay stays inside its icon and the range of coordinates" {
-  expect problem_in(bytes_of(each("80 00", "08 0000 80 01", "08 0000 c1 00")))
+  expect damage_in(bytes_of(each("80 00", "08 0000 80 01", "08 0000 c1 00")))
     == "a replay reaches before its icon"
-  expect problem_in(bytes_of("08 feff03 00  80 00")) == "a point is out of range"
-  expect problem_in(bytes_of("58 0000")) == "an icon starts with no move"
+  expect damage_in(bytes_of("08 feff03 00  80 00")) == "a point is out of range"
+  expect damage_in(bytes_of("58 0000")) == "an icon starts with no move"
 }

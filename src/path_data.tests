@@ -1,4 +1,5 @@
 import ./design { unit }
+import ./samples { problem_in }
 
 fn length_of(text: Str) -> Int {
   var scanner = scan.new(text)
@@ -10,11 +11,6 @@ fn outlines_of(text: Str) -> List<Outline> {
   outlines = read_outlines(edit scanner)
   scanner.expect_end()
   outlines
-}
-
-fn problem_in(text: Str) -> Text {
-  _ = outlines_of(text) catch e { return "{e.column}: {e.message}" }
-  "none"
 }
 
 test "a number is read exactly, however it's spelled" {
@@ -75,18 +71,21 @@ test "an arc means what SVG says" {
 }
 
 test "a mistake is named, with its place" {
-  expect problem_in("L1 1") == "1: a path must start with M"
-  expect problem_in(each("M1 1a1 1 0 2 0 2 2", "M1 1a1 1 0 -0 0 2 2", "M1 1a1 1 0 "))
-    == "12: expected a flag, 0 or 1"
-  expect problem_in("M1 1a60000 60000 0 1 0 2 2") == "6: {too_large}"
-  expect problem_in(each("M1 ", "M1 Z", "M1 -", "M1 .", "M1,,2")) == "4: expected a number"
-  expect problem_in(each("M1e 1", "M1e99999999999999999999"))
-    == "4: an exponent is missing or too large"
-  expect problem_in(each("M.0000000001 0", "M1e-999 0")) == "2: {too_precise}"
-  expect problem_in(each("M100000.000000001 0", "M1e999 0", "M-99999999999999999999 0"))
-    == "2: {too_large}"
-  expect problem_in("M100000 0h1") == "11: {too_large}"
-  expect problem_in("M0 0Q0 0 60000 0T0 0") == "18: {too_large}"
+  expect problem_in(outlines_of, "L1 1") == "1:1: a path must start with M"
+  expect problem_in(outlines_of, each("M1 1a1 1 0 2 0 2 2", "M1 1a1 1 0 -0 0 2 2", "M1 1a1 1 0 "))
+    == "1:12: expected a flag, 0 or 1"
+  expect problem_in(outlines_of, "M1 1a60000 60000 0 1 0 2 2") == "1:6: {too_large}"
+  expect problem_in(outlines_of, each("M1 ", "M1 Z", "M1 -", "M1 .", "M1,,2"))
+    == "1:4: expected a number"
+  expect problem_in(outlines_of, each("M1e 1", "M1e99999999999999999999"))
+    == "1:4: an exponent is missing or too large"
+  expect problem_in(outlines_of, each("M.0000000001 0", "M1e-999 0")) == "1:2: {too_precise}"
+  expect problem_in(
+    outlines_of,
+    each("M100000.000000001 0", "M1e999 0", "M-99999999999999999999 0"),
+  ) == "1:2: {too_large}"
+  expect problem_in(outlines_of, "M100000 0h1") == "1:11: {too_large}"
+  expect problem_in(outlines_of, "M0 0Q0 0 60000 0T0 0") == "1:18: {too_large}"
 }
 
-test "any text is read or refused" (text: Text) { _ = problem_in("M{text}") }
+test "any text is read or refused" (text: Text) { _ = problem_in(outlines_of, "M{text}") }

@@ -1,5 +1,6 @@
 // Short ways for tests to write icons and bytes.
 import codec
+import scan
 import ./design
 import ./pack { Icon, Kind, Outline, Pack, Point }
 import ./source
@@ -12,6 +13,12 @@ pub fn designs(text: Str) -> List<design.Icon> {
 
 // The outlines that a text source has for this path data.
 pub fn outlines_in(path: Str) -> List<design.Outline> { designs("icon a 24 {path}")[0].outlines }
+
+// Where and why `reader` refuses the text, or "none" if it doesn't.
+pub fn problem_in<T, E>(reader: fn(Str) -> T fails scan.ParseError | E, text: Str) -> Text {
+  _ = reader(text) catch scan.ParseError(e) { return "{e.line}:{e.column}: {e.message}" }
+  "none"
+}
 
 pub fn svg_file(view_box: Str, body: Str, attributes: Str = "") -> Text {
   "<svg xmlns='http://www.w3.org/2000/svg' viewBox='{view_box}' {attributes}>{body}</svg>\n"

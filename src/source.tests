@@ -1,12 +1,7 @@
 import ./design { unit }
 import ./legacy { Damaged, Legacy }
 import ./pack { Pack }
-import ./samples { designs }
-
-fn problem_in(text: Str) -> Text {
-  _ = designs(text) catch scan.ParseError(e) { return "{e.line}:{e.column}: {e.message}" }
-  "none"
-}
+import ./samples { designs, problem_in }
 
 test "a file has icons, comments and paths over several lines" {
   icons =
@@ -18,13 +13,14 @@ test "a file has icons, comments and paths over several lines" {
 }
 
 test "a mistake is named, with its line and column" {
-  expect problem_in("M1 1") == "1:1: expected `icon`"
-  expect problem_in("icon a 24\nM1 1 X") == "2:6: expected a path command or `icon`"
-  expect problem_in("icon a 24\nM1 1 z 2 2") == "2:8: expected a path command or `icon`"
-  expect problem_in("icon a/b 24") == "1:7: expected a name of letters, digits, -, _ and ."
-  expect problem_in("icon a 24\nicon a 24") == "2:6: there's already an icon named a"
-  expect problem_in("icon a\nM1 1") == "2:1: expected a number"
-  expect problem_in(each("icon a 0", "icon a -1")) == "1:8: an icon's width must be above 0"
+  expect problem_in(designs, "M1 1") == "1:1: expected `icon`"
+  expect problem_in(designs, "icon a 24\nM1 1 X") == "2:6: expected a path command or `icon`"
+  expect problem_in(designs, "icon a 24\nM1 1 z 2 2") == "2:8: expected a path command or `icon`"
+  expect problem_in(designs, "icon a/b 24") == "1:7: expected a name of letters, digits, -, _ and ."
+  expect problem_in(designs, "icon a 24\nicon a 24") == "2:6: there's already an icon named a"
+  expect problem_in(designs, "icon a\nM1 1") == "2:1: expected a number"
+  expect problem_in(designs, each("icon a 0", "icon a -1"))
+    == "1:8: an icon's width must be above 0"
 }
 
 // If the two disagreed, the designer would be told that the comparison had failed.
@@ -33,7 +29,7 @@ test "the source and the decoder allow the same bytes in a name" {
   for byte in u8(33)..127 {
     name = "a{Char(byte)}b"
     is_allowed = allowed.bytes.has(byte)
-    expect (problem_in("icon {name} 24") == "none") == is_allowed
+    expect (problem_in(designs, "icon {name} 24") == "none") == is_allowed
 
     bytes = Legacy.encode(Pack { grid: 24, icons: [pack.Icon { name, outlines: [] }] })
     if is_allowed {
@@ -74,7 +70,7 @@ test "a damaged file is read or refused" (position: u8, new_byte: u8?) {
   var bytes = copy "icon a 24 M1,2l.5-1e1H3v4Q1 2 3 4t5 6C1 2 3 4 5 6s1 2 3 4a1 2 3 014 5z # c\nicon b 1".bytes
   index = Int(position) % bytes.size
   if new_byte is some(byte) { bytes[index] = byte } else { bytes.truncate(index) }
-  _ = problem_in(bytes.utf8_lossy())
+  _ = problem_in(designs, bytes.utf8_lossy())
 }
 
 table LineEnd | text: Str {
@@ -99,6 +95,6 @@ fn laid_out(lines: [Str; 6], endings: [Ending; 6]) -> Text {
 test "comments and line breaks change no icon, and no mistake's place" (endings: [Ending; 6]) {
   expect designs(laid_out(["", "icon a", "24 M1", "2 h3", "icon b 9", "M4 5"], endings))
     == designs("icon a 24 M1 2 h3 icon b 9 M4 5")
-  expect problem_in(laid_out(["", "icon a", "24 M1", "2 h3", "icon a 9", "M4 5"], endings))
+  expect problem_in(designs, laid_out(["", "icon a", "24 M1", "2 h3", "icon a 9", "M4 5"], endings))
     == "5:6: there's already an icon named a"
 }

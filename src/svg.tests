@@ -1,25 +1,21 @@
 import ./design { unit }
-import ./samples { outlines_in }
+import ./samples { outlines_in, problem_in }
 
 fn file_with(attributes: Str, body: Str) -> Text {
   "<svg xmlns='{svg_namespace}' xmlns:ed='urn:editor' {attributes}>\n{body}</svg>"
 }
 
 fn file_of(body: Str) -> Text { file_with("viewBox='0 0 24 24'", body) }
-fn drawn_by(body: Str) -> List<Outline> { read_icon("a", file_of(body)).outlines }
-
-fn problem_in(text: Str) -> Text {
-  _ = read_icon("a", text) catch e { return "{e.line}:{e.column}: {e.message}" }
-  "none"
-}
+fn icon_in(text: Str) -> Icon { read_icon("a", text) }
+fn drawn_by(body: Str) -> List<Outline> { icon_in(file_of(body)).outlines }
 
 const triangle = "<path d='M1 1h2v2z'/>"
 
 test "the frame is the viewBox, or else the width and the height" {
   box = each("-1.5 2 30 4", " -1.5,2 , 30,4 ", "-15e-1+2\n30.\t4")
-  expect read_icon("a", file_with("width='100%' height='1em' viewBox='{box}'", "")).frame
+  expect icon_in(file_with("width='100%' height='1em' viewBox='{box}'", "")).frame
     == Frame { left: -3 * unit / 2, top: 2 * unit, width: 30 * unit, height: 4 * unit }
-  expect read_icon("a", file_with("width='30' height=' 4.0px '", "")).frame
+  expect icon_in(file_with("width='30' height=' 4.0px '", "")).frame
     == Frame { width: 30 * unit, height: 4 * unit }
 }
 
@@ -38,8 +34,9 @@ test "a frame that's missing, empty or misspelled is refused" {
     ("width='24' height='50%'", "with no `viewBox`, `height` must be a number, plain or in px"),
   )
 
-  expect problem_in(file_with(attributes, "")) == "1:1: {reason}"
-  expect problem_in(file_with("viewBox='0 0 24 24 5'", "")).starts_with("1:1: bad `viewBox`")
+  expect problem_in(icon_in, file_with(attributes, "")) == "1:1: {reason}"
+  expect problem_in(icon_in, file_with("viewBox='0 0 24 24 5'", ""))
+    .starts_with("1:1: bad `viewBox`")
 }
 
 test "paths come in order, each from (0, 0), without their bare moves" {
@@ -72,7 +69,7 @@ test "what's skipped may have anything in it but a stylesheet, an animation or a
 
   inside = "<circle/><g><path display='inline' fill='red' stroke='red' d='?'/></g><ed:style/>"
   expect drawn_by("{start}{inside}{end}{triangle}") == outlines_in("M1 1h2v2z")
-  expect problem_in(file_of("{start}<g>\n<style xmlns='{svg_namespace}'/></g>{end}"))
+  expect problem_in(icon_in, file_of("{start}<g>\n<style xmlns='{svg_namespace}'/></g>{end}"))
     == "3:1: a `style` element isn't supported"
 }
 
@@ -80,10 +77,10 @@ test "properties come from the groups around a path, and end with them" {
   body = "<g fill='none'><path d='M0 0h9v9z'/><g stroke='red'>"
     + "<path style='fill:red' stroke='none' d='M1 1h2v2z'/></g></g><path d='M2 2h2v2z'/>"
   expect drawn_by(body) == outlines_in("M1 1h2v2z M2 2h2v2z")
-  expect read_icon("a", file_with("viewBox='0 0 9 9' display='none'", triangle)).outlines.is_empty()
+  expect icon_in(file_with("viewBox='0 0 9 9' display='none'", triangle)).outlines.is_empty()
 }
 
-fn lost_by(body: Str) -> List<Paint> { read_icon("a", file_of(body)).lost }
+fn lost_by(body: Str) -> List<Paint> { icon_in(file_of(body)).lost }
 
 test "opacity and even-odd fill are lost once each, in that order, and the paths are kept" {
   body = triangle.replace("<path", "<path fill-rule='evenodd'").repeat(2)
@@ -105,10 +102,8 @@ test "nothing is lost by what no written path has" {
 
 test "nothing undoes an opacity of 0 around it" {
   solid = "<path opacity='1' fill-rule='evenodd' d='M0 0v9h9z'/>"
-  expect read_icon("a", file_of("<g opacity='0'>{solid}</g>{triangle}"))
-    == read_icon("a", file_of(triangle))
-  expect read_icon("a", file_with("viewBox='0 0 24 24' opacity='0'", solid))
-    == read_icon("a", file_of(""))
+  expect icon_in(file_of("<g opacity='0'>{solid}</g>{triangle}")) == icon_in(file_of(triangle))
+  expect icon_in(file_with("viewBox='0 0 24 24' opacity='0'", solid)) == icon_in(file_of(""))
 }
 
 const visible_triangle = "<path visibility='visible' d='M1 1h2v2z'/>"
@@ -116,10 +111,10 @@ const visible_triangle = "<path visibility='visible' d='M1 1h2v2z'/>"
 test "what's set visible in a hidden group is written, with the group's other properties" {
   draft = "<path fill-rule='evenodd' d='M0 0v9h9z'/><circle/><g transform='scale(2)'><path/></g>"
   shown = each(visible_triangle, "<g style='visibility:initial'>{triangle}</g>")
-  expected = read_icon("a", file_of("<g opacity='.5'>{triangle}</g>"))
+  expected = icon_in(file_of("<g opacity='.5'>{triangle}</g>"))
   hiding = "visibility='hidden' opacity='.5'"
-  expect read_icon("a", file_of("<g {hiding}>{draft}{shown}{draft}</g>")) == expected
-  expect read_icon("a", file_with("viewBox='0 0 24 24' {hiding}", draft + shown)) == expected
+  expect icon_in(file_of("<g {hiding}>{draft}{shown}{draft}</g>")) == expected
+  expect icon_in(file_with("viewBox='0 0 24 24' {hiding}", draft + shown)) == expected
 }
 
 test "a hidden element is refused only if something in it shows" {
@@ -133,7 +128,7 @@ test "a hidden element is refused only if something in it shows" {
 
   (start, end) = ("<{name} visibility='hidden' {attributes}>\n<g mask='url(#a)'>", "</g></{name}>")
   shown = each(visible_triangle, "<tspan visibility='visible'>a</tspan>")
-  expect problem_in(file_of(start + shown + end)) == "2:1: {what} isn't supported"
+  expect problem_in(icon_in, file_of(start + shown + end)) == "2:1: {what} isn't supported"
 
   unseen = each(
     triangle,
@@ -153,8 +148,10 @@ test "a shape that's set visible in a hidden group is refused like any other" {
     ("path d='M1 1h'", "bad path data at character 6: expected a number"),
   )
 
-  expect problem_in(file_of("<g visibility='hidden'>\n<{shape} visibility='visible'/></g>"))
-    == "3:1: {reason}"
+  expect problem_in(
+    icon_in,
+    file_of("<g visibility='hidden'>\n<{shape} visibility='visible'/></g>"),
+  ) == "3:1: {reason}"
 }
 
 const definitions: Text = """
@@ -182,7 +179,7 @@ test "a hidden use or foreignObject is refused if what it draws could show" {
     ("foreignObject", "><p xmlns='{html_namespace}' style='visibility:visible'>a</p>"),
   )
 
-  expect problem_in(file_of("<{name} visibility='hidden' {rest}</{name}>{definitions}"))
+  expect problem_in(icon_in, file_of("<{name} visibility='hidden' {rest}</{name}>{definitions}"))
     == "2:1: a `{name}` element here isn't supported"
 }
 
@@ -193,12 +190,12 @@ fn no_fill() -> Text {
 test "a path or a rect with no fill is skipped, unless it undoes its group's" {
   (shape, unfilled) = (each("path d='M0 0v9h9z'", "rect width='9' height='9'"), no_fill())
   body = each("<{shape} {unfilled}/>", "<g {unfilled} fill-rule='evenodd'><{shape}/></g>")
-  expect read_icon("a", file_of(body + triangle)) == read_icon("a", file_of(triangle))
+  expect icon_in(file_of(body + triangle)) == icon_in(file_of(triangle))
 
   refilled = "fill='red' fill-opacity='1'"
-  expect read_icon("a", file_of("<g {unfilled}><path {refilled} d='M1 1h2v2z'/></g>"))
-    == read_icon("a", file_of(triangle))
-  expect problem_in(file_of("<g {unfilled}>\n<rect {refilled}/></g>"))
+  expect icon_in(file_of("<g {unfilled}><path {refilled} d='M1 1h2v2z'/></g>"))
+    == icon_in(file_of(triangle))
+  expect problem_in(icon_in, file_of("<g {unfilled}>\n<rect {refilled}/></g>"))
     == "3:1: a `rect` element here isn't supported"
 }
 
@@ -211,14 +208,15 @@ test "a rect that shows is refused, even if only by its stroke" {
     "fill='none' marker-mid='url(#a)'",
   )
 
-  expect problem_in(file_of("<rect {paint}/>")) == "2:1: a `rect` element here isn't supported"
+  expect problem_in(icon_in, file_of("<rect {paint}/>"))
+    == "2:1: a `rect` element here isn't supported"
 }
 
 test "any other element is refused" {
   name = each("circle", "line", "use", "text", "image", "a", "switch", "svg", "clipPath", "Path")
-  expect problem_in(file_of("<g><{name} fill='none'/></g>"))
+  expect problem_in(icon_in, file_of("<g><{name} fill='none'/></g>"))
     == "2:4: a `{name}` element here isn't supported"
-  expect problem_in(file_of("<path>{triangle}</path>"))
+  expect problem_in(icon_in, file_of("<path>{triangle}</path>"))
     == "2:7: a `path` element here isn't supported"
 }
 
@@ -226,17 +224,18 @@ test "an effect is refused on a path, a group or the root, unless it's none" {
   key = each("transform", "clip-path", "mask", "filter")
   setting = each("{key}='url(#a)'", "style='{key}:url(#a)'")
   reason = "the property `{key}` isn't supported"
-  expect problem_in(file_of(each("<path {setting}/>", "<g {setting}/>"))) == "2:1: {reason}"
-  expect problem_in(file_with("viewBox='0 0 9 9' {setting}", "")) == "1:1: {reason}"
-  expect problem_in(file_of("<path {setting.replace("url(#a)", "none")}/>")) == "none"
+  expect problem_in(icon_in, file_of(each("<path {setting}/>", "<g {setting}/>")))
+    == "2:1: {reason}"
+  expect problem_in(icon_in, file_with("viewBox='0 0 9 9' {setting}", "")) == "1:1: {reason}"
+  expect problem_in(icon_in, file_of("<path {setting.replace("url(#a)", "none")}/>")) == "none"
 }
 
 test "a path that draws more than its fill is refused, even if it has none" {
   fill = each("fill='red'", no_fill())
   key = each("stroke", "marker-start", "marker-mid", "marker-end")
-  expect problem_in(file_of("<g {key}='url(#a)'>\n<path {fill}/></g>"))
+  expect problem_in(icon_in, file_of("<g {key}='url(#a)'>\n<path {fill}/></g>"))
     == "3:1: the property `{key}` isn't supported"
-  expect problem_in(file_of(`<path style='d:path("M0 0h9v9z")'/>`))
+  expect problem_in(icon_in, file_of(`<path style='d:path("M0 0h9v9z")'/>`))
     == "2:1: the property `d` isn't supported"
 }
 
@@ -248,7 +247,8 @@ test "bad path data is refused, with its place" {
     ("M1 1h2z icon b 24", "9: expected a path command"),
   )
 
-  expect problem_in(file_of("<path d='{data}'/>")) == "2:1: bad path data at character {reason}"
+  expect problem_in(icon_in, file_of("<path d='{data}'/>"))
+    == "2:1: bad path data at character {reason}"
 }
 
 test "bad XML is refused, even where it's skipped or after the drawing" {
@@ -263,7 +263,7 @@ test "bad XML is refused, even where it's skipped or after the drawing" {
     "<!DOCTYPE svg [<!ENTITY shape \"{triangle}\">]>{file_of("&shape;")}",
   )
 
-  expect problem_in(text).contains(": bad XML: ")
+  expect problem_in(icon_in, text).contains(": bad XML: ")
 }
 
 test "the root is SVG's under any prefix, or has no namespace" {
@@ -275,19 +275,21 @@ test "the root is SVG's under any prefix, or has no namespace" {
     "<s:svg xmlns:s='{svg_namespace}' viewBox='0 0 24 24'><s:path d='M1 1h2v2z'/><rect/></s:svg>",
   )
 
-  expect read_icon("a", text).outlines == outlines_in("M1 1h2v2z")
-  expect problem_in(each("<html/>", "<svg xmlns='urn:other' viewBox='0 0 9 9'/>"))
+  expect icon_in(text).outlines == outlines_in("M1 1h2v2z")
+  expect problem_in(icon_in, each("<html/>", "<svg xmlns='urn:other' viewBox='0 0 9 9'/>"))
     == "1:1: expected an `svg` element"
 }
 
 test "other ways to restyle the drawing are refused" {
-  expect problem_in("<?xml-stylesheet href='a.css'?>\n<!-- a -->\n{file_of("")}")
+  expect problem_in(icon_in, "<?xml-stylesheet href='a.css'?>\n<!-- a -->\n{file_of("")}")
     == "3:1: a linked stylesheet isn't supported"
-  expect problem_in("<!DOCTYPE svg [<!ATTLIST path d CDATA 'M0 0h9v9z'>]>\n{file_of("<path/>")}")
-    == "1:16: a DOCTYPE that declares attributes isn't supported"
+  expect problem_in(
+    icon_in,
+    "<!DOCTYPE svg [<!ATTLIST path d CDATA 'M0 0h9v9z'>]>\n{file_of("<path/>")}",
+  ) == "1:16: a DOCTYPE that declares attributes isn't supported"
 
   name = each("style", "link")
-  expect problem_in(file_of("<{name} xmlns='{html_namespace}'/>"))
+  expect problem_in(icon_in, file_of("<{name} xmlns='{html_namespace}'/>"))
     == "2:1: a `{name}` element isn't supported"
 }
 
@@ -300,7 +302,7 @@ test "a damaged file is read or refused" (position: u8, new_byte: u8?) {
   var bytes = file_with("width='9px' height='9'", body).into_bytes()
   index = Int(position) % bytes.size
   if new_byte is some(byte) { bytes[index] = byte } else { bytes.truncate(index) }
-  _ = problem_in(bytes.utf8_lossy())
+  _ = problem_in(icon_in, bytes.utf8_lossy())
 }
 
 table Wrapper | start: Str                 | end: Str {
@@ -368,7 +370,7 @@ fn compare_with_model(parts: [Part]) {
 
   for wrapper in reverse around { body.add(wrapper.end) }
   if is_refused {
-    expect problem_in(file_of(body)).ends_with("isn't supported")
+    expect problem_in(icon_in, file_of(body)).ends_with("isn't supported")
   } else {
     expect drawn_by(body) == outlines_in(drawn)
   }
@@ -402,7 +404,7 @@ fn wrapped(around: [Wrapper], inside: Str) -> Text {
 
 // Returns the icon, or else why it's refused.
 fn outcome_of(body: Str) -> Text {
-  icon = read_icon("a", file_of(body)) catch e { return e.message }
+  icon = icon_in(file_of(body)) catch e { return e.message }
   "{icon}"
 }
 
@@ -420,7 +422,7 @@ test "a file is the same icon with its invisible parts as with them deleted" (la
     expect outcome_of(whole + drawn) == outcome_of(deleted + left)
 
     // A layer that's refused would mask all that follow it.
-    if problem_in(file_of(left)) == "none" {
+    if problem_in(icon_in, file_of(left)) == "none" {
       whole.add(drawn)
       deleted.add(left)
     }
@@ -447,7 +449,7 @@ test "a filter is refused wherever it could paint, and nowhere else" (wrappers: 
   if is_left_out(around) {
     expect drawn_by(body + triangle) == outlines_in("M1 1h2v2z")
   } else {
-    expect problem_in(file_of(body)).ends_with("isn't supported")
+    expect problem_in(icon_in, file_of(body)).ends_with("isn't supported")
   }
 }
 
@@ -456,15 +458,17 @@ test "so is a hidden use that draws a filter" (wrappers: Wrappers) {
   used = wrapped(around, "<rect fill='none' filter='url(#f)'/>")
   body = "<use visibility='hidden' href='#{each("a", "chain")}'/>"
     + "<defs opacity='0'><use id='chain' href='#a'/><g id='a'>{used}</g></defs>"
-  expect problem_in(file_of(body))
+  expect problem_in(icon_in, file_of(body))
     == if is_left_out(around) { "none" } else { "2:1: a `use` element here isn't supported" }
 }
 
 test "a filter is refused on a hidden root, inside an invisible shape and in unread content" {
   reason = "the property `filter` isn't supported"
-  expect problem_in(file_with("viewBox='0 0 9 9' visibility='hidden' filter='url(#f)'", ""))
-    == "1:1: {reason}"
-  expect problem_in(file_of("<rect fill='none'>\n<path filter='url(#f)'/></rect>"))
+  expect problem_in(
+    icon_in,
+    file_with("viewBox='0 0 9 9' visibility='hidden' filter='url(#f)'", ""),
+  ) == "1:1: {reason}"
+  expect problem_in(icon_in, file_of("<rect fill='none'>\n<path filter='url(#f)'/></rect>"))
     == "3:1: {reason}"
 
   (name, rest) = each(
@@ -472,7 +476,7 @@ test "a filter is refused on a hidden root, inside an invisible shape and in unr
     ("foreignObject", "><p xmlns='{html_namespace}' style='filter:url(#f)'/></foreignObject>"),
   )
 
-  expect problem_in(file_of("<{name} visibility='hidden' {rest}"))
+  expect problem_in(icon_in, file_of("<{name} visibility='hidden' {rest}"))
     == "2:1: a `{name}` element here isn't supported"
 }
 
@@ -487,6 +491,6 @@ test "an animation is refused anywhere" (wrappers: Wrappers, shape: Shape) {
   around = wrappers.filter(wrapper => wrapper is not :moved)
   body =
     wrapped(around, "<{shape} {each("opacity='0'", "visibility='hidden'")}>\n<{name}/></{shape}>")
-  expect problem_in(file_of(body)) == "3:1: a `{name}` element isn't supported"
-  expect problem_in(file_of(body.replace("<{name}", "<ed:{name}"))) == "none"
+  expect problem_in(icon_in, file_of(body)) == "3:1: a `{name}` element isn't supported"
+  expect problem_in(icon_in, file_of(body.replace("<{name}", "<ed:{name}"))) == "none"
 }

@@ -1,10 +1,7 @@
+import ./samples { problem_in }
+
 fn outline_of(text: Str) -> List<Text> {
   parse(text).elements.map(element => "{element.depth} {element.namespace} {element.name}")
-}
-
-fn problem_in(text: Str) -> Text {
-  _ = parse(text) catch e { return "{e.column}: {e.message.trim_prefix("bad XML: ")}" }
-  "none"
 }
 
 const busy = """
@@ -33,48 +30,52 @@ test "a namespace holds for the element that declares it, and what's in that" {
 }
 
 test "a mistake is named, with its place" {
-  (text, problem) = each(
-    ("", "1: expected `<`"),
-    ("a<a/>", "1: expected `<`"),
-    ("<a/><a/>", "5: expected the end of the file"),
-    ("<1/>", "2: expected a name"),
-    ("<a>", "4: expected `</a>`"),
-    ("<a><b></a></b>", "7: expected `</b>`"),
-    ("<a></ab>", "4: expected `</a>`"),
-    ("<a b/>", "5: expected `=`"),
-    ("<a b=1/>", "6: expected `\"`"),
-    ("<a b='<'/>", "7: expected `'`"),
-    ("<a b='1'c='2'/>", "9: expected `>`"),
-    ("<a b='1' b='1'/>", "10: `b` is given twice"),
-    ("<a><b xmlns:p='u'/><p:c/></a>", "20: the prefix of `p:c` isn't declared"),
-    ("<a p:b=''/>", "1: the prefix of `p:b` isn't declared"),
-    ("<a xmlns:p=''/>", "1: `xmlns:p` is empty"),
-    ("<a>&amp</a>", "8: expected `;`"),
-    ("<a>&e;</a>", "4: `&e;` isn't one of XML's own references"),
-    ("<a>&#0;</a>", "4: `&#0;` isn't one of XML's own references"),
-    ("<a>&#xd800;</a>", "4: `&#xd800;` isn't one of XML's own references"),
-    ("<a>\u{1}</a>", "4: this character isn't allowed"),
-    ("<a>]]></a>", "4: `]]>` ends nothing"),
-    ("<a><!-- -- --></a>", "11: expected `>`"),
-    ("<a><![CDATA[</a>", "17: expected `]]>`"),
-    (" <?xml version='1.0'?><a/>", "2: `<?xml` has to come first"),
-    ("<?XML version='1.0'?><a/>", "1: expected `<?xml`"),
-    ("<?xml encoding='a' version='1.0'?><a/>", "7: expected `version`"),
-    ("<?xml version='{each("", "1", "1.", "1.x", "2.0")}'?><a/>", "15: this isn't a valid version"),
-    ("<?xml version='1.0' encoding='{each("", "8", "a b")}'?>", "30: this isn't a valid encoding"),
-    ("<?xml version='1.0' standalone='Yes'?><a/>", "32: this isn't a valid `standalone`"),
-    ("<!DOCTYPE a PUBLIC '<' ''><a/>", "20: this isn't a valid public identifier"),
-    ("<!DOCTYPE a PUBLIC ''><a/>", "22: expected a space"),
-    ("<!DOCTYPE a [<!entity b ''>]><a/>", "14: expected a declaration"),
-    ("<!DOCTYPE a [<!ENTITY b '%c;'>]><a/>", "26: expected `'`"),
-    ("<!DOCTYPE a [<!ENTITY b '&c'>]><a/>", "28: expected `;`"),
-    ("<!DOCTYPE a [<!ENTITY % b SYSTEM '' NDATA c>]><a/>", "37: expected `>`"),
-    ("<!DOCTYPE a [<!ELEMENT a (b|c,d)>]><a/>", "30: expected `|`"),
-    ("<!DOCTYPE a [%b;]><a/>", "14: expected `<!`"),
-    ("<!DOCTYPE a [<!ATTLIST a>]><a/>", "14: a DOCTYPE that declares attributes isn't supported"),
+  (text, column, reason) = each(
+    ("", 1, "expected `<`"),
+    ("a<a/>", 1, "expected `<`"),
+    ("<a/><a/>", 5, "expected the end of the file"),
+    ("<1/>", 2, "expected a name"),
+    ("<a>", 4, "expected `</a>`"),
+    ("<a><b></a></b>", 7, "expected `</b>`"),
+    ("<a></ab>", 4, "expected `</a>`"),
+    ("<a b/>", 5, "expected `=`"),
+    ("<a b=1/>", 6, "expected `\"`"),
+    ("<a b='<'/>", 7, "expected `'`"),
+    ("<a b='1'c='2'/>", 9, "expected `>`"),
+    ("<a b='1' b='1'/>", 10, "`b` is given twice"),
+    ("<a><b xmlns:p='u'/><p:c/></a>", 20, "the prefix of `p:c` isn't declared"),
+    ("<a p:b=''/>", 1, "the prefix of `p:b` isn't declared"),
+    ("<a xmlns:p=''/>", 1, "`xmlns:p` is empty"),
+    ("<a>&amp</a>", 8, "expected `;`"),
+    ("<a>&e;</a>", 4, "`&e;` isn't one of XML's own references"),
+    ("<a>&#0;</a>", 4, "`&#0;` isn't one of XML's own references"),
+    ("<a>&#xd800;</a>", 4, "`&#xd800;` isn't one of XML's own references"),
+    ("<a>\u{1}</a>", 4, "this character isn't allowed"),
+    ("<a>]]></a>", 4, "`]]>` ends nothing"),
+    ("<a><!-- -- --></a>", 11, "expected `>`"),
+    ("<a><![CDATA[</a>", 17, "expected `]]>`"),
+    (" <?xml version='1.0'?><a/>", 2, "`<?xml` has to come first"),
+    ("<?XML version='1.0'?><a/>", 1, "expected `<?xml`"),
+    ("<?xml encoding='a' version='1.0'?><a/>", 7, "expected `version`"),
+    ("<?xml version='{each("", "1", "1.", "1.x", "2.0")}'?><a/>", 15, "this isn't a valid version"),
+    ("<?xml version='1.0' encoding='{each("", "8", "a b")}'?>", 30, "this isn't a valid encoding"),
+    ("<?xml version='1.0' standalone='Yes'?><a/>", 32, "this isn't a valid `standalone`"),
+    ("<!DOCTYPE a PUBLIC '<' ''><a/>", 20, "this isn't a valid public identifier"),
+    ("<!DOCTYPE a PUBLIC ''><a/>", 22, "expected a space"),
+    ("<!DOCTYPE a [<!entity b ''>]><a/>", 14, "expected a declaration"),
+    ("<!DOCTYPE a [<!ENTITY b '%c;'>]><a/>", 26, "expected `'`"),
+    ("<!DOCTYPE a [<!ENTITY b '&c'>]><a/>", 28, "expected `;`"),
+    ("<!DOCTYPE a [<!ENTITY % b SYSTEM '' NDATA c>]><a/>", 37, "expected `>`"),
+    ("<!DOCTYPE a [<!ELEMENT a (b|c,d)>]><a/>", 30, "expected `|`"),
+    ("<!DOCTYPE a [%b;]><a/>", 14, "expected `<!`"),
   )
 
-  expect problem_in(text) == problem
+  expect problem_in(parse, text) == "1:{column}: bad XML: {reason}"
+}
+
+test "a DOCTYPE that declares attributes is refused, though it isn't bad XML" {
+  expect problem_in(parse, "<!DOCTYPE a [<!ATTLIST a>]><a/>")
+    == "1:14: a DOCTYPE that declares attributes isn't supported"
 }
 
 test "declarations are accepted in any of their spellings" {
@@ -88,19 +89,19 @@ test "declarations are accepted in any of their spellings" {
     "<!DOCTYPE a [<!ELEMENT a ANY><!ELEMENT b ( #PCDATA ) ><!ELEMENT c ( (d) , e , ( f | g ) )*>]>",
   )
 
-  expect problem_in("{start}<a data-größe='1'/>") == "none"
+  expect problem_in(parse, "{start}<a data-größe='1'/>") == "none"
 }
 
 test "a file that's cut before its root ends is refused" {
   for size in 0..busy.size - "<!-- end -->\n".size {
-    expect problem_in(busy.first_bytes(size)) != "none"
+    expect problem_in(parse, busy.first_bytes(size)) != "none"
   }
 }
 
 test "a damaged file is read or refused" (position: u8, new_byte: u8) {
   var bytes = copy busy.bytes
   bytes[Int(position) % bytes.size] = new_byte
-  _ = problem_in(bytes.utf8_lossy())
+  _ = problem_in(parse, bytes.utf8_lossy())
 }
 
 // Where XML 1.0's ranges of letters start and end, outside ASCII. Each ends before its number.
@@ -119,11 +120,12 @@ fn try_in_names(code: Int) {
   is_first = is_within(letter_bounds, code)
   is_later = is_first or is_within(mark_bounds, code)
   for text in ["<a _=''/>", "<_/>", "<?_?><a/>", "<!DOCTYPE _><a/>", "<a xml:_=''/>"] {
-    expect (problem_in(text.replace("_", "{c}d")) == "none") == is_first
-    expect (problem_in(text.replace("_", "d{c}")) == "none") == is_later
+    expect (problem_in(parse, text.replace("_", "{c}d")) == "none") == is_first
+    expect (problem_in(parse, text.replace("_", "d{c}")) == "none") == is_later
   }
 
-  expect (problem_in("<a b='{c}'>{c}<!--{c}--></a>") == "none") == (code is not 0xfffe | 0xffff)
+  expect (problem_in(parse, "<a b='{c}'>{c}<!--{c}--></a>") == "none")
+    == (code is not 0xfffe | 0xffff)
 }
 
 type Code = Int where 0x80 <= it <= 0x10ffff
@@ -150,15 +152,15 @@ const pieces: List<Text> = [
 ].flat_map(line => line.split('~').map(piece => Text(piece)))
 
 test "a file is refused if any piece of its markup is missing" {
-  expect problem_in(pieces.join("")) == "none"
+  expect problem_in(parse, pieces.join("")) == "none"
   for i in 0..pieces.size {
-    expect problem_in(pieces[..i].join("") + pieces[i + 1..].join("")) != "none"
+    expect problem_in(parse, pieces[..i].join("") + pieces[i + 1..].join("")) != "none"
   }
 }
 
 test "a file is refused if it has a stray character anywhere in its markup" {
   stray = each("\u{a0}", "\u{2003}", "\u{200b}", "\u{3000}", "=", "$", "''")
   for i in 0..=pieces.size {
-    expect problem_in(pieces[..i].join("") + stray + pieces[i..].join("")) != "none"
+    expect problem_in(parse, pieces[..i].join("") + stray + pieces[i..].join("")) != "none"
   }
 }
