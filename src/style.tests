@@ -7,6 +7,8 @@ fn given(parent: [Property], attributes: [(Str, Str)]) -> List<Property> {
 
 fn styled(parent: [Property], style: Str) -> List<Property> { given(parent, [("style", style)]) }
 
+// Where a property comes from
+
 test "a property comes from an attribute or from the style, in any case" {
   (key, on, off, property) = each(
     ("display", "none", "inline", Property.undisplayed),
@@ -33,18 +35,10 @@ test "a property comes from an attribute or from the style, in any case" {
   expect given([], [("style", "{key}:{off}"), (key, on)]).is_empty()
 }
 
-test "zero may be spelled any way, and less than zero counts as zero" {
-  zero = each("0", "0.0", ".00", "0%", "-0", "+0", "00E5", " 0e-1% ", "-1", "-1e-999", "-5%")
-  expect given([], [("opacity", zero)]) == [:translucent, :clear]
-  expect given([], [("fill-opacity", zero)]) == [:translucent_fill, :clear_fill]
-  expect styled([], "opacity:1;opacity:{zero};opacity:half") == [:translucent, :clear]
-  expect styled([], "opacity:-1e999").has(:clear)
-}
-
-test "an opacity isn't zero if it's just above, misspelled or still to be worked out" {
-  expect given([], [("opacity", each("0.001", "1e-999", ".01%"))]) == [:translucent]
-  expect given([], [("opacity", each("", "%", "-", ".", "0%%", "0px", "-a", "none"))]).is_empty()
-  expect not styled([], "opacity:0;opacity:{each("1e999", "calc(1)", "var(--a)")}").has(:clear)
+test "some properties are only CSS's" {
+  expect given([], [("d", "M0 0"), ("rotate", "9"), ("marker", "url(#a)")]).is_empty()
+  expect styled([], "d:path('M0 0');rotate:9deg;marker:url(#a)")
+    == [:start_marker, :middle_marker, :end_marker, :path_in_style, :rotate]
 }
 
 test "the last declaration wins, unless it's invalid or an earlier one is important" {
@@ -62,6 +56,10 @@ test "comments, strings and brackets hide what looks like a declaration" {
   expect styled([], "/* fill:none; */font-family:'a;fill:none;';color:url(a;fill:none;)").is_empty()
   expect styled([], "/* a */fill:/* ; */none") == [:unfilled]
 }
+
+test "any style is read" (style: Text) { _ = styled([], "fill:{style}") }
+
+// Inheritance
 
 test "an element inherits what SVG says it does, and can't undo a group's opacity" {
   expect given(Property.all, []) == [
@@ -88,13 +86,23 @@ test "CSS's keywords give the parent's value or the initial one" {
   expect styled([], "stroke:inherit;filter:inherit;mask:unset").is_empty()
 }
 
-test "some properties are only CSS's" {
-  expect given([], [("d", "M0 0"), ("rotate", "9"), ("marker", "url(#a)")]).is_empty()
-  expect styled([], "d:path('M0 0');rotate:9deg;marker:url(#a)")
-    == [:start_marker, :middle_marker, :end_marker, :path_in_style, :rotate]
+// Opacities
+
+test "zero may be spelled any way, and less than zero counts as zero" {
+  zero = each("0", "0.0", ".00", "0%", "-0", "+0", "00E5", " 0e-1% ", "-1", "-1e-999", "-5%")
+  expect given([], [("opacity", zero)]) == [:translucent, :clear]
+  expect given([], [("fill-opacity", zero)]) == [:translucent_fill, :clear_fill]
+  expect styled([], "opacity:1;opacity:{zero};opacity:half") == [:translucent, :clear]
+  expect styled([], "opacity:-1e999").has(:clear)
 }
 
-test "any style is read" (style: Text) { _ = styled([], "fill:{style}") }
+test "an opacity isn't zero if it's just above, misspelled or still to be worked out" {
+  expect given([], [("opacity", each("0.001", "1e-999", ".01%"))]) == [:translucent]
+  expect given([], [("opacity", each("", "%", "-", ".", "0%%", "0px", "-a", "none"))]).is_empty()
+  expect not styled([], "opacity:0;opacity:{each("1e999", "calc(1)", "var(--a)")}").has(:clear)
+}
+
+// Valid and invalid values
 
 // An ignored value leaves the property as it would have been, whether that's on or off.
 fn is_ignored(key: Str, value: Str) -> Bool {

@@ -10,6 +10,46 @@ fn icon_in(text: Str) -> Icon { read_icon("a", text) }
 fn drawn_by(body: Str) -> List<Outline> { icon_in(file_of(body)).outlines }
 
 const triangle = "<path d='M1 1h2v2z'/>"
+const visible_triangle = "<path visibility='visible' d='M1 1h2v2z'/>"
+
+// The file and its frame
+
+test "the root is SVG's under any prefix, or has no namespace" {
+  prolog =
+    "<?xml version='1.0'?>\n<!-- a -->\n<!DOCTYPE svg PUBLIC '-//W3C//DTD SVG 1.1//EN' 'a'>\n"
+  text = each(
+    prolog + file_of(triangle),
+    "<svg viewBox='0 0 24 24'>{triangle}</svg>",
+    "<s:svg xmlns:s='{svg_namespace}' viewBox='0 0 24 24'><s:path d='M1 1h2v2z'/><rect/></s:svg>",
+  )
+
+  expect icon_in(text).outlines == outlines_in("M1 1h2v2z")
+  expect problem_in(icon_in, each("<html/>", "<svg xmlns='urn:other' viewBox='0 0 9 9'/>"))
+    == "1:1: expected an `svg` element"
+}
+
+test "bad XML is refused, even where it's skipped or after the drawing" {
+  whole = file_of(triangle)
+  text = each(
+    "",
+    whole[..whole.size - 1],
+    whole + whole,
+    file_of("<defs><g></defs></g>"),
+    file_of("<path d='M0 0' d='M1 1'/>"),
+    file_of("<title>&nbsp;</title>"),
+    "<!DOCTYPE svg [<!ENTITY shape \"{triangle}\">]>{file_of("&shape;")}",
+  )
+
+  expect problem_in(icon_in, text).contains(": bad XML: ")
+}
+
+test "a damaged file is read or refused" (position: u8, new_byte: u8?) {
+  body = "<!-- é --><g style='fill:red;opacity:5%'><path d='M1 1a1 2 3 014 5z'/></g>&amp;"
+  var bytes = file_with("width='9px' height='9'", body).into_bytes()
+  index = Int(position) % bytes.size
+  if new_byte is some(byte) { bytes[index] = byte } else { bytes.truncate(index) }
+  _ = problem_in(icon_in, bytes.utf8_lossy())
+}
 
 test "the frame is the viewBox, or else the width and the height" {
   box = each("-1.5 2 30 4", " -1.5,2 , 30,4 ", "-15e-1+2\n30.\t4")
@@ -39,12 +79,125 @@ test "a frame that's missing, empty or misspelled is refused" {
     .starts_with("1:1: bad `viewBox`")
 }
 
+// Paths and groups
+
 test "paths come in order, each from (0, 0), without their bare moves" {
   expect drawn_by("<path d='m1 1h2v2zm0 0'/><g><g><path d='m5 5z m1 1h1 M9 9'/></g><path/></g>")
     == outlines_in("M1 1h2v2z M6 6h1")
   expect drawn_by("<path d='m1 1&#10;h2\nv2a1 1 0 000 0z M4 4a1 1 0 000 0'><title/></path>")
     == outlines_in("M1 1h2v2z")
 }
+
+test "bad path data is refused, with its place" {
+  (data, reason) = each(
+    ("M1 1h", "6: expected a number"),
+    ("L1 1", "1: a path must start with M"),
+    ("M1 1h2 # v2", "8: expected a path command"),
+    ("M1 1h2z icon b 24", "9: expected a path command"),
+  )
+
+  expect problem_in(icon_in, file_of("<path d='{data}'/>"))
+    == "2:1: bad path data at character {reason}"
+}
+
+test "properties come from the groups around a path, and end with them" {
+  body = "<g fill='none'><path d='M0 0h9v9z'/><g stroke='red'>"
+    + "<path style='fill:red' stroke='none' d='M1 1h2v2z'/></g></g><path d='M2 2h2v2z'/>"
+  expect drawn_by(body) == outlines_in("M1 1h2v2z M2 2h2v2z")
+  expect icon_in(file_with("viewBox='0 0 9 9' display='none'", triangle)).outlines.is_empty()
+}
+
+test "groups may be nested to any depth" {
+  expect drawn_by("<g>".repeat(2000) + triangle + "</g>".repeat(2000)) == outlines_in("M1 1h2v2z")
+}
+
+// Lost paint
+
+fn lost_by(body: Str) -> List<Paint> { icon_in(file_of(body)).lost }
+
+test "opacity and even-odd fill are lost once each, in that order, and the paths are kept" {
+  body = triangle.replace("<path", "<path fill-rule='evenodd'").repeat(2)
+    + "<g {each("opacity", "fill-opacity")}='.5'>{triangle}{triangle}</g>"
+  expect lost_by(body) == [:opacity, :even_odd]
+  expect drawn_by(body) == drawn_by(triangle.repeat(4))
+  expect lost_by("<g opacity='.5'><path opacity='1' d='M1 1h2v2z'/></g>") == [:opacity]
+}
+
+test "nothing is lost by what no written path has" {
+  body = each(
+    "<g fill-opacity='.5' fill-rule='evenodd'><path fill-opacity='1' fill-rule='nonzero'/></g>",
+    "<g opacity='.5' fill-rule='evenodd'><path fill='none'/><path display='none'/></g>",
+    "<path stroke-opacity='.5' clip-rule='evenodd' fill='#0008'/>",
+  )
+
+  expect lost_by(body + triangle).is_empty()
+}
+
+// What's refused
+
+test "any other element is refused" {
+  name = each("circle", "line", "use", "text", "image", "a", "switch", "svg", "clipPath", "Path")
+  expect problem_in(icon_in, file_of("<g><{name} fill='none'/></g>"))
+    == "2:4: a `{name}` element here isn't supported"
+  expect problem_in(icon_in, file_of("<path>{triangle}</path>"))
+    == "2:7: a `path` element here isn't supported"
+}
+
+test "a rect that shows is refused, even if only by its stroke" {
+  paint = each(
+    "",
+    "fill='#0000'",
+    "fill-opacity='.001'",
+    "{no_fill()} stroke='red' stroke-width='0' stroke-opacity='0'",
+    "fill='none' marker-mid='url(#a)'",
+  )
+
+  expect problem_in(icon_in, file_of("<rect {paint}/>"))
+    == "2:1: a `rect` element here isn't supported"
+}
+
+test "an effect is refused on a path, a group or the root, unless it's none" {
+  key = each("transform", "clip-path", "mask", "filter")
+  setting = each("{key}='url(#a)'", "style='{key}:url(#a)'")
+  reason = "the property `{key}` isn't supported"
+  expect problem_in(icon_in, file_of(each("<path {setting}/>", "<g {setting}/>")))
+    == "2:1: {reason}"
+  expect problem_in(icon_in, file_with("viewBox='0 0 9 9' {setting}", "")) == "1:1: {reason}"
+  expect problem_in(icon_in, file_of("<path {setting.replace("url(#a)", "none")}/>")) == "none"
+}
+
+test "a path that draws more than its fill is refused, even if it has none" {
+  fill = each("fill='red'", no_fill())
+  key = each("stroke", "marker-start", "marker-mid", "marker-end")
+  expect problem_in(icon_in, file_of("<g {key}='url(#a)'>\n<path {fill}/></g>"))
+    == "3:1: the property `{key}` isn't supported"
+  expect problem_in(icon_in, file_of(`<path style='d:path("M0 0h9v9z")'/>`))
+    == "2:1: the property `d` isn't supported"
+}
+
+test "other ways to restyle the drawing are refused" {
+  expect problem_in(icon_in, "<?xml-stylesheet href='a.css'?>\n<!-- a -->\n{file_of("")}")
+    == "3:1: a linked stylesheet isn't supported"
+  expect problem_in(
+    icon_in,
+    "<!DOCTYPE svg [<!ATTLIST path d CDATA 'M0 0h9v9z'>]>\n{file_of("<path/>")}",
+  ) == "1:16: a DOCTYPE that declares attributes isn't supported"
+
+  name = each("style", "link")
+  expect problem_in(icon_in, file_of("<{name} xmlns='{html_namespace}'/>"))
+    == "2:1: a `{name}` element isn't supported"
+}
+
+test "an animation is refused anywhere" (wrappers: Wrappers, shape: Shape) {
+  name = each("animate", "animateColor", "animateMotion", "animateTransform", "set")
+  around = wrappers.filter(wrapper => wrapper is not :moved)
+  body =
+    wrapped(around, "<{shape} {each("opacity='0'", "visibility='hidden'")}>\n<{name}/></{shape}>")
+  expect problem_in(icon_in, file_of(body)) == "3:1: a `{name}` element isn't supported"
+  expect problem_in(icon_in, file_of(body.replace("<{name}", "<ed:{name}"))) == "none"
+}
+
+// What's skipped or invisible
 
 test "what's skipped may have anything in it but a stylesheet, an animation or a filter" {
   (start, end) = each(
@@ -73,40 +226,29 @@ test "what's skipped may have anything in it but a stylesheet, an animation or a
     == "3:1: a `style` element isn't supported"
 }
 
-test "properties come from the groups around a path, and end with them" {
-  body = "<g fill='none'><path d='M0 0h9v9z'/><g stroke='red'>"
-    + "<path style='fill:red' stroke='none' d='M1 1h2v2z'/></g></g><path d='M2 2h2v2z'/>"
-  expect drawn_by(body) == outlines_in("M1 1h2v2z M2 2h2v2z")
-  expect icon_in(file_with("viewBox='0 0 9 9' display='none'", triangle)).outlines.is_empty()
-}
-
-fn lost_by(body: Str) -> List<Paint> { icon_in(file_of(body)).lost }
-
-test "opacity and even-odd fill are lost once each, in that order, and the paths are kept" {
-  body = triangle.replace("<path", "<path fill-rule='evenodd'").repeat(2)
-    + "<g {each("opacity", "fill-opacity")}='.5'>{triangle}{triangle}</g>"
-  expect lost_by(body) == [:opacity, :even_odd]
-  expect drawn_by(body) == drawn_by(triangle.repeat(4))
-  expect lost_by("<g opacity='.5'><path opacity='1' d='M1 1h2v2z'/></g>") == [:opacity]
-}
-
-test "nothing is lost by what no written path has" {
-  body = each(
-    "<g fill-opacity='.5' fill-rule='evenodd'><path fill-opacity='1' fill-rule='nonzero'/></g>",
-    "<g opacity='.5' fill-rule='evenodd'><path fill='none'/><path display='none'/></g>",
-    "<path stroke-opacity='.5' clip-rule='evenodd' fill='#0008'/>",
-  )
-
-  expect lost_by(body + triangle).is_empty()
-}
-
 test "nothing undoes an opacity of 0 around it" {
   solid = "<path opacity='1' fill-rule='evenodd' d='M0 0v9h9z'/>"
   expect icon_in(file_of("<g opacity='0'>{solid}</g>{triangle}")) == icon_in(file_of(triangle))
   expect icon_in(file_with("viewBox='0 0 24 24' opacity='0'", solid)) == icon_in(file_of(""))
 }
 
-const visible_triangle = "<path visibility='visible' d='M1 1h2v2z'/>"
+fn no_fill() -> Text {
+  each("fill='none'", "fill='transparent'", "fill-opacity='0'", "style='fill-opacity:-1%'")
+}
+
+test "a path or a rect with no fill is skipped, unless it undoes its group's" {
+  (shape, unfilled) = (each("path d='M0 0v9h9z'", "rect width='9' height='9'"), no_fill())
+  body = each("<{shape} {unfilled}/>", "<g {unfilled} fill-rule='evenodd'><{shape}/></g>")
+  expect icon_in(file_of(body + triangle)) == icon_in(file_of(triangle))
+
+  refilled = "fill='red' fill-opacity='1'"
+  expect icon_in(file_of("<g {unfilled}><path {refilled} d='M1 1h2v2z'/></g>"))
+    == icon_in(file_of(triangle))
+  expect problem_in(icon_in, file_of("<g {unfilled}>\n<rect {refilled}/></g>"))
+    == "3:1: a `rect` element here isn't supported"
+}
+
+// Hidden elements
 
 test "what's set visible in a hidden group is written, with the group's other properties" {
   draft = "<path fill-rule='evenodd' d='M0 0v9h9z'/><circle/><g transform='scale(2)'><path/></g>"
@@ -183,127 +325,64 @@ test "a hidden use or foreignObject is refused if what it draws could show" {
     == "2:1: a `{name}` element here isn't supported"
 }
 
-fn no_fill() -> Text {
-  each("fill='none'", "fill='transparent'", "fill-opacity='0'", "style='fill-opacity:-1%'")
-}
+// Filters on invisible parts
 
-test "a path or a rect with no fill is skipped, unless it undoes its group's" {
-  (shape, unfilled) = (each("path d='M0 0v9h9z'", "rect width='9' height='9'"), no_fill())
-  body = each("<{shape} {unfilled}/>", "<g {unfilled} fill-rule='evenodd'><{shape}/></g>")
-  expect icon_in(file_of(body + triangle)) == icon_in(file_of(triangle))
-
-  refilled = "fill='red' fill-opacity='1'"
-  expect icon_in(file_of("<g {unfilled}><path {refilled} d='M1 1h2v2z'/></g>"))
-    == icon_in(file_of(triangle))
-  expect problem_in(icon_in, file_of("<g {unfilled}>\n<rect {refilled}/></g>"))
-    == "3:1: a `rect` element here isn't supported"
-}
-
-test "a rect that shows is refused, even if only by its stroke" {
-  paint = each(
-    "",
-    "fill='#0000'",
-    "fill-opacity='.001'",
-    "{no_fill()} stroke='red' stroke-width='0' stroke-opacity='0'",
-    "fill='none' marker-mid='url(#a)'",
+// A filter can paint where there's no fill and nothing is visible.
+fn filtered_part() -> Text {
+  (name, paint) = each(
+    ("path", each("", "fill='none'", "visibility='hidden'")),
+    ("rect", "fill-opacity='0'"),
+    (each("circle", "g"), "visibility='collapse'"),
+    ("g", "visibility='visible'"),
   )
 
-  expect problem_in(icon_in, file_of("<rect {paint}/>"))
-    == "2:1: a `rect` element here isn't supported"
+  "<{name} {paint} {each("filter='url(#f)'", "style='filter:blur(1px)'")}/>"
 }
 
-test "any other element is refused" {
-  name = each("circle", "line", "use", "text", "image", "a", "switch", "svg", "clipPath", "Path")
-  expect problem_in(icon_in, file_of("<g><{name} fill='none'/></g>"))
-    == "2:4: a `{name}` element here isn't supported"
-  expect problem_in(icon_in, file_of("<path>{triangle}</path>"))
-    == "2:7: a `path` element here isn't supported"
+test "a filter is refused wherever it could paint, and nowhere else" (wrappers: Wrappers) {
+  around = wrappers.filter(wrapper => wrapper is not :moved)
+  body = wrapped(around, filtered_part())
+  if is_left_out(around) {
+    expect drawn_by(body + triangle) == outlines_in("M1 1h2v2z")
+  } else {
+    expect problem_in(icon_in, file_of(body)).ends_with("isn't supported")
+  }
 }
 
-test "an effect is refused on a path, a group or the root, unless it's none" {
-  key = each("transform", "clip-path", "mask", "filter")
-  setting = each("{key}='url(#a)'", "style='{key}:url(#a)'")
-  reason = "the property `{key}` isn't supported"
-  expect problem_in(icon_in, file_of(each("<path {setting}/>", "<g {setting}/>")))
-    == "2:1: {reason}"
-  expect problem_in(icon_in, file_with("viewBox='0 0 9 9' {setting}", "")) == "1:1: {reason}"
-  expect problem_in(icon_in, file_of("<path {setting.replace("url(#a)", "none")}/>")) == "none"
+test "so is a hidden use that draws a filter" (wrappers: Wrappers) {
+  around = wrappers.filter(wrapper => wrapper is not :visible)
+  used = wrapped(around, "<rect fill='none' filter='url(#f)'/>")
+  body = "<use visibility='hidden' href='#{each("a", "chain")}'/>"
+    + "<defs opacity='0'><use id='chain' href='#a'/><g id='a'>{used}</g></defs>"
+  expect problem_in(icon_in, file_of(body))
+    == if is_left_out(around) { "none" } else { "2:1: a `use` element here isn't supported" }
 }
 
-test "a path that draws more than its fill is refused, even if it has none" {
-  fill = each("fill='red'", no_fill())
-  key = each("stroke", "marker-start", "marker-mid", "marker-end")
-  expect problem_in(icon_in, file_of("<g {key}='url(#a)'>\n<path {fill}/></g>"))
-    == "3:1: the property `{key}` isn't supported"
-  expect problem_in(icon_in, file_of(`<path style='d:path("M0 0h9v9z")'/>`))
-    == "2:1: the property `d` isn't supported"
-}
-
-test "bad path data is refused, with its place" {
-  (data, reason) = each(
-    ("M1 1h", "6: expected a number"),
-    ("L1 1", "1: a path must start with M"),
-    ("M1 1h2 # v2", "8: expected a path command"),
-    ("M1 1h2z icon b 24", "9: expected a path command"),
-  )
-
-  expect problem_in(icon_in, file_of("<path d='{data}'/>"))
-    == "2:1: bad path data at character {reason}"
-}
-
-test "bad XML is refused, even where it's skipped or after the drawing" {
-  whole = file_of(triangle)
-  text = each(
-    "",
-    whole[..whole.size - 1],
-    whole + whole,
-    file_of("<defs><g></defs></g>"),
-    file_of("<path d='M0 0' d='M1 1'/>"),
-    file_of("<title>&nbsp;</title>"),
-    "<!DOCTYPE svg [<!ENTITY shape \"{triangle}\">]>{file_of("&shape;")}",
-  )
-
-  expect problem_in(icon_in, text).contains(": bad XML: ")
-}
-
-test "the root is SVG's under any prefix, or has no namespace" {
-  prolog =
-    "<?xml version='1.0'?>\n<!-- a -->\n<!DOCTYPE svg PUBLIC '-//W3C//DTD SVG 1.1//EN' 'a'>\n"
-  text = each(
-    prolog + file_of(triangle),
-    "<svg viewBox='0 0 24 24'>{triangle}</svg>",
-    "<s:svg xmlns:s='{svg_namespace}' viewBox='0 0 24 24'><s:path d='M1 1h2v2z'/><rect/></s:svg>",
-  )
-
-  expect icon_in(text).outlines == outlines_in("M1 1h2v2z")
-  expect problem_in(icon_in, each("<html/>", "<svg xmlns='urn:other' viewBox='0 0 9 9'/>"))
-    == "1:1: expected an `svg` element"
-}
-
-test "other ways to restyle the drawing are refused" {
-  expect problem_in(icon_in, "<?xml-stylesheet href='a.css'?>\n<!-- a -->\n{file_of("")}")
-    == "3:1: a linked stylesheet isn't supported"
+test "a filter is refused on a hidden root, inside an invisible shape and in unread content" {
+  reason = "the property `filter` isn't supported"
   expect problem_in(
     icon_in,
-    "<!DOCTYPE svg [<!ATTLIST path d CDATA 'M0 0h9v9z'>]>\n{file_of("<path/>")}",
-  ) == "1:16: a DOCTYPE that declares attributes isn't supported"
+    file_with("viewBox='0 0 9 9' visibility='hidden' filter='url(#f)'", ""),
+  ) == "1:1: {reason}"
+  expect problem_in(icon_in, file_of("<rect fill='none'>\n<path filter='url(#f)'/></rect>"))
+    == "3:1: {reason}"
 
-  name = each("style", "link")
-  expect problem_in(icon_in, file_of("<{name} xmlns='{html_namespace}'/>"))
-    == "2:1: a `{name}` element isn't supported"
+  (name, rest) = each(
+    ("use", "href='#a'/><symbol id='a' display='none'><path filter='url(#f)'/></symbol>"),
+    ("foreignObject", "><p xmlns='{html_namespace}' style='filter:url(#f)'/></foreignObject>"),
+  )
+
+  expect problem_in(icon_in, file_of("<{name} visibility='hidden' {rest}"))
+    == "2:1: a `{name}` element here isn't supported"
 }
 
-test "groups may be nested to any depth" {
-  expect drawn_by("<g>".repeat(2000) + triangle + "</g>".repeat(2000)) == outlines_in("M1 1h2v2z")
+test "an invisible part is still left out if its filter is none, or it hides that itself" {
+  rest = each("filter='none'", "filter='url(#f)' {each("opacity='0'", "display='none'")}")
+  part = each("<rect fill='none' {rest}/>", "<g visibility='hidden' {rest}/>")
+  expect drawn_by(part + triangle) == outlines_in("M1 1h2v2z")
 }
 
-test "a damaged file is read or refused" (position: u8, new_byte: u8?) {
-  body = "<!-- é --><g style='fill:red;opacity:5%'><path d='M1 1a1 2 3 014 5z'/></g>&amp;"
-  var bytes = file_with("width='9px' height='9'", body).into_bytes()
-  index = Int(position) % bytes.size
-  if new_byte is some(byte) { bytes[index] = byte } else { bytes.truncate(index) }
-  _ = problem_in(icon_in, bytes.utf8_lossy())
-}
+// A plain model of what a file draws
 
 table Wrapper | start: Str                 | end: Str {
   group       | "<g>"                      | "</g>"
@@ -322,6 +401,14 @@ table Wrapper | start: Str                 | end: Str {
   moved       | "<g transform='scale(2)'>" | "</g>"
   undisplayed | "<g display='none'>"       | "</g>"
   defs        | "<defs>"                   | "</defs>"
+}
+
+type Wrappers = List<Wrapper> where it.size <= 4
+
+fn wrapped(around: [Wrapper], inside: Str) -> Text {
+  around.map(wrapper => wrapper.start).join("")
+    + inside
+    + around.reversed().map(wrapper => wrapper.end).join("")
 }
 
 type Shape = path | rect | circle
@@ -396,12 +483,6 @@ test "a file with any three nested groups agrees with the model" {
 
 data Layer { around: List<Wrapper>, shape: Shape, is_set_visible: Bool, is_clockwise: Bool }
 
-fn wrapped(around: [Wrapper], inside: Str) -> Text {
-  around.map(wrapper => wrapper.start).join("")
-    + inside
-    + around.reversed().map(wrapper => wrapper.end).join("")
-}
-
 // Returns the icon, or else why it's refused.
 fn outcome_of(body: Str) -> Text {
   icon = icon_in(file_of(body)) catch e { return e.message }
@@ -427,70 +508,4 @@ test "a file is the same icon with its invisible parts as with them deleted" (la
       deleted.add(left)
     }
   }
-}
-
-// A filter can paint where there's no fill and nothing is visible.
-fn filtered_part() -> Text {
-  (name, paint) = each(
-    ("path", each("", "fill='none'", "visibility='hidden'")),
-    ("rect", "fill-opacity='0'"),
-    (each("circle", "g"), "visibility='collapse'"),
-    ("g", "visibility='visible'"),
-  )
-
-  "<{name} {paint} {each("filter='url(#f)'", "style='filter:blur(1px)'")}/>"
-}
-
-type Wrappers = List<Wrapper> where it.size <= 4
-
-test "a filter is refused wherever it could paint, and nowhere else" (wrappers: Wrappers) {
-  around = wrappers.filter(wrapper => wrapper is not :moved)
-  body = wrapped(around, filtered_part())
-  if is_left_out(around) {
-    expect drawn_by(body + triangle) == outlines_in("M1 1h2v2z")
-  } else {
-    expect problem_in(icon_in, file_of(body)).ends_with("isn't supported")
-  }
-}
-
-test "so is a hidden use that draws a filter" (wrappers: Wrappers) {
-  around = wrappers.filter(wrapper => wrapper is not :visible)
-  used = wrapped(around, "<rect fill='none' filter='url(#f)'/>")
-  body = "<use visibility='hidden' href='#{each("a", "chain")}'/>"
-    + "<defs opacity='0'><use id='chain' href='#a'/><g id='a'>{used}</g></defs>"
-  expect problem_in(icon_in, file_of(body))
-    == if is_left_out(around) { "none" } else { "2:1: a `use` element here isn't supported" }
-}
-
-test "a filter is refused on a hidden root, inside an invisible shape and in unread content" {
-  reason = "the property `filter` isn't supported"
-  expect problem_in(
-    icon_in,
-    file_with("viewBox='0 0 9 9' visibility='hidden' filter='url(#f)'", ""),
-  ) == "1:1: {reason}"
-  expect problem_in(icon_in, file_of("<rect fill='none'>\n<path filter='url(#f)'/></rect>"))
-    == "3:1: {reason}"
-
-  (name, rest) = each(
-    ("use", "href='#a'/><symbol id='a' display='none'><path filter='url(#f)'/></symbol>"),
-    ("foreignObject", "><p xmlns='{html_namespace}' style='filter:url(#f)'/></foreignObject>"),
-  )
-
-  expect problem_in(icon_in, file_of("<{name} visibility='hidden' {rest}"))
-    == "2:1: a `{name}` element here isn't supported"
-}
-
-test "an invisible part is still left out if its filter is none, or it hides that itself" {
-  rest = each("filter='none'", "filter='url(#f)' {each("opacity='0'", "display='none'")}")
-  part = each("<rect fill='none' {rest}/>", "<g visibility='hidden' {rest}/>")
-  expect drawn_by(part + triangle) == outlines_in("M1 1h2v2z")
-}
-
-test "an animation is refused anywhere" (wrappers: Wrappers, shape: Shape) {
-  name = each("animate", "animateColor", "animateMotion", "animateTransform", "set")
-  around = wrappers.filter(wrapper => wrapper is not :moved)
-  body =
-    wrapped(around, "<{shape} {each("opacity='0'", "visibility='hidden'")}>\n<{name}/></{shape}>")
-  expect problem_in(icon_in, file_of(body)) == "3:1: a `{name}` element isn't supported"
-  expect problem_in(icon_in, file_of(body.replace("<{name}", "<ed:{name}"))) == "none"
 }
