@@ -24,7 +24,7 @@ test "a quarter circle is one curve, with its points rounded to 9 places" {
     == [at(10 * unit, 5_522_847_498), at(5_522_847_498, 10 * unit), at(0, 10 * unit)]
 }
 
-test "another curve is added just past each 95 degrees" {
+test "an arc gains a curve just past each 95 degrees" {
   (degrees, count) = each(
     (0.001, 1),
     (94.999, 1),

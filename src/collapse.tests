@@ -6,7 +6,7 @@ fn hole(left: Int, right: Int) -> Outline {
   polygon([(left, 0), (left, 4), (right, 4), (right, 0)])
 }
 
-test "each way for one outline to collapse" {
+test "one outline collapses to a point, to a line or to no area" {
   expect of_outlines([polygon([(3, 3)]), polygon([(3, 3), (3, 3)])]) == [:point, :point]
   expect of_outlines([box(2, 2), outline([:quadratic], [(0, 0), (4, 2), (2, 1)])]) == [:line, :line]
   expect of_outlines([polygon([(0, 0), (0, 5), (5, 5), (2, 5), (0, 5)])]) == [:no_area]
@@ -18,7 +18,7 @@ test "a hole that fills its outline cancels it, even with others between them" {
   expect of_outlines([box(0, 4), hole(0, 4), hole(0, 4)]) == [none, :cancels(0), none]
 }
 
-test "so do several holes together" {
+test "several holes that together fill their outline cancel it" {
   expect of_outlines([box(7, 9), box(0, 4), hole(0, 1), hole(1, 4)])
     == [none, none, none, :cancels_from(1)]
 }

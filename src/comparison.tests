@@ -31,7 +31,7 @@ test "the right points under another name or on another grid are refused" {
   expect compare(corner(), bytes) fails Mismatch.new_differs
 }
 
-test "the old writer is checked too" {
+test "an old encoding that doesn't decode to the snapped points is refused" {
   Legacy.encode.answer_next(bytes_of("08 0000"))
   expect compare(corner(), bytes_of("08 0000  48 04  50 04")) fails Mismatch.old_differs
 }

@@ -20,7 +20,7 @@ test "an outline that's gone is reported once, without its details" {
   expect lost_from("M1 1V9H9V8.8H1.2V1z") == ["outline 1 collapses to nothing: it encloses no area"]
 }
 
-test "a thin ring, and a thin frame with two panes" {
+test "a thin ring, and a thin frame with two panes, are reported as canceling out" {
   expect lost_from("M1 1H9V9H1z M1.2 1.2V8.8H8.8V1.2z")
     == ["outline 2 collapses to nothing: it and outline 1 cancel out"]
   expect lost_from("M1 1H9V9H1z M1.2 1.2V8.8H4.9V1.2z M5.1 1.2V8.8H8.8V1.2z").first()

@@ -40,7 +40,7 @@ test "an outline that goes back the way it came measures 0" (sketch: Sketch<Poin
 }
 
 // Multiples of 8 keep a cubic's halves on the grid.
-test "nor does one that comes back along the same curve in two halves" (xs: [i8; 4], ys: [i8; 4]) {
+test "a curve that comes back along itself in two halves measures 0" (xs: [i8; 4], ys: [i8; 4]) {
   (x, y) = (there_and_back_in_halves(xs), there_and_back_in_halves(ys))
   shape = outline([:cubic, :cubic, :cubic], List.filled_by(10, i => (x[i], y[i])))
   expect of_outline(shape) == 0

@@ -5,7 +5,7 @@ fn area_under(edge: [(Int, Int)]) -> i128 {
 }
 
 // An arch fills 2/3 of its box if it's a parabola, and 3/5 of its controls' box if it's this cubic.
-test "known areas, wherever they are" (x: i32, y: i32) {
+test "a parabola and a cubic arch have their known areas, wherever they are" (x: i32, y: i32) {
   parabola: List<(Int, Int)> = [(6, 0), (3, 8), (0, 0)].map(((a, b)) => (a + Int(x), b + Int(y)))
   arch: List<(Int, Int)> =
     [(5, 0), (5, 4), (0, 4), (0, 0)].map(((a, b)) => (a + Int(x), b + Int(y)))

@@ -33,7 +33,7 @@ test "an icon that would gain too many corners is refused by name" with scenario
 
 // SVG files
 
-test "a filled rect that shows is still refused" with scenarios {
+test "a filled rect that shows is refused" with scenarios {
   with_tool(() => {
     write_svg(
       "clear.svg",
@@ -113,7 +113,7 @@ test "every source with a mistake has its line, whichever step finds it" with sc
   })
 }
 
-test "each SVG file with a mistake has its line too" with scenarios {
+test "every SVG file with a mistake has its line" with scenarios {
   with_tool(() => {
     path = "<path d='M2 2h4v4z'/>"
     write_svg("good.svg", path)

@@ -25,7 +25,7 @@ test "any length reads back" (length: Length) {
   expect length_of("{sign}{length.abs() / unit}.{(length.abs() % unit).zero_pad(9)}") == length
 }
 
-test "absolute commands" {
+test "absolute commands give their own points" {
   points = [(1, 2), (3, 4), (5, 6), (7, 8), (9, 10), (11, 12), (13, 14)]
   expect outlines_of("M1 2 L3 4 Q5 6 7 8 C9 10 11 12 13 14 Z") == [
     Outline {

@@ -37,7 +37,7 @@ test "one finding in any icon withholds the all-clear" {
   expect not report_on("icon a 24 {a} icon b 24 {b} icon c 24 {c}").contains("Nothing collapsed")
 }
 
-test "a source with no icons has a report too" {
+test "a source with no icons has a report" {
   expect report_on("") == """
     icon        old bytes  new bytes  saved
     whole file          6          6     0%

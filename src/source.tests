@@ -58,7 +58,7 @@ test "an SVG file's icon has the file's name, without folder or ending" {
   }
 }
 
-test "any other source is text" {
+test "a source whose name doesn't end in .svg is text" {
   expect names_in(each("svg", "a.SVG", "a.svg.txt", "a.svg/b"), "icon c 24") == ["c"]
 }
 

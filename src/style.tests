@@ -88,7 +88,7 @@ test "CSS's keywords give the parent's value or the initial one" {
 
 // Opacities
 
-test "zero may be spelled any way, and less than zero counts as zero" {
+test "an opacity of zero may be spelled any way, and less than zero counts as zero" {
   zero = each("0", "0.0", ".00", "0%", "-0", "+0", "00E5", " 0e-1% ", "-1", "-1e-999", "-5%")
   expect given([], [("opacity", zero)]) == [:translucent, :clear]
   expect given([], [("fill-opacity", zero)]) == [:translucent_fill, :clear_fill]
@@ -139,12 +139,12 @@ test "a valid value that's damaged counts as not written" (junk: List<Junk>) {
   expect is_ignored(key, value + junk.map(part => Text(part.text)).join("")) == not junk.is_empty()
 }
 
-test "so does a word that belongs to no property, or to another" {
+test "a word that's no value of the property counts as not written" {
   word = each("null", "undefined", "NaN", "false", "auto", "[object Object]", "'none'", "(a)")
   expect is_ignored(each("display", "fill", "visibility", "fill-rule", "opacity"), word)
 }
 
-test "and so does a near miss" {
+test "a fill or display that's nearly valid counts as not written" {
   (key, value) = each(
     ("fill", each("block", "fff", "0", "redd", "red blue", "none red", "rgb (1,2,3)", "#ggg")),
     ("fill", each("rgb(1,2,3) red", "rgb(1,2,3)a", "url(#a) null", "url(#a) red red", "1(a)")),
@@ -161,7 +161,7 @@ test "a hex color has 3, 4, 6 or 8 digits" (digits: List<u8>) {
 }
 
 // Ignoring one of these would leave out a shape that SVG draws.
-test "every kind of valid value undoes none" {
+test "every kind of valid fill or display undoes `none`" {
   (key, value) = each(
     ("fill", each("aliceblue", "YellowGreen", "grey", "context-fill", "context-stroke", "#AbCd")),
     ("fill", each("Canvas", "ButtonText", "AccentColor", "ThreeDFace", "WindowText")),
@@ -176,10 +176,12 @@ test "every kind of valid value undoes none" {
   expect given([:unfilled], [(key, value)]).has(:unfilled) == (key != "fill")
 }
 
-test "none may have a comment or an escape" {
+test "a fill or display of `none` may have a comment or an escape" {
   value = each("/* a */ none", `\4e\00006f n\65`, `\none`)
   expect given([], [("fill", value), ("display", value)]) == [:undisplayed, :unfilled]
   expect is_ignored("fill", each(`red\9`, `red\`, `rgb\(1)`, `\110000`, "/* red */"))
 }
 
-test "any value is read" (value: Text) { _ = given([], [("fill", value), ("display", value)]) }
+test "any text is read as a fill or a display" (value: Text) {
+  _ = given([], [("fill", value), ("display", value)])
+}

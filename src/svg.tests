@@ -135,7 +135,7 @@ test "nothing is lost by what no written path has" {
 
 // What's refused
 
-test "any other element is refused" {
+test "an element that isn't a group or a path is refused, and so is a path in a path" {
   name = each("circle", "line", "use", "text", "image", "a", "switch", "svg", "clipPath", "Path")
   expect problem_in(icon_in, file_of("<g><{name} fill='none'/></g>"))
     == "2:4: a `{name}` element here isn't supported"
@@ -175,7 +175,7 @@ test "a path that draws more than its fill is refused, even if it has none" {
     == "2:1: the property `d` isn't supported"
 }
 
-test "other ways to restyle the drawing are refused" {
+test "a linked stylesheet, HTML's styles and a DOCTYPE's attribute defaults are refused" {
   expect problem_in(icon_in, "<?xml-stylesheet href='a.css'?>\n<!-- a -->\n{file_of("")}")
     == "3:1: a linked stylesheet isn't supported"
   expect problem_in(
@@ -226,7 +226,7 @@ test "what's skipped may have anything in it but a stylesheet, an animation or a
     == "3:1: a `style` element isn't supported"
 }
 
-test "nothing undoes an opacity of 0 around it" {
+test "nothing inside an element with an opacity of 0 shows" {
   solid = "<path opacity='1' fill-rule='evenodd' d='M0 0v9h9z'/>"
   expect icon_in(file_of("<g opacity='0'>{solid}</g>{triangle}")) == icon_in(file_of(triangle))
   expect icon_in(file_with("viewBox='0 0 24 24' opacity='0'", solid)) == icon_in(file_of(""))
@@ -349,7 +349,7 @@ test "a filter is refused wherever it could paint, and nowhere else" (wrappers: 
   }
 }
 
-test "so is a hidden use that draws a filter" (wrappers: Wrappers) {
+test "a hidden use is refused just if a filter that it draws could paint" (wrappers: Wrappers) {
   around = wrappers.filter(wrapper => wrapper is not :visible)
   used = wrapped(around, "<rect fill='none' filter='url(#f)'/>")
   body = "<use visibility='hidden' href='#{each("a", "chain")}'/>"

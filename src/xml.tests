@@ -134,7 +134,7 @@ test "a name has only the characters that XML allows, and text has any" (code: C
   try_in_names(code)
 }
 
-test "that holds at both ends of every range" {
+test "a name's characters are right at both ends of every range that XML allows" {
   for bound in letter_bounds + mark_bounds {
     try_in_names(bound - 1)
     try_in_names(bound)
