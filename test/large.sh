@@ -2,6 +2,7 @@
 # Writes a large set and one very long icon, and checks that the pack's listing gives the same pack.
 # Then it tries the most corners that an icon may gain, and a very long name.
 set -eu
+. "$(dirname "$0")/helpers.sh"
 
 awk 'function n() { return sprintf("%.3f", 24 * rand()) }
   function p() { return n() " " n() }
@@ -43,15 +44,9 @@ chain 50001 > in
 "$PROGRAM" write in --out pack > report
 test "$("$PROGRAM" show pack | tr -cd L | wc -c)" -eq $((2 * 50001 + 100000))
 
-expect_refusal() {
-  code=0
-  "$PROGRAM" write in --out pack > report 2> err || code=$?
-  test "$code" -eq 1
-  grep -q "$1: .* over 100,000 corners" err
-}
-
 chain 50002 > in
-expect_refusal chain
+expect_exit 1 "$PROGRAM" write in --out pack
+expect_text err 'chain: keeping its shared edges shut takes over 100,000 corners'
 
 # Lines that all overlap would gain 90 billion corners, which mustn't be made before they're counted.
 awk 'BEGIN {
@@ -60,7 +55,8 @@ awk 'BEGIN {
     print "M" 20 * i "e-6", 7 * i "e-6L" 20 * (1000000 - i) "e-6", 7 * (1000000 - i) "e-6V0z"
   }
 }' > in
-expect_refusal fan
+expect_exit 1 "$PROGRAM" write in --out pack
+expect_text err 'fan: keeping its shared edges shut takes over 100,000 corners'
 
 # One name of 20 KB among 20,000 doesn't widen their rows.
 awk 'BEGIN {

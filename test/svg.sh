@@ -1,6 +1,7 @@
 #!/bin/sh
 # Writes thousands of SVG files at once, and then single files that are very long, deep or wide.
 set -eu
+. "$(dirname "$0")/helpers.sh"
 
 start='<svg xmlns="http://www.w3.org/2000/svg" viewBox="0 0 24 24"'
 
@@ -17,9 +18,7 @@ test "$(grep -c '^disc' report)" -eq 5000
 test "$(tail -n 1 report)" = 'Nothing collapsed.'
 
 # Given twice, each file's name is taken the second time.
-code=0
-"$PROGRAM" write art/*.svg art/*.svg --out other 2> err || code=$?
-test "$code" -eq 1
+expect_exit 1 "$PROGRAM" write art/*.svg art/*.svg --out other
 test "$(wc -l < err)" -eq 5000
 test ! -e other
 
@@ -73,7 +72,5 @@ test "$("$PROGRAM" show pack | tail -n +2)" = 'M20 20 L60 20 L60 60 Z'
 # With something visible at the chain's far end, its first use is refused.
 sed 's|<g id="u200000"/>|<defs><path id="u200000" visibility="visible"/></defs>|
   s| transform="scale(2)"||' hidden.svg > shown.svg
-code=0
-"$PROGRAM" write shown.svg --out other 2> err || code=$?
-test "$code" -eq 1
-grep -q 'shown.svg:2:4: a `use` element' err
+expect_exit 1 "$PROGRAM" write shown.svg --out other
+expect_text err 'shown.svg:2:4: a `use` element'
