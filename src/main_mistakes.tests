@@ -18,16 +18,34 @@ test "a mistake in the source leaves the earlier pack alone" with scenarios {
   })
 }
 
+// Its lines all overlap, so it would gain just over 100,000 corners.
+fn fan() -> Text {
+  paths =
+    List.filled_by(317, i => "M{2 * i}e-2 {1000 + 7 * i}e-3L{2000 - 2 * i}e-2 {8000 - 7 * i}e-3V0z")
+
+  "icon fan 24\n{paths.join("\n")}"
+}
+
+const too_many_corners = "in: fan: keeping its shared edges shut takes over 100,000 corners"
+
 test "an icon that would gain too many corners is refused by name" with scenarios {
-  fan = List.filled_by(
-    317,
-    i => "M{2 * i}e-2 {1000 + 7 * i}e-3L{2000 - 2 * i}e-2 {8000 - 7 * i}e-3V0z",
-  )
   with_tool(() => {
-    write_file("in", "{stairs}icon fan 24\n{fan.join("\n")}")
-    expect run_command("write in -o out")
-      == refusal(1, "in: fan: keeping its shared edges shut takes over 100,000 corners")
+    write_file("in", "{stairs}{fan()}")
+    expect run_command("write in -o out") == refusal(1, too_many_corners)
     expect read_file("out") == earlier
+  })
+}
+
+test "a mistake in reading is named before too many corners, and those before a point out of range"
+    with scenarios {
+  (far, cut) = ("icon far 24 M0 0H9000V9z\n", "icon cut 24 M0 0L1 z\n")
+  with_tool(() => {
+    write_file("in", far + cut)
+    expect run_command("write in -o out") == refusal(1, "in:2:20: expected a number")
+    write_file("in", "{fan()}\n{cut}")
+    expect run_command("write in -o out") == refusal(1, "in:319:20: expected a number")
+    write_file("in", far + fan())
+    expect run_command("write in -o out") == refusal(1, too_many_corners)
   })
 }
 
@@ -47,6 +65,15 @@ test "a filled rect that shows is refused" with scenarios {
     expect run_command("write clear.svg tile.svg --out icons.pack")
       == refusal(1, "tile.svg:1:62: a `rect` element here isn't supported")
     expect read_file_bytes("icons.pack") is none
+  })
+}
+
+test "a hidden layer's transform is refused if a path in it shows" with scenarios {
+  with_tool(() => {
+    shown = "<path visibility='visible' d='M2 2h4v4z'/>"
+    write_svg("layer.svg", "\n<g visibility='hidden' transform='scale(2)'>\n{shown}</g>")
+    expect run_command("write layer.svg --out out")
+      == refusal(1, "layer.svg:2:1: the property `transform` isn't supported")
   })
 }
 

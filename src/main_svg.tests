@@ -354,6 +354,54 @@ test "lost paint alone withholds the all-clear" with scenarios {
   })
 }
 
+test "a hidden layer's opacity has a line, but white, stretching and a var() have none"
+    with scenarios {
+  with_tool(() => {
+    write_svg(
+      "layers.svg",
+      """
+        <defs><script>show()</script><path id='spare' d='M0 0h9v9z'/></defs>
+        <g visibility='hidden' opacity='.5'>
+          <path d='M0 0v24h24V0z'/>
+          <use href='#spare'/>
+          <path visibility='visible' d='M2 2h4v4z'/>
+        </g>
+        """,
+    )
+
+    write_svg(
+      "banner.svg",
+      """
+        <path fill='#fff' d='M0 0h24v12H0z'/>
+        <path style='opacity:var(--faint,.4)' d='M2 14h4v3H2z'/>
+        """,
+      "width='24' height='24' preserveAspectRatio='none'",
+      view_box: "0 0 24 12",
+    )
+
+    stdout = """
+      icon        old bytes  new bytes  saved
+      layers             17         15    11%
+      banner             40         28    30%
+      whole file         64         50    21%
+
+      layers: opacity is lost
+
+      """
+    expect run_command("write layers.svg banner.svg --out out") == CommandResult { stdout }
+
+    listed = """
+      icon layers 240
+      M20 20 L60 20 L60 60 Z
+      icon banner 240
+      M0 60 L240 60 L240 180 L0 180 Z
+      M20 200 L60 200 L60 230 L20 230 Z
+
+      """
+    expect run_command("show out") == CommandResult { stdout: listed }
+  })
+}
+
 test "a hole that overlapping paths leave is reported" with scenarios {
   with_tool(() => {
     squares = "<path d='M2 2h10v10H2zM14 2v8h8V2z'/>"

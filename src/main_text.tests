@@ -112,3 +112,61 @@ test "what collapses on a coarse grid is reported, and still written" with scena
     expect run_command("write in -o out").stdout.ends_with("\nNothing collapsed.\n")
   })
 }
+
+test "each kind of lost detail has its line, and is written as it snaps" with scenarios {
+  with_tool(() => {
+    icons = """
+      icon ring 24 M3 3H15V15H3z M3.3 3.3V14.7H14.7V3.3z
+      icon shallow 24 M2 4Q6 3.7 14 4V12z
+      icon kink 24 M2 4L6 3.7L14 4V12z
+      icon slit 24 M0 0H24V24H0z M2 2L12 5.4L7.6 3.6z
+      icon wall 24 M2 2H20V20H2z M2.4 6V15H12V6z
+      icon pair 24 M1 2H2.4V5H1z M4.2 2H5.6V5H4.2z
+      icon ties 24 M1.5 2.5H10.5V7.5z
+      """
+    write_file("in", icons)
+    stdout = """
+      icon        old bytes  new bytes  saved
+      ring               30         22    26%
+      shallow            20         19     5%
+      kink               18         14    22%
+      slit               27         23    14%
+      wall               30         24    20%
+      pair               30         24    20%
+      ties               15         13    13%
+      whole file        176        145    17%
+
+      ring: outline 2 collapses to nothing: it and outline 1 cancel out
+      shallow: outline 1: the curve from (2, 4) to (14, 4) goes flat
+      kink: outline 1: the corner at (6, 3.7) goes flat
+      slit: outline 2: it turns inside out, which may fill in a hole
+      wall: outline 2: the edge from (2.4, 6) to (2.4, 15) lands on the edge from (2, 20) to (2, 2) of outline 1
+      pair: the whole icon: left and right no longer match, as its middle is between grid lines
+
+      """
+    expect run_command("write in -o out -g 24") == CommandResult { stdout }
+
+    listed = """
+      icon ring 24
+      M3 3 L15 3 L15 15 L3 15 Z
+      M3 3 L3 15 L15 15 L15 3 Z
+      icon shallow 24
+      M2 4 Q6 4 14 4 L14 12 Z
+      icon kink 24
+      M2 4 L6 4 L14 4 L14 12 Z
+      icon slit 24
+      M0 0 L24 0 L24 24 L0 24 Z
+      M2 2 L12 5 L8 4 Z
+      icon wall 24
+      M2 2 L20 2 L20 20 L2 20 Z
+      M2 6 L2 15 L12 15 L12 6 Z
+      icon pair 24
+      M1 2 L2 2 L2 5 L1 5 Z
+      M4 2 L6 2 L6 5 L4 5 Z
+      icon ties 24
+      M2 2 L10 2 L10 8 Z
+
+      """
+    expect run_command("show out") == CommandResult { stdout: listed }
+  })
+}

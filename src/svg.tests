@@ -136,7 +136,11 @@ test "nothing is lost by what no written path has" {
 // What's refused
 
 test "an element that isn't a group or a path is refused, and so is a path in a path" {
-  name = each("circle", "line", "use", "text", "image", "a", "switch", "svg", "clipPath", "Path")
+  name = each(
+    each("circle", "line", "use", "text", "image", "a", "switch", "svg", "clipPath", "Path"),
+    "script",
+  )
+
   expect problem_in(icon_in, file_of("<g><{name} fill='none'/></g>"))
     == "2:4: a `{name}` element here isn't supported"
   expect problem_in(icon_in, file_of("<path>{triangle}</path>"))
@@ -220,7 +224,8 @@ test "what's skipped may have anything in it but a stylesheet, an animation or a
     ("<rect fill-opacity='0' transform='scale(2)' clip-path='url(#a)'>", "</rect>"),
   )
 
-  inside = "<circle/><g><path display='inline' fill='red' stroke='red' d='?'/></g><ed:style/>"
+  inside =
+    "<circle/><script/><g><path display='inline' fill='red' stroke='red' d='?'/></g><ed:style/>"
   expect drawn_by("{start}{inside}{end}{triangle}") == outlines_in("M1 1h2v2z")
   expect problem_in(icon_in, file_of("{start}<g>\n<style xmlns='{svg_namespace}'/></g>{end}"))
     == "3:1: a `style` element isn't supported"
