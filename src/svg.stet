@@ -2,15 +2,13 @@
 
 import scan
 import ./design { Frame, Icon, Length, Outline, Paint, Width }
+import ./element_kinds { svg_namespace }
 import ./holes
 import ./path_data
 import ./style { Property }
 import ./unhiding
 import ./winding
 import ./xml { Element }
-
-const svg_namespace = "http://www.w3.org/2000/svg"
-const html_namespace = "http://www.w3.org/1999/xhtml"
 
 // The first of these two lists would change a shape. The second would draw more than a path's fill.
 const effects: List<Property> = [
@@ -25,27 +23,6 @@ const effects: List<Property> = [
 ]
 
 const additions: List<Property> = [:stroke, :start_marker, :middle_marker, :end_marker]
-
-const animations: List<Text> = [
-  "animate", "animateColor", "animateMotion", "animateTransform", "set",
-]
-
-// Nothing that's inside one of these is drawn where it stands.
-const leaves: List<Text> = [
-  "path",
-  "rect",
-  "circle",
-  "ellipse",
-  "line",
-  "polyline",
-  "polygon",
-  "image",
-  "clipPath",
-  "mask",
-  "marker",
-  "pattern",
-  "symbol",
-]
 
 // What's wrong with the element at `offset`, or else with the one that's being read.
 type Refusal { reason: Text, offset: Size? = none }
@@ -124,16 +101,6 @@ type Drawing {
   lost: Set<Paint> = Set(),
 }
 
-fn Drawing.is_svg(self, element: Element) -> Bool {
-  element.namespace.value == svg_namespace or element.namespace.value == @namespace
-}
-
-// A stylesheet or an animation could show or fill what's skipped here.
-fn Drawing.is_refused_anywhere(self, element: Element) -> Bool {
-  if element.namespace.value == html_namespace { return element.name is "style" | "link" }
-  @is_svg(element) and (element.name == "style" or animations.has(element.name))
-}
-
 // Returns why this element can't be written, if it shows.
 fn refusal_of(element: Element, properties: [Property], is_allowed: Bool) -> Refusal? {
   (name, offset) = (element.name, element.offset)
@@ -157,12 +124,13 @@ fn has_no_paint(properties: [Property]) -> Bool {
 // Takes in an element that's inside all those that are open.
 fn Drawing.enter(edit self, element: Element) -> Open {
   name = element.name
-  if @is_refused_anywhere(element) { fail unsupported("a `{name}` element") }
-  if not @is_svg(element) or unhiding.is_never_drawn(element) { return :skipped }
+  kind = element_kinds.kind_of(element, @namespace)
+  if kind is :restyling { fail unsupported("a `{name}` element") }
+  if kind is :never_drawn { return :skipped }
 
   (inherited, is_allowed) = match @open.last() {
     none => (List<Property>(), true)
-    some(:group(properties) | :hidden(properties, _)) => (copy properties, name is "g" | "path")
+    some(:group(properties) | :hidden(properties, _)) => (copy properties, kind is :group | :path)
     some(:path(properties) | :invisible(properties)) => (copy properties, false)
     some(:skipped) => return :skipped
   }
@@ -170,12 +138,12 @@ fn Drawing.enter(edit self, element: Element) -> Open {
   properties = style.of_element(inherited, key => copy element.attributes.get(key))
   if style.hides_everything(properties) { return :skipped }
 
-  is_hidden = properties.has(:hidden)
-    and not (unhiding.has_unread_content(element) and @may_show.has(element.offset))
-  is_held_back = is_hidden or (name == "g" and @open.last() is some(:hidden(_, _)))
+  is_hidden =
+    properties.has(:hidden) and not (kind.content is :unread and @may_show.has(element.offset))
+  is_held_back = is_hidden or (kind is :group and @open.last() is some(:hidden(_, _)))
   is_invisible = @open.last() is some(:invisible(_))
-    or (name is "path" | "rect" and has_no_paint(properties))
-    or (is_hidden and leaves.has(name))
+    or (kind is :path | :rect and has_no_paint(properties))
+    or (is_hidden and kind.content is :nothing)
 
   // A filter can paint even where there's nothing to be seen.
   if properties.has(:filter) and (is_invisible or is_held_back) {
@@ -191,7 +159,7 @@ fn Drawing.enter(edit self, element: Element) -> Open {
 
   if is_held_back { return :hidden(properties, refusal) }
   if refusal is some(found) { fail copy found.value }
-  if name != "path" { return :group(properties) }
+  if kind is not :path { return :group(properties) }
 
   @paths.push(outlines_of(element.attributes.get("d") else ""))
   if properties.has(:translucent) or properties.has(:translucent_fill) { @lost.add(:opacity) }

@@ -1,4 +1,5 @@
 import ./design { unit }
+import ./element_kinds { html_namespace }
 import ./samples { outlines_in, problem_in }
 
 fn file_with(attributes: Str, body: Str) -> Text {

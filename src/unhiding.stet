@@ -1,20 +1,15 @@
 // A hidden `use` or `foreignObject` still draws any of its content that's set visible or has a
-// filter. That content isn't read, so this only finds where there could be some.
+// filter. That content isn't read, so this only finds where there could be some. It looks into
+// every namespace, since a `foreignObject` draws HTML, and so goes by elements' names alone.
 
+import ./element_kinds { Kind, kind_named }
 import ./style { Property }
 import ./xml { Element }
 
-pub fn has_unread_content(element: Element) -> Bool { element.name is "use" | "foreignObject" }
-
-// Nothing that's inside it is drawn where it stands.
-pub fn is_never_drawn(element: Element) -> Bool {
-  element.name is "title" | "desc" | "metadata" | "defs"
-}
-
 // A `use` draws a `symbol` whatever its `display` is.
-fn hides_filters(element: Element, properties: [Property]) -> Bool {
-  if element.name == "symbol" { return properties.has(:clear) }
-  is_never_drawn(element) or style.hides_everything(properties)
+fn hides_filters(kind: Kind, properties: [Property]) -> Bool {
+  if kind is :symbol { return properties.has(:clear) }
+  kind is :never_drawn or style.hides_everything(properties)
 }
 
 // These hold indexes of elements. `users` has those that refer to each id.
@@ -37,7 +32,7 @@ fn Links.spread(self, elements: [Element], take first: List<Size>, stops: Set<Si
 // Returns the offsets of the elements that have or refer to one that's set visible, that's in
 // another file, or whose filter could paint. It's empty if no element has unread content.
 pub fn may_show(elements: [Element]) -> Set<Size> {
-  if not elements.any(has_unread_content) { return Set() }
+  if not elements.any(element => kind_named(element.name).content is :unread) { return Set() }
 
   var links = Links {}, around = List<Size>()
   var shown = List<Size>(), filtered = List<Size>(), hiding = Set<Size>()
@@ -45,11 +40,12 @@ pub fn may_show(elements: [Element]) -> Set<Size> {
     around.truncate(element.depth)
     links.parents.push(around.last())
     around.push(i)
+    kind = kind_named(element.name)
     properties = style.of_element([:hidden], key => copy element.attributes.get(key))
     if not properties.has(:hidden) { shown.push(i) }
     if properties.has(:filter) { filtered.push(i) }
-    if hides_filters(element, properties) { hiding.add(i) }
-    if element.name != "use" { continue }
+    if hides_filters(kind, properties) { hiding.add(i) }
+    if kind is not :use { continue }
 
     for key, value in element.attributes {
       if key != "href" and not key.ends_with(":href") { continue }
