@@ -2,7 +2,7 @@
 
 import scan
 import ./design { Frame, Icon, Length, Outline, Paint, Width }
-import ./element_kinds { svg_namespace }
+import ./element_kinds { Kind, svg_namespace }
 import ./holes
 import ./path_data
 import ./style { Property }
@@ -28,6 +28,10 @@ const additions: List<Property> = [:stroke, :start_marker, :middle_marker, :end_
 type Refusal { reason: Text, offset: Size? = none }
 
 fn unsupported(what: Str) -> Refusal { Refusal { reason: "{what} isn't supported" } }
+
+fn unsupported_property(property: Property) -> Refusal {
+  unsupported("the property `{property.key}`")
+}
 
 // Reads a whole attribute as this many numbers.
 fn lengths(name: Str, value: Str, count: Size) -> List<Length> {
@@ -81,39 +85,20 @@ fn outlines_of(data: Str) -> List<Outline> {
   }
 }
 
-// An element whose end tag is still to come. A hidden one, or a group in that, may yet have a shape
-// that's set visible. So the outermost refusal among them is held back until one shows.
-// Nothing in an invisible one can show, but it may still be refused for a filter.
-type Open =
-  | group(List<Property>)
-  | hidden(List<Property>, Frozen<Refusal>?)
-  | path(List<Property>)
-  | invisible(List<Property>)
-  | skipped
+// How much of an element can be seen, as far as it and those around it tell.
+type Presence =
+  | inert    // Nothing on it or in it can paint, not even a filter.
+  | blank    // No shape on it or in it can show, but a filter could still paint.
+  | pending  // It's invisible, unless something in it turns out to be drawn.
+  | drawn
 
-// `namespace` is the root's, which is SVG's or none. `may_show` is what unhiding.may_show found.
-type Drawing {
-  namespace: Text,
-  frame: Frame,
-  may_show: Set<Size>,
-  open: List<Open> = [],
-  paths: List<List<Outline>> = [],
-  lost: Set<Paint> = Set(),
-}
-
-// Returns why this element can't be written, if it shows.
-fn refusal_of(element: Element, properties: [Property], is_allowed: Bool) -> Refusal? {
-  (name, offset) = (element.name, element.offset)
-  if not is_allowed {
-    return Refusal { ..unsupported("a `{name}` element here"), offset }
-  }
-
-  found = try properties.first_where(property => {
-    effects.has(property)
-      or (name == "path" and (additions.has(property) or property is :path_in_style))
-  })
-
-  Refusal { ..unsupported("the property `{found.key}`"), offset }
+// What's known of an element once it's been entered. `obstacle` is why it couldn't be written if it
+// showed. In a pending element, that's passed down until something is drawn, or the element ends.
+type Node {
+  kind: Kind,
+  presence: Presence,
+  properties: List<Property> = [],
+  obstacle: Frozen<Refusal>? = none,
 }
 
 fn has_no_paint(properties: [Property]) -> Bool {
@@ -121,50 +106,57 @@ fn has_no_paint(properties: [Property]) -> Bool {
     and not properties.any(property => additions.has(property))
 }
 
-// Takes in an element that's inside all those that are open.
-fn Drawing.enter(edit self, element: Element) -> Open {
-  name = element.name
-  kind = element_kinds.kind_of(element, @namespace)
-  if kind is :restyling { fail unsupported("a `{name}` element") }
-  if kind is :never_drawn { return :skipped }
+// `may_show` says whether any of its unread content could show.
+fn presence_of(kind: Kind, properties: [Property], around: Presence, may_show: Bool) -> Presence {
+  if style.hides_everything(properties) { return :inert }
+  if around is :blank or (kind is :path | :rect and has_no_paint(properties)) { return :blank }
 
-  (inherited, is_allowed) = match @open.last() {
-    none => (List<Property>(), true)
-    some(:group(properties) | :hidden(properties, _)) => (copy properties, kind is :group | :path)
-    some(:path(properties) | :invisible(properties)) => (copy properties, false)
-    some(:skipped) => return :skipped
+  // A group that's set visible has nothing of its own to show.
+  if not properties.has(:hidden) {
+    return if kind is :group { around } else { :drawn }
   }
 
-  properties = style.of_element(inherited, key => copy element.attributes.get(key))
-  if style.hides_everything(properties) { return :skipped }
+  match kind.content {
+    :nothing => :blank
+    :children => :pending
+    :unread => if may_show { :drawn } else { :pending }
+  }
+}
 
-  is_hidden =
-    properties.has(:hidden) and not (kind.content is :unread and @may_show.has(element.offset))
-  is_held_back = is_hidden or (kind is :group and @open.last() is some(:hidden(_, _)))
-  is_invisible = @open.last() is some(:invisible(_))
-    or (kind is :path | :rect and has_no_paint(properties))
-    or (is_hidden and kind.content is :nothing)
-
-  // A filter can paint even where there's nothing to be seen.
-  if properties.has(:filter) and (is_invisible or is_held_back) {
-    fail unsupported("the property `filter`")
+// Returns why the element itself couldn't be written, inside a parent of this kind.
+fn obstacle_of(element: Element, kind: Kind, properties: [Property], parent: Kind) -> Refusal? {
+  is_allowed = element.depth == 0 or (kind is :group | :path and parent is not :path)
+  if not is_allowed {
+    return Refusal { ..unsupported("a `{element.name}` element here"), offset: element.offset }
   }
 
-  if is_invisible { return :invisible(properties) }
+  found = try properties.first_where(property => {
+    effects.has(property)
+      or (kind is :path and (additions.has(property) or property is :path_in_style))
+  })
 
-  refusal: Frozen<Refusal>? = match @open.last() {
-    some(:hidden(_, some(held))) => copy held
-    else => refusal_of(element, properties, is_allowed).map(found => Frozen.of(found))
+  Refusal { ..unsupported_property(found), offset: element.offset }
+}
+
+// Returns why the file is refused on reaching this element, whose name is given.
+fn Node.refusal(self, name: Str) -> Refusal? {
+  if @kind is :restyling { return unsupported("a `{name}` element") }
+  match @presence {
+    :inert => none
+    :blank | :pending => if @properties.has(:filter) { unsupported_property(:filter) } else { none }
+    :drawn => @obstacle.map(found => copy found.value)
   }
+}
 
-  if is_held_back { return :hidden(properties, refusal) }
-  if refusal is some(found) { fail copy found.value }
-  if kind is not :path { return :group(properties) }
-
-  @paths.push(outlines_of(element.attributes.get("d") else ""))
-  if properties.has(:translucent) or properties.has(:translucent_fill) { @lost.add(:opacity) }
-  if properties.has(:even_odd) { @lost.add(:even_odd) }
-  :path(properties)
+// `namespace` is the root's, which is SVG's or none. `may_show` is what unhiding.may_show found.
+// `open` has a node for the file itself, and then one for each element that hasn't ended.
+type Drawing {
+  namespace: Text,
+  frame: Frame,
+  may_show: Set<Size>,
+  open: List<Node> = [Node { kind: :other, presence: :drawn }],
+  paths: List<List<Outline>> = [],
+  lost: Set<Paint> = Set(),
 }
 
 fn Drawing.new(document: xml.Document) -> Drawing {
@@ -178,6 +170,34 @@ fn Drawing.new(document: xml.Document) -> Drawing {
   Drawing { namespace: root.namespace.value, frame: frame_of(root), may_show }
 }
 
+fn Drawing.node_for(self, element: Element, parent: Node) -> Node {
+  kind = element_kinds.kind_of(element, @namespace)
+  if parent.presence is :inert or kind is :never_drawn { return Node { kind, presence: :inert } }
+
+  properties = style.of_element(parent.properties, key => copy element.attributes.get(key))
+  presence = presence_of(kind, properties, parent.presence, @may_show.has(element.offset))
+  if presence is :inert | :blank { return Node { kind, presence, properties } }
+
+  obstacle = parent.obstacle
+    else obstacle_of(element, kind, properties, parent.kind).map(found => Frozen.of(found))
+  Node { kind, presence, properties, obstacle }
+}
+
+fn Drawing.add_path(edit self, element: Element, properties: [Property]) {
+  @paths.push(outlines_of(element.attributes.get("d") else ""))
+  if properties.has(:translucent) or properties.has(:translucent_fill) { @lost.add(:opacity) }
+  if properties.has(:even_odd) { @lost.add(:even_odd) }
+}
+
+// Takes in the file's next element.
+fn Drawing.enter(edit self, element: Element) {
+  @open.truncate(element.depth + 1)
+  node = @node_for(element, @open[element.depth])
+  if node.refusal(element.name) is some(refusal) { fail refusal }
+  if node.kind is :path and node.presence is :drawn { @add_path(element, node.properties) }
+  @open.push(node)
+}
+
 pub fn read_icon(name: Str, text: Str) -> Icon {
   document = xml.parse(text)
   var drawing = Drawing.new(document) catch e {
@@ -185,12 +205,9 @@ pub fn read_icon(name: Str, text: Str) -> Icon {
   }
 
   for element in document.elements {
-    drawing.open.truncate(element.depth)
-    entered = drawing.enter(element) catch e {
+    drawing.enter(element) catch e {
       fail scan.new(text).error_at(e.offset else element.offset, e.reason)
     }
-
-    drawing.open.push(entered)
   }
 
   paths = winding.aligned(drawing.paths)
