@@ -21,16 +21,9 @@ fn lines_of(outline: Outline) -> List<Line?> {
   }
 
   points = outline.points
-  var lines = List<Line?>(), at = 0
-  for i, kind in outline.kinds {
-    invariant lines.size == i and at == rules.start_of(outline, i)
-
-    lines.push(if kind is :line { Line { from: points[at], to: points[at + 1] } } else { none })
-    at += kind.point_count
-  }
-
-  lines.push(Line { from: points[at], to: points[0] })
-  lines
+  pack.edges(outline.kinds).map(edge => {
+    if edge.kind is :line { Line { from: points[edge.from], to: points[edge.to] } } else { none }
+  })
 }
 
 // Horizontal and vertical lines stay so on the grid, and so never need a corner.

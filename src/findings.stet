@@ -4,7 +4,7 @@ import ./collapse { Collapse }
 import ./design { Paint, Point }
 import ./geometry { Mirror, Place, is_flat }
 import ./overlaps { Stretch }
-import ./pack
+import ./pack { Edge }
 
 // Outlines are named by their indexes, and points by where the designer put them.
 pub data EdgeName { outline: Size, from: Point, to: Point }
@@ -20,8 +20,20 @@ pub type Finding =
   | edges_part(EdgeName, other: EdgeName)
   | uneven(outline: Size?, Mirror)  // With no outline, it's about the whole icon.
 
-// An outline before and after snapping. The two have the same segments.
-data Versions { index: Size, before: read design.Outline, after: read pack.Outline }
+// An outline before and after snapping. The two have the same segments. `edges` leaves out the
+// lines that had no length in the design.
+data Versions {
+  index: Size,
+  before: read design.Outline,
+  after: read pack.Outline,
+  edges: List<Edge>,
+}
+
+fn Versions.new(index: Size, before: design.Outline, after: pack.Outline) -> Versions {
+  var edges = pack.edges(before.kinds)
+  edges.retain(edge => edge.kind is not :line or before.points[edge.from] != before.points[edge.to])
+  Versions { index, before, after, edges }
+}
 
 fn Versions.designed(self, at: [Size]) -> List<Place> {
   geometry.designed(at.map(i => @before.points[i]))
@@ -31,12 +43,20 @@ fn Versions.snapped(self, at: [Size]) -> List<Place> {
   geometry.snapped(at.map(i => @after.points[i]))
 }
 
-fn Versions.has_flattened(self, at: [Size]) -> Bool {
-  is_flat(@snapped(at)) and not is_flat(@designed(at))
+fn Versions.designed_edge(self, edge: Edge) -> List<Place> {
+  geometry.designed(edge.points_in(@before.points))
+}
+
+fn Versions.snapped_edge(self, edge: Edge) -> List<Place> {
+  geometry.snapped(edge.points_in(@after.points))
+}
+
+fn has_flattened(designed: [Place], snapped: [Place]) -> Bool {
+  is_flat(snapped) and not is_flat(designed)
 }
 
 // The points that the outline passes through, which leaves out the control points.
-fn Versions.anchors(self) -> List<Size> { [0] + pack.spans(@after.kinds).map(span => span.last) }
+fn Versions.anchors(self) -> List<Size> { pack.edges(@after.kinds).map(edge => edge.from) }
 
 // Each anchor that lands on a different one is listed once, however many outlines share it.
 fn add_merged(edit found: List<Finding>, outlines: [Versions]) {
@@ -55,28 +75,11 @@ fn add_merged(edit found: List<Finding>, outlines: [Versions]) {
   }
 }
 
-data Edge { from: Size, to: Size, is_line: Bool }
-
-// Where its ends and control points are among the outline's points.
-fn Edge.indexes(self) -> List<Size> {
-  if @is_line { [@from, @to] } else { List.filled_by(@to - @from + 1, i => @from + i) }
-}
-
-// The edges all the way round, without lines that had no length in the design.
-fn Versions.edges(self) -> List<Edge> {
-  points = @before.points
-  drawn = pack.spans(@before.kinds).map(span => {
-    Edge { from: span.first, to: span.last, is_line: span.last == span.first + 1 }
-  })
-
-  closing = Edge { from: points.size - 1, to: 0, is_line: true }
-  (drawn + [closing]).filter(edge => not edge.is_line or points[edge.from] != points[edge.to])
-}
-
 fn add_flat_curves(edit found: List<Finding>, outline: Versions) {
   points = outline.before.points
-  for edge in outline.edges() {
-    if outline.has_flattened(edge.indexes()) {
+  for edge in outline.edges {
+    if edge.kind is :line { continue }
+    if has_flattened(outline.designed_edge(edge), outline.snapped_edge(edge)) {
       found.push(:flat_curve(outline.index, points[edge.from], points[edge.to]))
     }
   }
@@ -84,14 +87,15 @@ fn add_flat_curves(edit found: List<Finding>, outline: Versions) {
 
 // A corner that has landed on its neighbor is left to add_merged.
 fn add_flat_corners(edit found: List<Finding>, outline: Versions) {
-  edges = outline.edges()
+  edges = outline.edges
   points = outline.after.points
   for i, arriving in edges {
     leaving = edges[(i + 1) % edges.size]
-    if not arriving.is_line or not leaving.is_line { continue }
+    if arriving.kind is not :line or leaving.kind is not :line { continue }
     (from, corner, to) = (arriving.from, arriving.to, leaving.to)
     is_apart = points[from] != points[corner] and points[corner] != points[to]
-    if is_apart and outline.has_flattened([from, corner, to]) {
+    at = [from, corner, to]
+    if is_apart and has_flattened(outline.designed(at), outline.snapped(at)) {
       found.push(:flat_corner(outline.index, outline.before.points[corner]))
     }
   }
@@ -99,12 +103,8 @@ fn add_flat_corners(edit found: List<Finding>, outline: Versions) {
 
 // By the nonzero rule, a hole that comes to wind the other way is filled in.
 fn Versions.is_inside_out(self) -> Bool {
-  var before: i128 = 0, after: i128 = 0
-  for edge in @edges() {
-    before += geometry.swept_area(@designed(edge.indexes()))
-    after += geometry.swept_area(@snapped(edge.indexes()))
-  }
-
+  before = geometry.net_area(@before.kinds, geometry.designed(@before.points))
+  after = geometry.net_area(@after.kinds, geometry.snapped(@after.points))
   before.sign() * after.sign() < 0
 }
 
@@ -114,10 +114,9 @@ fn add_changed_overlaps(edit found: List<Finding>, outlines: [Versions]) {
   var names = List<EdgeName>(), before = List<Stretch>(), after = List<Stretch>()
   for outline in outlines {
     points = outline.before.points
-    for edge in outline.edges() {
-      at = edge.indexes()
-      designed = overlaps.stretch(outline.designed(at)) else continue
-      snapped = overlaps.stretch(outline.snapped(at)) else continue
+    for edge in outline.edges {
+      designed = overlaps.stretch(outline.designed_edge(edge)) else continue
+      snapped = overlaps.stretch(outline.snapped_edge(edge)) else continue
       names.push(EdgeName { outline: outline.index, from: points[edge.from], to: points[edge.to] })
       before.push(designed)
       after.push(snapped)
@@ -190,7 +189,7 @@ pub fn of_icon(before: design.Icon, after: pack.Icon) -> List<Finding> {
     if outcome is some(how) {
       collapsed.push(:collapsed(index, how))
     } else {
-      visible.push(Versions { index, before: before.outlines[index], after: after.outlines[index] })
+      visible.push(Versions(index, before.outlines[index], after.outlines[index]))
     }
   }
 

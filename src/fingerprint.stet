@@ -82,8 +82,8 @@ fn of_line(from: Point, to: Point) -> Fingerprint {
 }
 
 // A straight curve may double back, but it fills what a line between its ends does.
-fn of_segment(points: [Point]) -> Fingerprint {
-  if geometry.is_flat(geometry.snapped(points)) {
+fn of_edge(points: [Point]) -> Fingerprint {
+  if points.size == 2 or geometry.is_flat(geometry.snapped(points)) {
     of_line(points[0], points[points.size - 1])
   } else {
     of_curve(points)
@@ -91,8 +91,5 @@ fn of_segment(points: [Point]) -> Fingerprint {
 }
 
 pub fn of_outline(outline: Outline) -> Fingerprint {
-  points = outline.points
-  var total = of_line(points[points.size - 1], points[0])
-  for span in pack.spans(outline.kinds) { total += of_segment(points[span.first..span.last + 1]) }
-  total
+  pack.edges(outline.kinds).sum(edge => of_edge(edge.points_in(outline.points)))
 }

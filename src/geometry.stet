@@ -103,9 +103,8 @@ pub fn Mirror.pairs_up(self, places: [Place], images: [Size]) -> Bool {
 
 fn cross(a: Place, b: Place) -> i128 { i128(a.x) * b.y - i128(a.y) * b.x }
 
-// Returns 60 times the area that an edge sweeps, as seen from (0, 0). Summed round an outline,
-// that's above 0 if it winds clockwise on the screen, and below if it winds the other way.
-pub fn swept_area(edge: [Place]) -> i128 {
+// Returns 60 times the area that an edge sweeps, as seen from (0, 0).
+fn swept_area(edge: [Place]) -> i128 {
   match edge {
     [a, b] => 30 * cross(a, b)
     [a, b, c] => 20 * (cross(a, b) + cross(b, c)) + 10 * cross(a, c)
@@ -115,4 +114,10 @@ pub fn swept_area(edge: [Place]) -> i128 {
     }
     else => panic("an edge has two to four points")
   }
+}
+
+// Returns 60 times the net area of the outline with these segments and places. That's above 0 if it
+// winds clockwise on the screen, and below if it winds the other way.
+pub fn net_area(kinds: [pack.Kind], places: [Place]) -> i128 {
+  pack.edges(kinds).sum(edge => swept_area(edge.points_in(places)))
 }

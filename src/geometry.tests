@@ -1,7 +1,9 @@
 // The area of a shape that's one edge and a line back to its start.
 fn area_under(edge: [(Int, Int)]) -> i128 {
-  places = edge.map(((x, y)) => Place { x, y })
-  (swept_area(places) + swept_area([places[places.size - 1], places[0]])) / 60
+  kind = pack.Kind.all.first_where(kind => kind.point_count == edge.size - 1)
+    else panic("an edge has two to four points")
+
+  net_area([kind], edge.map(((x, y)) => Place { x, y })) / 60
 }
 
 // An arch fills 2/3 of its box if it's a parabola, and 3/5 of its controls' box if it's this cubic.

@@ -74,43 +74,40 @@ fn add_curve(edit found: List<Crossing>, path: Size, a: Place, b: Place, c: Plac
   add_curve(edit found, path, middle, bcd, cd, d)
 }
 
-// A segment or a closing line of this path. It crosses no row outside `first_row..end_row`.
-data Edge { path: Size, points: List<Point>, first_row: Int, end_row: Int }
+// An edge of this path, with its points. It crosses no row outside `first_row..end_row`.
+data Border { path: Size, points: List<Point>, first_row: Int, end_row: Int }
 
-fn Edge.new(path: Size, points: [Point], frame: Frame) -> Edge {
+fn Border.new(path: Size, take points: List<Point>, frame: Frame) -> Border {
   rows = points.map(point => depth_of(point, frame).ceil_div(2 * frame.side()))
   first_row = rows.min() else panic("an edge has points")
   end_row = rows.max() else panic("an edge has points")
-  Edge { path, points: copy points, first_row, end_row }
+  Border { path, points, first_row, end_row }
 }
 
-fn edges_of(paths: [List<Outline>], frame: Frame) -> List<Edge> {
-  var edges = List<Edge>()
+fn borders_of(paths: [List<Outline>], frame: Frame) -> List<Border> {
+  var borders = List<Border>()
   for path, outlines in paths {
     for outline in outlines {
-      points = outline.points
-      for span in pack.spans(outline.kinds) {
-        edges.push(Edge(path, points[span.first..span.last + 1], frame))
+      for edge in pack.edges(outline.kinds) {
+        borders.push(Border(path, edge.points_in(outline.points), frame))
       }
-
-      edges.push(Edge(path, [points[points.size - 1], points[0]], frame))
     }
   }
 
-  edges
+  borders
 }
 
 // In order from left to right.
-fn crossings_of(edges: [Edge], frame: Frame, row: Int) -> List<Crossing> {
+fn crossings_of(borders: [Border], frame: Frame, row: Int) -> List<Crossing> {
   var found = List<Crossing>()
-  for edge in edges {
-    if not (edge.first_row <= row < edge.end_row) { continue }
-    match edge.points.map(point => place_of(point, frame, row)) {
-      [a, b] => add_line(edit found, edge.path, a, b)
+  for border in borders {
+    if not (border.first_row <= row < border.end_row) { continue }
+    match border.points.map(point => place_of(point, frame, row)) {
+      [a, b] => add_line(edit found, border.path, a, b)
       [a, b, c] => {
-        add_curve(edit found, edge.path, a, b.toward(a, 1.0 / 3.0), b.toward(c, 1.0 / 3.0), c)
+        add_curve(edit found, border.path, a, b.toward(a, 1.0 / 3.0), b.toward(c, 1.0 / 3.0), c)
       }
-      [a, b, c, d] => add_curve(edit found, edge.path, a, b, c, d)
+      [a, b, c, d] => add_curve(edit found, border.path, a, b, c, d)
       else => panic("an edge has two to four points")
     }
   }
@@ -141,8 +138,8 @@ fn length_in_holes(crossings: [Crossing], path_count: Size) -> F64 {
 // The paths are as they'll be written, with any reversing done.
 pub fn are_left_by(paths: [List<Outline>], frame: Frame) -> Bool {
   if paths.size < 2 { return false }
-  edges = edges_of(paths, frame)
+  borders = borders_of(paths, frame)
   any row in 1..bands {
-    length_in_holes(crossings_of(edges, frame, row), paths.size) >= least_length
+    length_in_holes(crossings_of(borders, frame, row), paths.size) >= least_length
   }
 }

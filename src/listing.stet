@@ -12,10 +12,8 @@ fn points_text(points: [Point]) -> Text { points.map(point => "{point.x} {point.
 
 fn path_text(outline: Outline) -> Text {
   var path = "M{points_text(outline.points[..1])}"
-  for i, span in pack.spans(outline.kinds) {
-    path.add(
-      " {command(outline.kinds[i])}{points_text(outline.points[span.first + 1..span.last + 1])}"
-    )
+  for edge in pack.edges(outline.kinds)[..outline.kinds.size] {
+    path.add(" {command(edge.kind)}{points_text(outline.points[edge.from + 1..edge.to + 1])}")
   }
 
   path + " Z"

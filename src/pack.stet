@@ -24,15 +24,23 @@ pub data Outline { kinds: List<Kind>, points: List<Point> }
 pub data Icon { name: Text, outlines: List<Outline> }
 pub data Pack { grid: Grid, icons: List<Icon> }
 
-// Where a segment's start and end are among its outline's points.
-pub data Span { first: Size, last: Size }
+// A segment or a closing line, by the indexes of its ends among its outline's points.
+pub data Edge { kind: Kind, from: Size, to: Size }
 
-pub fn spans(kinds: [Kind]) -> List<Span> {
-  var found = List<Span>(), first = 0
+// The edges all the way round an outline: each of its segments, and then its closing line.
+pub fn edges(kinds: [Kind]) -> List<Edge> {
+  var found = List<Edge>(), from = 0
+  found.reserve(kinds.size + 1)
   for kind in kinds {
-    found.push(Span { first, last: first + kind.point_count })
-    first += kind.point_count
+    found.push(Edge { kind, from, to: from + kind.point_count })
+    from += kind.point_count
   }
 
+  found.push(Edge { kind: :line, from, to: 0 })
   found
+}
+
+// Picks its start, its control points and its end from its outline's points.
+pub fn Edge.points_in<P: Copy>(self, points: [P]) -> List<P> {
+  if @kind is :line { [points[@from], points[@to]] } else { copy points[@from..@to + 1] }
 }

@@ -3,13 +3,9 @@
 
 import ./design { Outline }
 import ./geometry
-import ./pack
 
 fn net_area(outline: Outline) -> i128 {
-  places = geometry.designed(outline.points)
-  closing = geometry.swept_area([places[places.size - 1], places[0]])
-  closing
-    + pack.spans(outline.kinds).sum(span => geometry.swept_area(places[span.first..span.last + 1]))
+  geometry.net_area(outline.kinds, geometry.designed(outline.points))
 }
 
 fn reversed(outline: Outline) -> Outline {
