@@ -36,6 +36,13 @@ pub data Frame { left: Length = 0, top: Length = 0, width: Width, height: Width 
 pub fn Frame.square(width: Width) -> Frame { Frame { width, height: width } }
 pub fn Frame.side(self) -> Width { max(@width, @height) }
 
+// A distance from the icon's left side or top. It's in halves of a billionth, as the margin beside
+// a frame that isn't square may need them.
+pub type Halves = Int where -4 * max_length <= it <= 5 * max_length
+
+pub fn Frame.across(self, x: Length) -> Halves { 2 * (x - @left) + @side() - @width }
+pub fn Frame.down(self, y: Length) -> Halves { 2 * (y - @top) + @side() - @height }
+
 // How an SVG file may paint its paths, which a pack can't, and what the report then says.
 pub table Paint | loss: Str {
   opacity       | "opacity is lost"

@@ -17,32 +17,29 @@ const tolerance = 1e-10
 const least_length = 0.005
 
 // How far down the square a point is, exactly. A band is twice the square's side in these units.
-fn depth_of(point: Point, frame: Frame) -> Int {
-  bands * (2 * (point.y - frame.top) + frame.side() - frame.height)
-}
+fn depth_of(point: Point, frame: Frame) -> Int { bands * frame.down(point.y) }
 
 // A point as it's seen from a row. `x` is in icon widths from the square's left side.
-data Place { x: F64, below_row: F64 }
+data RowPoint { x: F64, below_row: F64 }
 
-fn place_of(point: Point, frame: Frame, row: Int) -> Place {
-  across = 2 * (point.x - frame.left) + frame.side() - frame.width
+fn seen_from(row: Int, point: Point, frame: Frame) -> RowPoint {
   below_row = depth_of(point, frame) - 2 * frame.side() * row
-  Place { x: F64(across) / F64(2 * frame.side()), below_row: F64(below_row) }
+  RowPoint { x: F64(frame.across(point.x)) / F64(2 * frame.side()), below_row: F64(below_row) }
 }
 
-// A place that's on the row counts as above it.
-fn Place.is_below(self) -> Bool { @below_row > 0.0 }
+// A point that's on the row counts as above it.
+fn RowPoint.is_below(self) -> Bool { @below_row > 0.0 }
 
-// The place that's this part of the way to the other.
-fn Place.toward(self, other: Place, part: F64) -> Place {
-  Place {
+// The point that's this part of the way to the other.
+fn RowPoint.toward(self, other: RowPoint, part: F64) -> RowPoint {
+  RowPoint {
     x: @x + (other.x - @x) * part,
     below_row: @below_row + (other.below_row - @below_row) * part,
   }
 }
 
 // Whether it's within the tolerance of the line through these two, going straight across.
-fn Place.is_near_line(self, from: Place, to: Place) -> Bool {
+fn RowPoint.is_near_line(self, from: RowPoint, to: RowPoint) -> Bool {
   fall = to.below_row - from.below_row
   cross = (@x - from.x) * fall - (@below_row - from.below_row) * (to.x - from.x)
   cross.abs() < tolerance * fall.abs()
@@ -51,15 +48,22 @@ fn Place.is_near_line(self, from: Place, to: Place) -> Bool {
 // An edge of this path crosses the row. Beyond the square, that's put on the nearer side.
 data Crossing { x: F64, path: Size, is_downward: Bool }
 
-fn add_line(edit found: List<Crossing>, path: Size, from: Place, to: Place) {
+fn add_line(edit found: List<Crossing>, path: Size, from: RowPoint, to: RowPoint) {
   if from.is_below() == to.is_below() { return }
   x = from.toward(to, from.below_row / (from.below_row - to.below_row)).x
   found.push(Crossing { x: x.clamp(0.0, 1.0), path, is_downward: to.is_below() })
 }
 
 // Halves a cubic curve until each part is clear of the row, or as good as a line.
-fn add_curve(edit found: List<Crossing>, path: Size, a: Place, b: Place, c: Place, d: Place) {
-  if [b, c, d].all(place => place.is_below() == a.is_below()) { return }
+fn add_curve(
+  edit found: List<Crossing>,
+  path: Size,
+  a: RowPoint,
+  b: RowPoint,
+  c: RowPoint,
+  d: RowPoint,
+) {
+  if [b, c, d].all(point => point.is_below() == a.is_below()) { return }
   (left, right) = (min(min(a.x, b.x), min(c.x, d.x)), max(max(a.x, b.x), max(c.x, d.x)))
   width_in_square = min(right, 1.0) - max(left, 0.0)
   if width_in_square < tolerance or (b.is_near_line(a, d) and c.is_near_line(a, d)) {
@@ -102,7 +106,7 @@ fn crossings_of(borders: [Border], frame: Frame, row: Int) -> List<Crossing> {
   var found = List<Crossing>()
   for border in borders {
     if not (border.first_row <= row < border.end_row) { continue }
-    match border.points.map(point => place_of(point, frame, row)) {
+    match border.points.map(point => seen_from(row, point, frame)) {
       [a, b] => add_line(edit found, border.path, a, b)
       [a, b, c] => {
         add_curve(edit found, border.path, a, b.toward(a, 1.0 / 3.0), b.toward(c, 1.0 / 3.0), c)

@@ -4,7 +4,7 @@
 // A tie goes to the even grid line. Mirroring about a grid line keeps even lines even, so this rule
 // treats both sides of every grid line alike, which rounding up or away from the center wouldn't.
 
-import ./design { Frame, Length, max_length }
+import ./design { Frame, Halves, Length }
 import ./pack { Coordinate, Grid, Pack }
 import ./promises { Axis }
 
@@ -12,13 +12,6 @@ import ./promises { Axis }
 pub data OutOfRange { icon: Text }
 
 pub data Scale { frame: Frame, grid: Grid }
-
-// A distance from the icon's left side or top. It's in halves of a billionth, as the margin beside
-// a frame that isn't square may need them.
-pub type Halves = Int where -4 * max_length <= it <= 5 * max_length
-
-fn Scale.across(self, x: Length) -> Halves { 2 * (x - @frame.left) + @frame.side() - @frame.width }
-fn Scale.down(self, y: Length) -> Halves { 2 * (y - @frame.top) + @frame.side() - @frame.height }
 
 pub fn Scale.nearest_line(self, distance: Halves) -> Int {
   claim promises.is_near(result, distance, @frame.side(), @grid)
@@ -31,8 +24,8 @@ pub fn Scale.nearest_line(self, distance: Halves) -> Int {
   if is_nearer_above { below + 1 } else { below }
 }
 
-pub fn Scale.column(self, x: Length) -> Int { @nearest_line(@across(x)) }
-pub fn Scale.row(self, y: Length) -> Int { @nearest_line(@down(y)) }
+pub fn Scale.column(self, x: Length) -> Int { @nearest_line(@frame.across(x)) }
+pub fn Scale.row(self, y: Length) -> Int { @nearest_line(@frame.down(y)) }
 
 // Two distances that are mirrored about a grid line are still mirrored about it.
 pub proof fn keeps_mirrors(scale: Scale, a: Halves, b: Halves, line: Int) {
@@ -67,12 +60,12 @@ proof fn keeps_mirrored_points(
   claim axis.mirrors_on_grid(p_snapped, q_snapped, scale.grid)
 
   match axis {
-    :vertical(line) => keeps_mirrors(scale, scale.across(p.x), scale.across(q.x), line)
-    :horizontal(line) => keeps_mirrors(scale, scale.down(p.y), scale.down(q.y), line)
+    :vertical(line) => keeps_mirrors(scale, scale.frame.across(p.x), scale.frame.across(q.x), line)
+    :horizontal(line) => keeps_mirrors(scale, scale.frame.down(p.y), scale.frame.down(q.y), line)
     :falling_diagonal => {}
     :rising_diagonal => {
-      keeps_center_mirror(scale, scale.across(p.x), scale.down(q.y))
-      keeps_center_mirror(scale, scale.down(p.y), scale.across(q.x))
+      keeps_center_mirror(scale, scale.frame.across(p.x), scale.frame.down(q.y))
+      keeps_center_mirror(scale, scale.frame.down(p.y), scale.frame.across(q.x))
     }
   }
 }

@@ -1,4 +1,4 @@
-import ./design { unit }
+import ./design { max_length, unit }
 import ./samples { polygon }
 
 const half = unit / 2
