@@ -1,5 +1,5 @@
-// Says which values of `fill` and `display` are valid, other than those that any property may have,
-// such as `inherit`. The values are in lower case.
+// Reads the values of `fill`, `display`, `visibility` and the opacities, other than those that any
+// property may have, such as `inherit`. The values are in lower case.
 
 import colors
 import scan
@@ -61,7 +61,7 @@ fn after_function(value: Str) -> Str? {
 }
 
 // It's a function, or has a var(), which could come to anything.
-pub fn is_computed(value: Str) -> Bool { value.contains("var(") or after_function(value) == "" }
+fn is_computed(value: Str) -> Bool { value.contains("var(") or after_function(value) == "" }
 
 // SVG 1.1 lets a color be followed by an icc-color(), which gives it in another profile.
 fn is_color(value: Str) -> Bool {
@@ -91,4 +91,39 @@ pub fn is_display(value: Str) -> Bool {
   max(outer, max(inner, list_items)) == 1
     and outer + inner + list_items == words.size
     and (list_items == 0 or is_flowing)
+}
+
+// Returns whether a `visibility` hides, or none if it's invalid. A computed one hides nothing.
+pub fn is_hidden(value: Str) -> Bool? {
+  match value {
+    "hidden" | "collapse" => true
+    "visible" => false
+    else => if is_computed(value) { false } else { none }
+  }
+}
+
+// An opacity is a number out of 1, or with a percent sign, out of 100.
+data Opacity { number: Str, whole: F64 }
+
+fn opacity_in(value: Str) -> Opacity {
+  number = value.strip_suffix("%") else return Opacity { number: value, whole: 1.0 }
+  Opacity { number, whole: 100.0 }
+}
+
+// Returns whether an opacity is below 1, or none if it can't be worked out.
+pub fn is_below_one(value: Str) -> Bool? {
+  opacity = opacity_in(value)
+  (try opacity.number.to_float()) < opacity.whole
+}
+
+// Returns whether an opacity hides, or none if it's invalid. A computed one hides nothing. It goes
+// by the digits, since as a float 1e-999 would be zero.
+pub fn is_zero_or_less(value: Str) -> Bool? {
+  if is_computed(value) { return false }
+  number = opacity_in(value).number
+  _ = number.parse_float() catch e {
+    if e is :malformed { return none }
+  }
+
+  number.starts_with("-") or not number.cut('e').0.bytes.any(digit => digit is '1'..='9')
 }

@@ -58,49 +58,36 @@ fn Property.is_set_by(self, key: Str) -> Bool {
   key == @key or (key == "marker" and self is :start_marker | :middle_marker | :end_marker)
 }
 
-fn is_below_one(value: Str) -> Bool? {
-  (digits, whole) = if value.ends_with("%") {
-    (value[..value.size - 1], 100.0)
-  } else {
-    (value, 1.0)
-  }
-
-  (try digits.to_float()) < whole
+// A `fill` or `display` that isn't recognized is ignored, so one with a comment or an escape has to
+// be decoded first, or a shape that it shows would be left out. A stroke or an effect needs no
+// decoding, as any value but `none` counts. Whether the rest should have it is open (NOTES.md).
+fn Property.decoded(self, written: Str) -> Text {
+  if @key is "fill" | "display" { css_values.plain(written) } else { written }
 }
 
-// It goes by the digits, since as a float 1e-999 would be zero.
-fn is_zero_or_less(value: Str) -> Bool? {
-  number = value.trim_suffix("%")
-  _ = number.parse_float() catch e {
-    if e is :malformed { return none }
+// Returns whether one of the property's own values gives it, or none if that's invalid.
+fn Property.is_given_by(self, value: Str) -> Bool? {
+  match self {
+    :undisplayed => if css_values.is_display(value) { value == "none" } else { none }
+    :hidden => css_values.is_hidden(value)
+    :unfilled => if css_values.is_fill(value) { value is "none" | "transparent" } else { none }
+    :even_odd => if value is "evenodd" | "nonzero" { value == "evenodd" } else { none }
+    :translucent | :translucent_fill => css_values.is_below_one(value)
+    :clear | :clear_fill => css_values.is_zero_or_less(value)
+    else => value != "none"
   }
-
-  number.starts_with("-") or not number.cut('e').0.bytes.any(digit => digit is '1'..='9')
 }
 
 // Returns whether this value gives an element the property, or none if it's invalid, and so
 // ignored.
 fn Property.is_given(self, written: Str, parent_has_it: Bool) -> Bool? {
-  value = if self is :undisplayed | :unfilled { css_values.plain(written) } else { Text(written) }
+  value = @decoded(written)
   match value {
-    "" => return none
-    "initial" => return false
-    "inherit" => return parent_has_it
-    "unset" | "revert" | "revert-layer" => return @is_inherited and parent_has_it
-    else => {}
-  }
-
-  // A var() or a calc() could come to anything, so it hides nothing.
-  if self is :hidden | :clear | :clear_fill and css_values.is_computed(value) { return false }
-
-  match self {
-    :undisplayed => if css_values.is_display(value) { value == "none" } else { none }
-    :hidden => if value is "hidden" | "collapse" | "visible" { value != "visible" } else { none }
-    :unfilled => if css_values.is_fill(value) { value is "none" | "transparent" } else { none }
-    :even_odd => if value is "evenodd" | "nonzero" { value == "evenodd" } else { none }
-    :translucent | :translucent_fill => is_below_one(value)
-    :clear | :clear_fill => is_zero_or_less(value)
-    else => value != "none"
+    "" => none
+    "initial" => false
+    "inherit" => parent_has_it
+    "unset" | "revert" | "revert-layer" => @is_inherited and parent_has_it
+    else => @is_given_by(value)
   }
 }
 
