@@ -4,33 +4,35 @@ import html/css_syntax
 import ./css_values
 
 // An element has a property if its value differs from SVG's initial one in a way that counts here.
-pub table Property | key: Str       | is_inherited: Bool | is_attribute: Bool {
-  undisplayed      | "display"      | false              | true
-  hidden           | "visibility"   | true               | true
-  unfilled         | "fill"         | true               | true
-  even_odd         | "fill-rule"    | true               | true
-  translucent_fill | "fill-opacity" | true               | true
-  clear_fill       | "fill-opacity" | true               | true
-  translucent      | "opacity"      | false              | true
-  clear            | "opacity"      | false              | true
-  stroke           | "stroke"       | true               | true
-  start_marker     | "marker-start" | true               | true
-  middle_marker    | "marker-mid"   | true               | true
-  end_marker       | "marker-end"   | true               | true
-  path_in_style    | "d"            | false              | false
-  transform        | "transform"    | false              | true
-  translate        | "translate"    | false              | false
-  rotate           | "rotate"       | false              | false
-  scale            | "scale"        | false              | false
-  clip_path        | "clip-path"    | false              | true
-  mask             | "mask"         | false              | true
-  mask_image       | "mask-image"   | false              | false
-  filter           | "filter"       | false              | true
+// `no_fill_color` is a `fill` of `none` or `transparent`. An opacity is translucent if it's below
+// 1, so one that's zero is translucent too.
+pub table Property  | key: Str       | is_inherited: Bool | is_attribute: Bool {
+  undisplayed       | "display"      | false              | true
+  hidden            | "visibility"   | true               | true
+  no_fill_color     | "fill"         | true               | true
+  even_odd          | "fill-rule"    | true               | true
+  translucent_fill  | "fill-opacity" | true               | true
+  zero_fill_opacity | "fill-opacity" | true               | true
+  translucent       | "opacity"      | false              | true
+  zero_opacity      | "opacity"      | false              | true
+  stroke            | "stroke"       | true               | true
+  start_marker      | "marker-start" | true               | true
+  middle_marker     | "marker-mid"   | true               | true
+  end_marker        | "marker-end"   | true               | true
+  path_in_style     | "d"            | false              | false
+  transform         | "transform"    | false              | true
+  translate         | "translate"    | false              | false
+  rotate            | "rotate"       | false              | false
+  scale             | "scale"        | false              | false
+  clip_path         | "clip-path"    | false              | true
+  mask              | "mask"         | false              | true
+  mask_image        | "mask-image"   | false              | false
+  filter            | "filter"       | false              | true
 }
 
 // Nothing on such an element or inside it is drawn, not even by a filter.
 pub fn hides_everything(properties: [Property]) -> Bool {
-  properties.has(:undisplayed) or properties.has(:clear)
+  properties.has(:undisplayed) or properties.has(:zero_opacity)
 }
 
 // Both are in lower case.
@@ -70,10 +72,10 @@ fn Property.is_given_by(self, value: Str) -> Bool? {
   match self {
     :undisplayed => if css_values.is_display(value) { value == "none" } else { none }
     :hidden => css_values.is_hidden(value)
-    :unfilled => if css_values.is_fill(value) { value is "none" | "transparent" } else { none }
+    :no_fill_color => if css_values.is_fill(value) { value is "none" | "transparent" } else { none }
     :even_odd => if value is "evenodd" | "nonzero" { value == "evenodd" } else { none }
     :translucent | :translucent_fill => css_values.is_below_one(value)
-    :clear | :clear_fill => css_values.is_zero_or_less(value)
+    :zero_opacity | :zero_fill_opacity => css_values.is_zero_or_less(value)
     else => value != "none"
   }
 }

@@ -14,8 +14,8 @@ test "a property comes from an attribute or from the style, in any case" {
     ("display", "none", "inline", Property.undisplayed),
     ("visibility", "hidden", "visible", Property.hidden),
     ("visibility", "collapse", "var(--a)", Property.hidden),
-    ("fill", "none", "url(#a) none", Property.unfilled),
-    ("fill", "transparent", "rgba(0,0,0,0)", Property.unfilled),
+    ("fill", "none", "url(#a) none", Property.no_fill_color),
+    ("fill", "transparent", "rgba(0,0,0,0)", Property.no_fill_color),
     ("fill-rule", "evenodd", "nonzero", Property.even_odd),
     ("fill-opacity", ".999", "1.0", Property.translucent_fill),
     ("opacity", "99%", "100%", Property.translucent),
@@ -44,8 +44,9 @@ test "some properties are only CSS's" {
 test "the last declaration wins, unless it's invalid or an earlier one is important" {
   expect styled([], "fill:none;fill:red").is_empty()
   expect styled([], "fill:red ! important;fill:none").is_empty()
-  expect styled([], "fill:red!important;fill:none!important") == [:unfilled]
-  expect styled([], each("fill:none;fill:", "fill:none;fill", "fill:none;fill:red!")) == [:unfilled]
+  expect styled([], "fill:red!important;fill:none!important") == [:no_fill_color]
+  expect styled([], each("fill:none;fill:", "fill:none;fill", "fill:none;fill:red!"))
+    == [:no_fill_color]
   expect styled([], "opacity:.5;opacity:half") == [:translucent]
   expect given([:even_odd], [("fill-rule", "odd")]) == [:even_odd]
   expect styled([:hidden], "visibility:shown") == [:hidden]
@@ -54,7 +55,7 @@ test "the last declaration wins, unless it's invalid or an earlier one is import
 
 test "comments, strings and brackets hide what looks like a declaration" {
   expect styled([], "/* fill:none; */font-family:'a;fill:none;';color:url(a;fill:none;)").is_empty()
-  expect styled([], "/* a */fill:/* ; */none") == [:unfilled]
+  expect styled([], "/* a */fill:/* ; */none") == [:no_fill_color]
 }
 
 test "any style is read" (style: Text) { _ = styled([], "fill:{style}") }
@@ -64,10 +65,10 @@ test "any style is read" (style: Text) { _ = styled([], "fill:{style}") }
 test "an element inherits what SVG says it does, and can't undo a group's opacity" {
   expect given(Property.all, []) == [
     :hidden,
-    :unfilled,
+    :no_fill_color,
     :even_odd,
     :translucent_fill,
-    :clear_fill,
+    :zero_fill_opacity,
     :translucent,
     :stroke,
     :start_marker,
@@ -80,9 +81,9 @@ test "an element inherits what SVG says it does, and can't undo a group's opacit
 }
 
 test "CSS's keywords give the parent's value or the initial one" {
-  expect given([:unfilled], [("fill", "red"), ("style", each("fill:inherit", "fill:unset"))])
-    == [:unfilled]
-  expect styled([:unfilled, :stroke], "fill:initial;stroke:initial").is_empty()
+  expect given([:no_fill_color], [("fill", "red"), ("style", each("fill:inherit", "fill:unset"))])
+    == [:no_fill_color]
+  expect styled([:no_fill_color, :stroke], "fill:initial;stroke:initial").is_empty()
   expect styled([], "stroke:inherit;filter:inherit;mask:unset").is_empty()
 }
 
@@ -90,16 +91,17 @@ test "CSS's keywords give the parent's value or the initial one" {
 
 test "an opacity of zero may be spelled any way, and less than zero counts as zero" {
   zero = each("0", "0.0", ".00", "0%", "-0", "+0", "00E5", " 0e-1% ", "-1", "-1e-999", "-5%")
-  expect given([], [("opacity", zero)]) == [:translucent, :clear]
-  expect given([], [("fill-opacity", zero)]) == [:translucent_fill, :clear_fill]
-  expect styled([], "opacity:1;opacity:{zero};opacity:half") == [:translucent, :clear]
-  expect styled([], "opacity:-1e999").has(:clear)
+  expect given([], [("opacity", zero)]) == [:translucent, :zero_opacity]
+  expect given([], [("fill-opacity", zero)]) == [:translucent_fill, :zero_fill_opacity]
+  expect styled([], "opacity:1;opacity:{zero};opacity:half") == [:translucent, :zero_opacity]
+  expect styled([], "opacity:-1e999").has(:zero_opacity)
 }
 
 test "an opacity isn't zero if it's just above, misspelled or still to be worked out" {
   expect given([], [("opacity", each("0.001", "1e-999", ".01%"))]) == [:translucent]
   expect given([], [("opacity", each("", "%", "-", ".", "0%%", "0px", "-a", "none"))]).is_empty()
-  expect not styled([], "opacity:0;opacity:{each("1e999", "calc(1)", "var(--a)")}").has(:clear)
+  expect not styled([], "opacity:0;opacity:{each("1e999", "calc(1)", "var(--a)")}")
+    .has(:zero_opacity)
 }
 
 // Valid and invalid values
@@ -173,12 +175,12 @@ test "every kind of valid fill or display undoes `none`" {
   )
 
   expect given([], [(key, "none"), ("style", "{key}:{value}")]).is_empty()
-  expect given([:unfilled], [(key, value)]).has(:unfilled) == (key != "fill")
+  expect given([:no_fill_color], [(key, value)]).has(:no_fill_color) == (key != "fill")
 }
 
 test "a fill or display of `none` may have a comment or an escape" {
   value = each("/* a */ none", `\4e\00006f n\65`, `\none`)
-  expect given([], [("fill", value), ("display", value)]) == [:undisplayed, :unfilled]
+  expect given([], [("fill", value), ("display", value)]) == [:undisplayed, :no_fill_color]
   expect is_ignored("fill", each(`red\9`, `red\`, `rgb\(1)`, `\110000`, "/* red */"))
 }
 

@@ -102,7 +102,7 @@ type Node {
 }
 
 fn has_no_paint(properties: [Property]) -> Bool {
-  (properties.has(:unfilled) or properties.has(:clear_fill))
+  (properties.has(:no_fill_color) or properties.has(:zero_fill_opacity))
     and not properties.any(property => additions.has(property))
 }
 

@@ -8,7 +8,7 @@ import ./xml { Element }
 
 // A `use` draws a `symbol` whatever its `display` is.
 fn hides_filters(kind: Kind, properties: [Property]) -> Bool {
-  if kind is :symbol { return properties.has(:clear) }
+  if kind is :symbol { return properties.has(:zero_opacity) }
   kind is :never_drawn or style.hides_everything(properties)
 }
 
