@@ -43,12 +43,12 @@ pub type Halves = Int where -4 * max_length <= it <= 5 * max_length
 pub fn Frame.across(self, x: Length) -> Halves { 2 * (x - @left) + @side() - @width }
 pub fn Frame.down(self, y: Length) -> Halves { 2 * (y - @top) + @side() - @height }
 
-// How an SVG file may paint its paths, which a pack can't, and what the report then says.
-pub table Paint | loss: Str {
-  opacity       | "opacity is lost"
-  even_odd      | "even-odd fill is lost"
-  overlap       | "overlapping paths leave a hole"
+// How a pack may differ from an SVG file even before snapping, and what the report then says.
+pub table Loss | message: Str {
+  opacity      | "opacity is lost"
+  even_odd     | "even-odd fill is lost"
+  overlap      | "overlapping paths leave a hole"
 }
 
 // The frame and the points are in the source's own coordinates.
-pub data Icon { name: Text, frame: Frame, outlines: List<Outline>, lost: List<Paint> = [] }
+pub data Icon { name: Text, frame: Frame, outlines: List<Outline>, lost: List<Loss> = [] }

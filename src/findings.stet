@@ -1,7 +1,7 @@
 // Compares an icon before and after snapping, to find what the pack has lost.
 
 import ./collapse { Collapse }
-import ./design { Paint, Point }
+import ./design { Loss, Point }
 import ./geometry { Mirror, Place, is_flat }
 import ./overlaps { Stretch }
 import ./pack { Edge }
@@ -10,7 +10,7 @@ import ./pack { Edge }
 pub data EdgeName { outline: Size, from: Point, to: Point }
 
 pub type Finding =
-  | lost(Paint)
+  | lost(Loss)
   | collapsed(outline: Size, Collapse)
   | merged(outline: Size, point: Point, other_outline: Size, other: Point)
   | flat_curve(outline: Size, from: Point, to: Point)
@@ -177,7 +177,7 @@ pub fn of_icon(before: design.Icon, after: pack.Icon) -> List<Finding> {
   }
 
   claim result.size >= before.lost.size
-  claim every i, paint in before.lost { result[i] == :lost(paint) }
+  claim every i, loss in before.lost { result[i] == :lost(loss) }
 
   outcomes = collapse.of_outlines(after.outlines)
   var collapsed = List<Finding>(), visible = List<Versions>()
@@ -194,5 +194,5 @@ pub fn of_icon(before: design.Icon, after: pack.Icon) -> List<Finding> {
   }
 
   // An outline that's gone would only repeat that news for each of its details.
-  before.lost.map(paint => Finding.lost(paint)) + collapsed + lost_details(visible)
+  before.lost.map(loss => Finding.lost(loss)) + collapsed + lost_details(visible)
 }

@@ -225,7 +225,7 @@ fn prepare_all(files: [cli.File], grid: Grid) -> Icons {
   all
 }
 
-fn refuse_to_overwrite(sources: [cli.File], out: Path) {
+fn refuse_if_source(sources: [cli.File], out: Path) {
   claim if succeeds {
     every file in sources { io.is_same_file(file.path(), out) returned false }
   }
@@ -241,8 +241,9 @@ fn refuse_to_overwrite(sources: [cli.File], out: Path) {
   }
 }
 
-// Leaves folders, pipes and devices to the save, and so never waits for one.
-fn refuse_unless_pack(out: cli.File) {
+// A file may be replaced if it's empty or begins as a pack. Folders, pipes and devices are left to
+// the save, so this never waits for one.
+fn refuse_unless_replaceable(out: cli.File) {
   claim if succeeds { was_found_replaceable(out.path()) }
 
   found = io.stat(out.path()) catch e { fail failure(:cannot_write, e.unquoted()) }
@@ -273,8 +274,8 @@ fn save(out: Path, compared: Compared) {
 fn write(options: Write) {
   icons = prepare_all(options.sources, options.grid)
   out = options.out.path()
-  refuse_to_overwrite(options.sources, out)
-  refuse_unless_pack(options.out)
+  refuse_if_source(options.sources, out)
+  refuse_unless_replaceable(options.out)
 
   snapped = Pack { grid: options.grid, icons: icons.snapped }
   compared = comparison.compare(snapped, encoder.encode(snapped)) catch e {
@@ -285,7 +286,7 @@ fn write(options: Write) {
   print(report.text(icons.cornered, snapped, compared))
 
   // A file may have been put there while the report was waiting for its reader.
-  refuse_unless_pack(options.out)
+  refuse_unless_replaceable(options.out)
   save(out, compared)
 }
 

@@ -90,12 +90,17 @@ fn Pen.reflected_control(self, kind: Kind) -> Point? {
   Point { x: try Length.of(2 * @at.x - control.x), y: try Length.of(2 * @at.y - control.y) }
 }
 
+// Reads one of a command's numbers, and the comma that may follow it.
+fn read_number(edit scanner: Scanner) -> Length {
+  number = read_length(edit scanner)
+  _ = scanner.eat_token(",")
+  number
+}
+
 fn read_position(edit scanner: Scanner, origin: Length) -> Length {
   _ = scanner.skip_to_token()
   start = scanner.offset()
-  offset = read_length(edit scanner)
-  _ = scanner.eat_token(",")
-  Length.of(origin + offset) else fail scanner.error_at(start, too_large)
+  Length.of(origin + read_number(edit scanner)) else fail scanner.error_at(start, too_large)
 }
 
 fn read_points(edit scanner: Scanner, origin: Point, count: Size) -> List<Point> {
@@ -116,9 +121,9 @@ fn read_flag(edit scanner: Scanner) -> Bool {
 }
 
 fn read_arc(edit scanner: Scanner, from: Point, origin: Point) -> Arc {
-  x_radius = read_position(edit scanner, 0).abs()
-  y_radius = read_position(edit scanner, 0).abs()
-  rotation = read_position(edit scanner, 0)
+  x_radius = read_number(edit scanner).abs()
+  y_radius = read_number(edit scanner).abs()
+  rotation = read_number(edit scanner)
   is_large = read_flag(edit scanner)
   is_clockwise = read_flag(edit scanner)
   to = read_points(edit scanner, origin, 1)[0]

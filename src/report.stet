@@ -71,7 +71,7 @@ pub fn finding_text(finding: Finding) -> Text {
   }
 
   match finding {
-    :lost(paint) => paint.loss
+    :lost(loss) => loss.message
     :collapsed(outline, how) => "{outline_text(outline)} collapses to nothing: {collapse_text(how)}"
     :merged(outline, point, other_outline, other) => {
       owner = owner_text(outline, other_outline)

@@ -1,7 +1,7 @@
 // Reads an SVG file as one icon. What it can't read of the drawing is refused, and never left out.
 
 import scan
-import ./design { Frame, Icon, Length, Outline, Paint, Width }
+import ./design { Frame, Icon, Length, Outline, Loss, Width }
 import ./element_kinds { Kind, svg_namespace }
 import ./holes
 import ./path_data
@@ -156,7 +156,7 @@ type Drawing {
   may_show: Set<Size>,
   open: List<Node> = [Node { kind: :other, presence: :drawn }],
   paths: List<List<Outline>> = [],
-  lost: Set<Paint> = Set(),
+  lost: Set<Loss> = Set(),
 }
 
 fn Drawing.new(document: xml.Document) -> Drawing {
@@ -212,6 +212,6 @@ pub fn read_icon(name: Str, text: Str) -> Icon {
 
   paths = winding.aligned(drawing.paths)
   if holes.are_left_by(paths, drawing.frame) { drawing.lost.add(:overlap) }
-  lost = Paint.all.filter(paint => drawing.lost.has(paint))
+  lost = Loss.all.filter(loss => drawing.lost.has(loss))
   Icon { name, frame: drawing.frame, outlines: paths.flat_map(path => path), lost }
 }

@@ -114,7 +114,7 @@ test "groups may be nested to any depth" {
 
 // Lost paint
 
-fn lost_by(body: Str) -> List<Paint> { icon_in(file_of(body)).lost }
+fn lost_by(body: Str) -> List<Loss> { icon_in(file_of(body)).lost }
 
 test "opacity and even-odd fill are lost once each, in that order, and the paths are kept" {
   body = triangle.replace("<path", "<path fill-rule='evenodd'").repeat(2)
