@@ -35,16 +35,13 @@ spec fn was_decoded(bytes: [u8], snapped: Pack, icon_sizes: [Size]) -> Bool {
 
 pub fn compare(snapped: Pack, bytes: [u8]) -> Compared {
   claim if succeeds {
-    any Legacy.decode(given) returned decoded { given == result.bytes and decoded.pack == snapped }
-  }
-
-  claim if succeeds {
     any Legacy.encode(given) returned encoding {
       given == snapped and result.bytes.size <= encoding.size
     }
   }
 
-  // The sizes are those of the two encodings, and of their icons as the decoder counts them.
+  // Both encodings decode to the snapped points. The sizes are theirs, and those of their icons as
+  // the decoder counts them.
   claim if succeeds {
     any Legacy.encode(given) returned encoding {
       given == snapped

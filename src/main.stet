@@ -5,7 +5,7 @@ import cli
 import io
 import scan
 import system
-import ./comparison { Compared }
+import ./comparison
 import ./corner_rules
 import ./corners
 import ./design
@@ -265,12 +265,6 @@ fn print(text: Str) {
   io.write_stdout(text) catch e { fail failure(:cannot_write, e.unquoted()) }
 }
 
-fn save(out: Path, compared: Compared) {
-  claim before io.save(_, bytes, _) { bytes == compared.bytes }
-
-  io.save(out, compared.bytes) catch e { fail failure(:cannot_write, e.unquoted()) }
-}
-
 fn write(options: Write) {
   icons = prepare_all(options.sources, options.grid)
   out = options.out.path()
@@ -287,7 +281,7 @@ fn write(options: Write) {
 
   // A file may have been put there while the report was waiting for its reader.
   refuse_unless_replaceable(options.out)
-  save(out, compared)
+  io.save(out, compared.bytes) catch e { fail failure(:cannot_write, e.unquoted()) }
 }
 
 fn show(file: cli.File) {
