@@ -36,22 +36,29 @@ The outlines that are read from arcs and SVG files, as below, count as what the 
 - If all the ends of a group's lines snap onto one straight line, the group stays as it is.
 - Otherwise each of its lines gains a corner at each of the group's ends that's strictly inside it,
   as designed: once each, in the order that it passes them. A closing line's come last in its
-  outline. They snap like any point, even if that bends just one side of a symmetric shape.
+  outline. They snap like any point.
 - Both encodings have these corners, and both sizes count them.
 - The report treats them as if the designer had drawn them, and doesn't announce them. But lost
   symmetry is judged on the designer's own points.
 
 ## Sources
-- `write` packs the icons of one or more sources, in that order. An icon's name is unique across
-  them, and capitals count. It's the later source that has the mistake.
-- Every source with a mistake gets one line on standard error. It names the source's first mistake
-  in reading, or else an icon with too many corners, or else one with a point out of range. The exit
-  code is 1, or 2 if some source couldn't be read, and nothing is written.
-- `--out` is refused if it's any of the sources, a file that can't be read, or a file that's neither
-  empty nor begins with `ICP1`. The exit code is 2, and there's no report. Mistakes in the sources
-  come first. Folders, pipes and devices aren't read.
-- By rule 10, the file is looked at again after the report. So one that's been filled by then, even
-  by the report itself, is refused too.
+- Capitals count in an icon's name. If two sources have the same one, the later has the mistake.
+- A source's line on standard error names its first mistake in reading, or else an icon with too
+  many corners, or else one with a point out of range. If any source couldn't be read, the exit code
+  is 2, whatever mistakes the others have.
+- A path may have one comma after any number. In a text source, it may also have a comment between
+  any two of its parts, and a line, and so a comment, ends at LF, CR LF or CR.
+- A subpath that's only a move, closed or not, is no outline in an SVG file. In a text source it is
+  one, so it's written, and reported as collapsed.
+- An icon may have no outlines.
+
+## The pack
+- Outlines are filled by the nonzero rule.
+- A point halfway between grid lines goes to the even one. So 1.5 and 2.5 both go to 2.
+- `--out` is also refused if it's a file that can't be read. Folders, pipes and devices aren't read.
+- A refusal of `--out` comes after any mistakes in the sources, and before the report. By rule 10,
+  the file is looked at again after the report. So one that's been filled by then, even by the
+  report itself, is refused too.
 
 ## Arcs
 - `A` and `a` are as in SVG. Flags may run together, radii that are too small grow, a radius's sign
@@ -67,20 +74,18 @@ The outlines that are read from arcs and SVG files, as below, count as what the 
   that itself needs a tenth place, or in a diagonal that's an odd number of billionths from (0, 0).
 
 ## SVG files
-- A source ending in `.svg`, in lower case, is one icon. Its name is the file's, without folder or
-  ending, under the same rule as any name.
-- Its frame is the `viewBox`, or else the attributes `width` and `height`, plain or in `px`. The
-  icon is the smallest square around the frame, with the same center.
-- Its outlines are those of its `path` elements, in order, including those in `g` groups. Each path
-  starts afresh at (0, 0). A subpath that's only a move, closed or not, is no outline.
-- Numbers and path data are read as in a text source, but have no comments.
+- The ending `.svg` is in lower case. The icon's name is the file's, without folder or ending, under
+  the same rule as any name.
+- With no `viewBox`, the attributes `width` and `height` are plain or in `px`.
+- Paths come in order, including those in `g` groups. Each starts afresh at (0, 0). Numbers and path
+  data are read as in a text source.
 - Properties come from attributes or `style`, and from groups and the `svg` element, as in SVG.
 - An invalid `fill` or `display` counts as not written. A valid one is a keyword that CSS gives that
   property, color names included, or a function of any name, whose insides aren't checked. A `fill`
-  may also be `#` with 3, 4, 6 or 8 hex digits.
-- By rule 7, SVG's other ways to write those two are valid as well: a `url()` with a fallback, a
-  color with an `icc-color()`, a `display` of several words such as `inline flex`, anything with a
-  `var()`, and a value with comments, escapes or its last bracket left open.
+  may also be `#` with 3, 4, 6 or 8 hex digits. By rule 7, SVG's other ways to write those two are
+  valid as well: a `url()` with a fallback, a color with an `icc-color()`, a `display` of several
+  words such as `inline flex`, anything with a `var()`, and a value with comments, escapes or its
+  last bracket left open.
 - These are skipped, with all that's in them: `title`, `desc`, `metadata`, `defs`, other namespaces'
   elements, whatever has `display` `none`, and invisible parts, as below. If the `svg` element has
   no namespace, elements with none count as SVG's.
@@ -88,23 +93,16 @@ The outlines that are read from arcs and SVG files, as below, count as what the 
 - The first path whose net area, as designed, isn't zero sets the direction. Each path whose net
   area has the opposite sign is reversed: its outlines keep their order, and each runs from its last
   point to its first.
-- Colors but `transparent` are ignored, even with an alpha of zero. A path that shows, with
-  `fill-opacity` below 1, with `opacity` below 1 on it or on any group around it, or with
-  `fill-rule` `evenodd`, is written like any other. Its icon's findings then begin with
-  `NAME: opacity is lost` or `NAME: even-odd fill is lost`, once each, in that order.
-- A hole is an area inside the icon's square that one of its paths would fill alone, by the nonzero
-  rule, but that its outlines together don't. It's judged as designed, after reversing paths and
-  before snapping. The icon is written as it is, and gets `NAME: overlapping paths leave a hole`
-  once, after those two findings and before the rest.
 - Refused anywhere: bad XML, a missing or empty frame, and a `style`, `animate`, `animateColor`,
   `animateMotion`, `animateTransform` or `set` element. By rule 7, so are a linked stylesheet and a
   DOCTYPE that gives attributes defaults.
 - Names and declarations follow the fifth edition of XML 1.0. So a no-break space is bad XML in a
-  tag, but not in text, a comment or a value. The encoding that a file declares is ignored.
-- A file that uses a DOCTYPE's own entities, as in `xmlns="&ns_svg;"`, is refused as bad XML.
-- Refused outside what's skipped: bad path data, any other element, a path's stroke, and any
+  tag, but not in text, a comment or a value. A file that uses a DOCTYPE's own entities, as in
+  `xmlns="&ns_svg;"`, is refused as bad XML too. The encoding that a file declares is ignored.
+- Refused outside what's skipped: bad path data, any element but a `g` or a `path`, and any
   `transform`, `clip-path`, `mask` or `filter` but `none`. CSS's `translate`, `rotate`, `scale` and
-  `mask-image` count among those. By rule 7, so are a path's markers and a `d` in its `style`.
+  `mask-image` count among those. A path's stroke is refused too, and by rule 7, so are its markers
+  and a `d` in its `style`.
 - Any `stroke` but `none` is a stroke, even with a `stroke-width` or a `stroke-opacity` of 0.
 
 ## Invisible parts
@@ -115,46 +113,37 @@ The outlines that are read from arcs and SVG files, as below, count as what the 
     `fill-opacity` 0. A group passes those down, but isn't made invisible by them.
 - Zero may be spelled any way, and less than zero counts as zero. Anything above it shows, however
   small. A `var()` or a `calc()` isn't worked out, and never makes a part invisible.
-- An invisible part gives no outline, takes no outline's number, sets no direction and brings no
-  line about lost paint. It isn't refused, but for a filter and what's refused anywhere.
 - A `filter` other than `none` is refused on an invisible part, or on anything inside one, unless
   `display` `none` or `opacity` 0, on it or on a group around it, hides it. One in `defs` counts
   only through a `use`.
-- A part that's set `visible` inside a hidden group is written, or refused, like any other.
-- A path or `rect` that has no fill, but has a stroke or markers, is refused.
 - A hidden element is invisible only if nothing in it shows. Otherwise it's read like one that isn't
-  hidden, so its opacity counts, and it's refused for its transform or its kind.
+  hidden, so its opacity counts, and it's refused for its transform or its kind. A part that's set
+  `visible` inside it is written, or refused, like any other.
 - By rule 7, a hidden `use` or `foreignObject` is refused if anything that it has or refers to sets
   `visibility` to `visible`, has a filter that isn't hidden as above, or is in another file.
 
-## Other rules
-- The designers' input is SVG path data (README.md), and the byte format is FORMAT.md's.
-- Outlines are closed, and filled by the nonzero rule. So an outline "collapses to nothing" when it
-  encloses no area on the grid. It's written as it snapped, it's reported, and the exit code is 0.
-- An icon may have no outlines.
-- A path may have one comma after any number, and a comment between any two of its parts.
-- A line of a text source, and so a comment, ends at LF, CR LF or CR.
-- In a text source, a subpath that's only a move is an outline too, so it's written, and reported as
-  collapsed.
-- A number with more than 9 decimal places is refused and not rounded, since rounding could part
-  points that coincide.
-- A point halfway between grid lines goes to the even one. So 1.5 and 2.5 both go to 2.
-- An outline that has no area on the grid is reported as collapsed, even if it never had any.
+## The report
+- The table rounds savings down. A name of more than 60 characters is printed whole, and pushes only
+  its own row's numbers right.
+- Findings number an icon's outlines from 1, and give points in the source's own coordinates.
+- An SVG file's findings begin with these, once each and in this order:
+  - `NAME: opacity is lost`, if a path that shows has `fill-opacity` below 1, or `opacity` below 1
+    on it or on any group around it.
+  - `NAME: even-odd fill is lost`, if a path that shows has `fill-rule` `evenodd`.
+  - `NAME: overlapping paths leave a hole`. A hole is an area inside the icon's square that one of
+    its paths would fill alone, by the nonzero rule, but that its outlines together don't. It's
+    judged as designed, after reversing paths and before snapping.
+- An outline that encloses no area on the grid is reported as collapsed, even if it never had any,
+  and is written as it snapped. Where outlines cancel each other, the line is about the last of
+  them, even if that shape is still drawn.
 - Outlines fill nothing if every stretch of edge is traveled as often one way as the other. That's
   found by 64-bit hashes, so a clash could report a false collapse, but never hide a real one.
-- Any two outlines that cancel each other count as collapsed, such as a thin ring's rim and hole,
-  and so does a consecutive run. The line is about the last of them, even if that shape is still
-  drawn. Three or more that aren't consecutive show only as lost details.
 - The details that are reported are: different points that land together (apart from control
   points), a curve or a corner between two lines that goes flat, an outline whose net area changes
   sign ("turns inside out"), edges that land on each other or part, and lost symmetry of an outline
   or a whole icon. They're left out for an outline that's reported as collapsed.
 - Symmetry about a horizontal or vertical line between grid lines may be lost. That's reported if
   every point of an outline, or of the icon, had a mirror image. The "whole icon" line is about the
-  outlines that haven't collapsed. Symmetry about a slanted line, other than the two diagonals, may
-  be lost with no report.
+  outlines that haven't collapsed.
 - Edges are on each other if they're straight and have a stretch in common, or are curves with the
   same points. Where three or more meet or part, not every pair has a line.
-- "Nothing collapsed." is printed only if no detail was lost either.
-- The report numbers an icon's outlines from 1, gives points in the source's own coordinates, and
-  rounds savings down.
